@@ -1,0 +1,90 @@
+// The search for one hoop's speed and starting phase.
+import ./limits { Limits, Tolerance }
+import ./motion { Angle, Beat, Motion, Speed, gap, offset, travel, wrap }
+
+// Where one hoop has to be for one appointment.
+pub data Target { beat: Beat, angle: Angle }
+
+pub fn distance(motion: Motion, target: Target) -> Int {
+  gap(motion.angle_at(target.beat), target.angle)
+}
+
+pub fn meets(motion: Motion, target: Target, tolerance: Tolerance) -> Bool {
+  distance(motion, target) <= tolerance
+}
+
+pub spec fn meets_all(motion: Motion, targets: [Target], tolerance: Tolerance) -> Bool {
+  every target in targets { meets(motion, target, tolerance) }
+}
+
+pub spec fn is_solution(motion: Motion, targets: [Target], limits: Limits) -> Bool {
+  limits.allows(motion.speed) and meets_all(motion, targets, limits.tolerance)
+}
+
+// The start from which a hoop of this speed hits the target exactly.
+fn exact_start(speed: Speed, target: Target) -> Angle {
+  claim every start: Angle {
+    distance(Motion { speed, start }, target) == gap(start, result)
+  }
+
+  wrap(target.angle - travel(speed, target.beat))
+}
+
+// Each target has an exact start of its own. One start serves them all if those lie on a short
+// enough arc, and the middle of that arc serves them best. So there's no need to try all 360.
+pub fn start_for(speed: Speed, targets: [Target], tolerance: Tolerance) -> Angle? {
+  claim if result is some(start) { meets_all(Motion { speed, start }, targets, tolerance) }
+  claim every start: Angle {
+    if meets_all(Motion { speed, start }, targets, tolerance) { result is not none }
+  }
+
+  first = targets.first() else return 0
+  anchor = exact_start(speed, first)
+  var low = 0, high = 0
+  for at, target in targets {
+    invariant low <= 0 <= high and high - low <= 2 * tolerance
+    invariant every done in targets[..at] {
+      low <= offset(anchor, exact_start(speed, done)) <= high
+    }
+
+    invariant every start: Angle {
+      if meets_all(Motion { speed, start }, targets, tolerance) {
+        high - tolerance <= offset(anchor, start) <= low + tolerance
+      }
+    }
+
+    shift = offset(anchor, exact_start(speed, target))
+    low = min(low, shift)
+    high = max(high, shift)
+    if high - low > 2 * tolerance { return none }
+  }
+
+  wrap(anchor + (low + high) / 2)
+}
+
+// The slowest allowed motion that meets every target. Clockwise wins a tie.
+pub fn slowest_solution(targets: [Target], limits: Limits) -> Motion? {
+  claim if result is some(found) { is_solution(found, targets, limits) }
+  claim every other: Motion {
+    if is_solution(other, targets, limits) {
+      result is some(found) and found.speed.abs() <= other.speed.abs()
+    }
+  }
+
+  for pace in limits.slowest..=limits.fastest {
+    if solution_at(pace, targets, limits) is some(found) { return found }
+    if solution_at(-pace, targets, limits) is some(found) { return found }
+  }
+
+  none
+}
+
+pub fn solution_at(speed: Speed, targets: [Target], limits: Limits) -> Motion? {
+  claim if result is some(found) { found.speed == speed and is_solution(found, targets, limits) }
+  claim every other: Motion {
+    if other.speed == speed and is_solution(other, targets, limits) { result is not none }
+  }
+
+  if not limits.allows(speed) { return none }
+  Motion { speed, start: try start_for(speed, targets, limits.tolerance) }
+}
