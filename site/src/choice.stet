@@ -1,0 +1,85 @@
+// The motion that a hoop takes, whether or not it can meet every appointment.
+import ./limits { Limits }
+import ./motion { Motion }
+import ./search { Target, distance, is_solution, slowest_solution, solution_at }
+
+must not panic
+
+// The targets come in the order that they were pinned.
+pub fn choose_motion(targets: [Target], limits: Limits) -> Motion {
+  claim limits.allows(result.speed)
+
+  // If any allowed motion meets every target then this one does, and it's no faster.
+  claim every other: Motion {
+    if is_solution(other, targets, limits) {
+      is_solution(result, targets, limits) and result.speed.abs() <= other.speed.abs()
+    }
+  }
+
+  // An impossible target never spoils those before it.
+  claim every count in 0..=targets.size {
+    every other: Motion {
+      if is_solution(other, targets[..count], limits) {
+        is_solution(result, targets[..count], limits)
+      }
+    }
+  }
+
+  if slowest_solution(targets, limits) is some(found) { return found }
+
+  kept = keep_in_order(targets, limits)
+  known = slowest_solution(kept, limits) else panic("the kept targets can be met together")
+  closest_motion(known, kept, targets, limits)
+}
+
+// Keeps each target that can be met together with those kept before it.
+fn keep_in_order(targets: [Target], limits: Limits) -> List<Target> {
+  claim any motion: Motion { is_solution(motion, result, limits) }
+  claim every count in 0..=targets.size {
+    every other: Motion {
+      if is_solution(other, targets[..count], limits) {
+        count <= result.size and result[..count] == targets[..count]
+      }
+    }
+  }
+
+  var kept = List<Target>()
+  prove is_solution(Motion { speed: limits.slowest_speed(), start: 0 }, kept, limits)
+  for at, target in targets {
+    invariant any motion: Motion { is_solution(motion, kept, limits) }
+    invariant kept.size <= at
+    invariant every count in 0..=targets.size {
+      every other: Motion {
+        if is_solution(other, targets[..count], limits) {
+          min(count, at) <= kept.size and every i in 0..min(count, at) { kept[i] == targets[i] }
+        }
+      }
+    }
+
+    kept.push(target)
+    if slowest_solution(kept, limits) is none { _ = kept.pop() }
+  }
+
+  kept
+}
+
+// Of the speeds that meet the kept targets, as `known` does, this takes the one that comes closest
+// to them all.
+fn closest_motion(known: Motion, kept: [Target], targets: [Target], limits: Limits) -> Motion {
+  proved require is_solution(known, kept, limits)
+  claim is_solution(result, kept, limits)
+
+  var best = known
+  for pace in limits.slowest..=limits.fastest {
+    for speed in [Int(pace), -pace] {
+      motion = solution_at(speed, kept, limits) else continue
+      if total_distance(motion, targets) < total_distance(best, targets) { best = motion }
+    }
+  }
+
+  best
+}
+
+fn total_distance(motion: Motion, targets: [Target]) -> Int {
+  targets.sum(target => distance(motion, target))
+}
