@@ -1,0 +1,69 @@
+// The appointments on the timeline. Only the designer changes them, through the methods here.
+import ./formations { Formation, HoopCount }
+import ./motion { Angle, Beat, wrap }
+
+pub const max_pins = 8
+
+pub data Pin {
+  key id: Int,
+  formation: Formation,
+  beat: Beat,
+  turn: Angle = 0,
+  is_mirrored: Bool = false,
+}
+
+pub fn Pin.place(self, hoop: Size, hoops: HoopCount) -> Angle {
+  angle = @formation.place(hoop, hoops)
+  wrap(@turn + if @is_mirrored { -angle } else { angle })
+}
+
+// They're in the order that they were last changed, and where they conflict, the earlier wins.
+pub type Pins { pub readonly all: List<Pin> }
+  claim @all.size <= max_pins
+  claim every later in 0..@all.size {
+    every earlier in 0..later {
+      @all[earlier].id != @all[later].id and @all[earlier].beat != @all[later].beat
+    }
+  }
+
+pub fn Pins.new() -> Pins { Pins { all: [] } }
+
+// This leaves out any pin that `put` refuses.
+pub fn Pins.from(pins: [Pin]) -> Pins {
+  var placed = Pins()
+  for pin in pins { _ = placed.put(pin) }
+  placed
+}
+
+pub fn Pins.with_id(self, id: Int) -> Pin? { @all.first_where(pin => pin.id == id) }
+
+pub fn Pins.on_beat(self, beat: Beat) -> Pin? { @all.first_where(pin => pin.beat == beat) }
+
+pub fn Pins.in_time_order(self) -> List<Pin> { @all.sorted_by(pin => pin.beat) }
+
+pub fn Pins.unused_id(self) -> Int {
+  var id = 0
+  while @with_id(id) is not none { id += 1 }
+  id
+}
+
+// Adds a pin, or replaces the one that has its id. A changed pin goes last, so that it's the one to
+// show any miss that it causes. Returns false if its beat is taken, or there's no room.
+pub fn Pins.put(edit self, pin: Pin) -> Bool {
+  claim if result { @all.has(pin) } else { identical(self, old self) }
+  claim every other in old @all { other.id == pin.id or @all.has(other) }
+  claim every other in @all { other == pin or (old @all).has(other) }
+
+  if @all.has(pin) { return true }
+  var others = copy self
+  others.remove(pin.id)
+  if others.all.size == max_pins or others.all.any(other => other.beat == pin.beat) { return false }
+  @all = others.all + [pin]
+  true
+}
+
+pub fn Pins.remove(edit self, id: Int) {
+  claim @all == (old @all).filter(pin => pin.id != id)
+
+  @all.retain(pin => pin.id != id)
+}
