@@ -19,7 +19,7 @@ pub data Limits {
   slowest: Pace = 1,
   fastest: Pace = 36,
   direction: Direction = :clockwise,
-  tolerance: Tolerance = 4,
+  tolerance: Tolerance = 5,
 } where slowest <= fastest
 
 pub fn Limits.allows(self, speed: Speed) -> Bool {

@@ -1,0 +1,29 @@
+import test_tabs { BrowserTab, css, open_tab }
+
+pub fn open_paused() -> BrowserTab {
+  tab = open_tab("/")
+  tab.click("Pause")
+  tab
+}
+
+pub fn text_of(tab: BrowserTab, selector: Str) -> Text { tab.texts(css(selector)).join("|") }
+
+pub fn number_in(tab: BrowserTab, selector: Str, attribute: Str) -> F64 {
+  tab.attribute(css(selector), attribute)?.to_float() else panic("{selector} has no {attribute}")
+}
+
+// How many degrees clockwise from the top a circle is drawn.
+pub fn drawn_angle(tab: BrowserTab, selector: Str) -> Int {
+  (x, y) = (number_in(tab, selector, "cx"), number_in(tab, selector, "cy"))
+  x.atan2(-y).to_degrees().round().to_int_clamped().floor_mod(360)
+}
+
+// The angles of the six innermost hoops of a picture.
+pub fn hoop_angles(tab: BrowserTab, picture: Str = ".stage") -> List<Int> {
+  var angles = List<Int>()
+  for number in 1..=6 {
+    angles.push(drawn_angle(tab, "{picture} .hoop:nth-of-type({number})"))
+  }
+
+  angles
+}

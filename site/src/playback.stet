@@ -1,0 +1,33 @@
+// The playhead.
+import ./motion { Beat, Tick, beats_per_loop, ticks_per_beat, ticks_per_loop }
+import ./studio
+
+// A hidden tab gets no frames, and shouldn't leap ahead when it comes back.
+const longest_frame_ms = 250.0
+
+pub var tick: Tick = 0
+pub var is_playing = not Window.matches_media("(prefers-reduced-motion: reduce)")
+pub live beat: Beat = @tick / ticks_per_beat % beats_per_loop
+
+pub fn toggle() { @is_playing = not @is_playing }
+
+pub fn stop_at(wanted: Beat) {
+  @is_playing = false
+  @tick = wanted * ticks_per_beat
+}
+
+task play {
+  run while @is_playing
+
+  var last_frame = await Window.next_frame()
+  var ticks_due = 0.0
+  loop {
+    now = await Window.next_frame()
+    seconds = min(now - last_frame, longest_frame_ms) / 1000.0
+    last_frame = now
+    ticks_due += seconds * F64(ticks_per_loop) / F64(studio.design.seconds)
+    ticks = ticks_due.to_int_clamped(0, ticks_per_loop)
+    ticks_due -= F64(ticks)
+    @tick = (@tick + ticks) % ticks_per_loop
+  }
+}

@@ -1,0 +1,57 @@
+// Where things are drawn. A picture is a square from -500 to 500, with y going down.
+import ./motion { Motion, Tick }
+
+pub table Layout | label: Str {
+  rings          | "Rings"
+  petals         | "Petals"
+  rows           | "Rows"
+}
+
+// The hues run from the innermost hoop to the outermost.
+pub table Colors | label: Str | inner_hue: F64 | outer_hue: F64 {
+  aurora         | "Aurora"   | 150.0          | 335.0
+  ember          | "Ember"    | 415.0          | 325.0
+  glacier        | "Glacier"  | 165.0          | 235.0
+}
+
+pub data Style { layout: Layout = :rings, colors: Colors = :aurora, has_thread: Bool = true }
+
+pub data Circle { x: F64, y: F64, radius: F64 }
+
+pub data Hoop { circle: Circle, hue: Int }
+
+// How far out a hoop is, from nearly 0 for the first to 1 for the last.
+pub fn outward(hoop: Int, hoops: Int) -> F64 { F64(hoop + 1) / F64(hoops) }
+
+pub fn Layout.circle(self, out: F64, degrees: F64) -> Circle {
+  (across, up) = (degrees.to_radians().sin(), degrees.to_radians().cos())
+  (x, y, radius) = match self {
+    :rings => (440.0 * out * across, -440.0 * out * up, 8.0 + 32.0 * out)
+    :petals => (310.0 * out * across, -310.0 * out * up, 170.0 * out)
+    // A row is a ring seen edge on, so its hoop shrinks as it swings away.
+    :rows => (440.0 * across, 900.0 * out - 465.0, 32.0 + 10.0 * up)
+  }
+
+  Circle { x: tidy(x), y: tidy(y), radius: tidy(radius) }
+}
+
+// Adding zero turns -0 into 0.
+fn tidy(length: F64) -> F64 { length.round_to(2) + 0.0 }
+
+// `angles` has each hoop's phase in degrees.
+pub fn arrange(angles: [F64], style: Style) -> List<Hoop> {
+  List.filled_by(angles.size, hoop => {
+    out = outward(hoop, angles.size)
+    hue = style.colors.inner_hue + (style.colors.outer_hue - style.colors.inner_hue) * out
+    Hoop { circle: style.layout.circle(out, angles[hoop]), hue: hue.to_int_clamped(0, 720) % 360 }
+  })
+}
+
+pub fn hoops_at(motions: [Motion], tick: Tick, style: Style) -> List<Hoop> {
+  arrange(motions.map(motion => F64(motion.phase_at(tick)) / 1000.0), style)
+}
+
+// The points of a line through the hoops' centers.
+pub fn thread_points(hoops: [Hoop]) -> Text {
+  hoops.map(hoop => "{hoop.circle.x},{hoop.circle.y}").join(" ")
+}

@@ -1,0 +1,17 @@
+test "a phase is clockwise from the top" {
+  expect Layout.rings.circle(1.0, 0.0) == Circle { x: 0.0, y: -440.0, radius: 40.0 }
+  expect Layout.rings.circle(0.5, 90.0) == Circle { x: 220.0, y: 0.0, radius: 24.0 }
+  expect Layout.petals.circle(1.0, 180.0) == Circle { x: 0.0, y: 310.0, radius: 170.0 }
+  expect Layout.rows.circle(1.0, 270.0) == Circle { x: -440.0, y: 435.0, radius: 32.0 }
+}
+
+test "no hoop leaves the picture" {
+  for layout in Layout.all {
+    for degrees in 0..360 {
+      for hoop in [0, 47] {
+        circle = layout.circle(outward(hoop, 48), F64(degrees))
+        expect max(circle.x.abs(), circle.y.abs()) + circle.radius < 495.0
+      }
+    }
+  }
+}

@@ -1,0 +1,17 @@
+// The buttons and the clock above the timeline.
+import icons { Icon }
+import ./playback
+import ./studio
+
+pub view Transport() {
+  <div class="transport">
+    <button class="primary play" on.click={playback.toggle()}>
+      if playback.is_playing {
+        <Icon name={icons.pause}/>"Pause"
+      } else {
+        <Icon name={icons.play}/>"Play"
+      }
+    </button>
+    <span class="clock">{studio.design.describe_beat(playback.beat)}</span>
+  </div>
+}
