@@ -1,0 +1,36 @@
+import ./formations { Formation }
+
+fn summary(angles: [Angle]) -> Text {
+  reading = read_angles(0, angles)
+  "{reading.figure.describe()}, {reading.order}"
+}
+
+fn summary_of(formation: Formation) -> Text {
+  summary(List.filled_by(30, hoop => formation.place(hoop, 30)))
+}
+
+test "straight arms are in perfect order" {
+  expect summary_of(:line) == "1 straight arm, 100"
+  expect summary_of(:three_star) == "3 straight arms, 100"
+  expect summary_of(:snowflake) == "6 straight arms, 100"
+}
+
+test "a spiral loses order by how much it bends" {
+  // Both bend 12° a hoop once they're folded, which is 13.3% of 90°.
+  expect summary_of(:spiral) == "1 spiral arm, 86"
+  expect summary_of(:galaxy) == "2 spiral arms, 86"
+  expect summary_of(:pinwheel) == "3 spiral arms, 90"
+}
+
+test "a wave and a heart are curved, and orderly" {
+  expect summary_of(:wave).starts_with("1 curved arm, 9")
+  expect summary_of(:heart).starts_with("2 curved arms, 8")
+}
+
+test "an empty arm isn't counted" {
+  expect summary([10, 130, 130, 10, 130, 10, 10]) == "2 straight arms, 100"
+}
+
+test "scattered hoops have little order" {
+  expect read_angles(0, List.filled_by(30, i => wrap(i * i * i * 37 + i * i * 11))).order < 30
+}
