@@ -1,4 +1,5 @@
 import ./stage { Stage }
+import ./timeline { Timeline }
 import ./transport { Transport }
 
 view Page() {
@@ -14,6 +15,7 @@ view Page() {
         <Stage/>
         <section class="time" aria-label="Timeline">
           <Transport/>
+          <Timeline/>
         </section>
       </div>
     </main>

@@ -16,3 +16,15 @@
   stroke-width: calc(var(--hoop-stroke, 4.5) * 0.35px);
   stroke-linejoin: round;
 }
+
+.thumbnail {
+  display: block;
+  width: 100%;
+  height: auto;
+}
+
+.emblem {
+  --hoop-stroke: 28;
+  display: block;
+  width: 100%;
+}

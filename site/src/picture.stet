@@ -1,5 +1,8 @@
 // Draws hoops, on the stage and in small pictures.
-import ./scene { Hoop, Style, thread_points }
+import ./pins { Pin }
+import ./scene { Hoop, Style, arrange, thread_points }
+
+const emblem_hoops = 30
 
 pub view Hoops(hoops: List<Hoop>, style: Style) {
   <g class="hoops layout-{style.layout.name}">
@@ -15,4 +18,18 @@ pub view Hoops(hoops: List<Hoop>, style: Style) {
       />
     }
   </g>
+}
+
+pub view Thumbnail(hoops: List<Hoop>, style: Style) {
+  <svg class="thumbnail" viewBox="-520 -520 1040 1040" aria-hidden="true">
+    <Hoops hoops={hoops} style={style}/>
+  </svg>
+}
+
+// What a pin asks for, whether or not the hoops get there.
+pub view Emblem(pin: Pin, style: Style) {
+  live plain = Style { ..style, has_thread: false }
+  live angles = List.filled_by(emblem_hoops, hoop => F64(pin.place(hoop, emblem_hoops)))
+
+  <span class="emblem"><Thumbnail hoops={arrange(@angles, @plain)} style={@plain}/></span>
 }

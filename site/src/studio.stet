@@ -1,6 +1,11 @@
-// The design that's being worked on.
+// The design that's being worked on, and all that follows from it.
 import ./examples { Example }
-import ./plan { plan_motions }
+import ./order { read_loop }
+import ./pins { Pin }
+import ./plan { Miss, find_misses, plan_motions }
 
 pub var design = Example.music_box.design()
 pub live motions = plan_motions(@design)
+pub live readings = read_loop(@motions)
+
+pub fn misses_of(pin: Pin) -> List<Miss> { find_misses(@design, @motions, pin) }

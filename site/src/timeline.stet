@@ -1,0 +1,49 @@
+// The loop from left to right: its pins, how orderly each beat is, and the playhead.
+import ./motion { beats_per_loop, ticks_per_loop }
+import ./pin_heads { PinHeads }
+import ./playback
+import ./studio
+
+pub view Timeline() {
+  <div class="timeline">
+    <PinHeads/>
+    <div id="track" class="track">
+      <OrderBars/>
+      <div class="playhead" style.left="{F64(playback.tick * 100) / F64(ticks_per_loop)}%"></div>
+      <input
+        type="range"
+        aria-label="Playhead"
+        min="0"
+        max={beats_per_loop - 1}
+        value={playback.beat}
+        on.pointerdown={playback.stop_at(playback.beat)}
+        on.input={playback.stop_at(value)}
+      />
+    </div>
+    <div class="ruler" aria-hidden="true">
+      for beat in 0..=beats_per_loop by 10 { <span>"{beat}"</span> }
+    </div>
+  </div>
+  <p class="legend">
+    <span class="of-order">"How orderly each beat is"</span>
+  </p>
+}
+
+view OrderBars() {
+  <svg
+    class="order-bars"
+    viewBox="0 0 {beats_per_loop} 100"
+    preserveAspectRatio="none"
+    aria-hidden="true"
+  >
+    for reading in studio.readings {
+      <rect
+        class.perfect={reading.order == 100}
+        x={F64(reading.beat) - 0.35}
+        y={100 - reading.order}
+        width="0.7"
+        height={reading.order}
+      />
+    }
+  </svg>
+}
