@@ -33,7 +33,7 @@ pub fn choose_motion(targets: [Target], limits: Limits) -> Motion {
 }
 
 // Keeps each target that can be met together with those kept before it.
-fn keep_in_order(targets: [Target], limits: Limits) -> List<Target> {
+pub fn keep_in_order(targets: [Target], limits: Limits) -> List<Target> {
   claim any motion: Motion { is_solution(motion, result, limits) }
   claim every count in 0..=targets.size {
     every other: Motion {

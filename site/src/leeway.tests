@@ -1,0 +1,38 @@
+import ./examples { Example }
+import ./limits { Limits }
+import ./pins { Pins }
+import ./plan { find_misses, plan_motions }
+
+const star = Pin { id: 9, formation: :three_star, beat: 0 }
+
+test "an exact star at up to three turns is a third of a loop from a line" {
+  pins = Pins.from([Pin { id: 0, formation: :line, beat: 10 }])
+  leeway = Leeway(Design { pins, limits: Limits { fastest: 3, tolerance: 0 } })
+  expect leeway.fitting_beats(star) == [50, 90]
+}
+
+test "the first pin goes on beat 0" {
+  expect Leeway(Design {}).best_placing(Pin { ..star, beat: 7 }) == star
+}
+
+test "the music box has room for a spiral, and none for a wave" {
+  leeway = Leeway(Example.music_box.design())
+  expect leeway.best_placing(Pin { ..star, formation: :spiral }).beat == 84
+  expect leeway.fits_somewhere(Pin { ..star, formation: :spiral })
+  expect not leeway.fits_somewhere(Pin { ..star, formation: :wave })
+  expect leeway.best_placing(star) == Pin { ..star, beat: 40, is_mirrored: true }
+}
+
+test "it foretells the misses that pinning brings" (
+  others: List<Pin>,
+  wanted: Pin,
+  limits: Limits,
+) {
+  var design = Design { pins: Pins.from(others[..min(others.size, 3)]), hoops: 12, limits }
+  leeway = Leeway(design)
+  pin = Pin { ..wanted, id: design.pins.unused_id() }
+  if not design.pins.put(pin) { return }
+  misses = find_misses(design, plan_motions(design), pin)
+  expect leeway.misses(pin) == misses.size
+  expect leeway.fits(pin) == misses.is_empty()
+}
