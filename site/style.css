@@ -41,6 +41,16 @@ h1, h2, p { margin: 0; }
   background: var(--panel);
 }
 
+.sidebar {
+  grid-area: side;
+  padding: 0.5rem 1rem 1rem;
+  overflow-y: auto;
+  border-left: 1px solid var(--rule);
+  background: var(--panel);
+}
+
+.hint { color: var(--muted-foreground); font-size: 0.78rem; }
+
 @media (max-width: 72rem) {
   .masthead > p { display: none; }
 }

@@ -1,3 +1,5 @@
+import ./inspector { Inspector }
+import ./shelf { Shelf }
 import ./stage { Stage }
 import ./timeline { Timeline }
 import ./transport { Transport }
@@ -17,6 +19,10 @@ view Page() {
           <Transport/>
           <Timeline/>
         </section>
+        <aside class="sidebar">
+          <Shelf/>
+          <Inspector/>
+        </aside>
       </div>
     </main>
   </div>

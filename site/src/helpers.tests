@@ -27,3 +27,18 @@ pub fn hoop_angles(tab: BrowserTab, picture: Str = ".stage") -> List<Int> {
 
   angles
 }
+
+// The pins' labels, in the order of their ids.
+pub fn pin_labels(tab: BrowserTab) -> List<Text> {
+  var labels = List<Text>()
+  for number in 1..=tab.count(css(".pin")) {
+    labels.push(tab.attribute(css(".pin:nth-of-type({number})"), "aria-label") else "")
+  }
+
+  labels
+}
+
+pub fn type_beat(tab: BrowserTab, typed: Str) {
+  tab.type("Beat", typed)
+  tab.press("enter")
+}

@@ -12,7 +12,7 @@ const degrees_per_beat = 360 / beats_per_loop
 pub type Angle = Int where 0 <= it < 360
 
 // A moment that a formation can be pinned to.
-pub type Beat = Int where 0 <= it < beats_per_loop, "Choose a beat from 0 to 119."
+pub type Beat = Int where 0 <= it < beats_per_loop
 
 // A moment of playback, from the start of the loop to its very end.
 pub type Tick = Int where 0 <= it <= ticks_per_loop

@@ -1,4 +1,7 @@
 // The selected pin, and what the designer does with pins.
+import ./formations { Formation }
+import ./leeway { Leeway }
+import ./motion { Beat }
 import ./pins { Pin }
 import ./playback
 import ./studio
@@ -11,8 +14,37 @@ pub live selected: Pin? = if @selected_id is some(id) {
   none
 }
 
+pub live fitting_beats = if @selected is some(pin) { beats_that_fit(pin) } else { List<Beat>() }
+
+// Moving a pin puts it behind the others, so its own beat is judged by how things stand.
+fn beats_that_fit(pin: Pin) -> List<Beat> {
+  var beats = Leeway.without(studio.design, pin.id).fitting_beats(pin).filter(it => it != pin.beat)
+  if studio.misses_of(pin).is_empty() { beats.push(pin.beat) }
+  beats
+}
+
 // The stage stops on the pin, to show how the hoops meet it.
 pub fn select(pin: Pin) {
   @selected_id = pin.id
   playback.stop_at(pin.beat)
+}
+
+pub fn add(formation: Formation) {
+  pin = Pin { id: studio.design.pins.unused_id(), formation, beat: 0 }
+  _ = put(Leeway(studio.design).best_placing(pin))
+}
+
+// Returns false if the timeline refuses the pin.
+pub fn put(pin: Pin) -> Bool {
+  var design = copy studio.design
+  if not design.pins.put(pin) { return false }
+  studio.apply(design)
+  select(pin)
+  true
+}
+
+pub fn remove(pin: Pin) {
+  var design = copy studio.design
+  design.pins.remove(pin.id)
+  studio.apply(design)
 }

@@ -16,6 +16,7 @@
   overflow: visible;
 }
 
+.fits { height: 0.45rem; margin-bottom: 0.2rem; background: var(--raised); fill: var(--met); }
 .order-bars { height: 2.25rem; fill: #41446e; }
 .order-bars .perfect { fill: #9d9bff; }
 
@@ -71,4 +72,5 @@
   background: var(--swatch);
 }
 
+.of-fits { --swatch: var(--met); }
 .of-order { --swatch: #9d9bff; }

@@ -1,0 +1,28 @@
+.inspector {
+  display: grid;
+  gap: 0.625rem;
+  margin-top: 0.875rem;
+  padding-top: 0.75rem;
+  border-top: 1px solid var(--rule);
+  outline: none;
+}
+
+h2 { font-size: 1rem; }
+
+header, .controls, .turn {
+  display: flex;
+  align-items: center;
+  justify-content: space-between;
+}
+
+.controls { align-items: end; }
+.controls label { width: 5rem; }
+.turn output { width: 2.75rem; text-align: center; font-variant-numeric: tabular-nums; }
+
+ol {
+  display: grid;
+  gap: 0.5rem;
+  margin: 0;
+  padding-left: 1.2rem;
+  color: var(--muted-foreground);
+}

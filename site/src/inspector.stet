@@ -1,0 +1,89 @@
+// The selected pin's controls.
+import icons { Icon }
+import ./motion { Beat, beats_per_loop, wrap }
+import ./pinning
+import ./pins { Pin }
+import ./studio
+
+const turn_step = 30
+
+pub view Inspector() {
+  <section class="inspector" aria-label="Selected pin" tabindex="-1">
+    if pinning.selected is some(pin) {
+      <header>
+        <h2>{pin.formation.label}</h2>
+        <button class="ghost small" on.click={pinning.remove(pin)}>
+          <Icon name={icons.x}/>"Remove"
+        </button>
+      </header>
+      <PinControls key={pin.id} pin={pin}/>
+    } else {
+      <h2>"How it works"</h2>
+      <ol>
+        <li>"Pick a formation. It lands on the beat that suits it best."</li>
+        <li>"Drag its pin along the timeline. On a green beat, every hoop can make it."</li>
+        <li>
+          "Press Play. Each hoop takes the slowest whole number of turns that meets every pin."
+        </li>
+      </ol>
+    }
+  </section>
+}
+
+view PinControls(pin: Pin) {
+  var complaint = ""
+
+  task forget_complaint {
+    restart on pin
+
+    @complaint = ""
+  }
+
+  fn move_to(typed: Str) {
+    beat = parse_beat(typed) else {
+      @complaint = "Choose a whole beat from 0 to {beats_per_loop - 1}."
+      return
+    }
+
+    @complaint = if pinning.put(Pin { ..pin, beat }) {
+      ""
+    } else {
+      "Beat {beat} already has a pin."
+    }
+  }
+
+  fn turn_by(degrees: Int) {
+    _ = pinning.put(Pin { ..pin, turn: wrap(pin.turn + degrees) })
+  }
+
+  <div class="controls">
+    <label>
+      "Beat"
+      <input
+        type="number"
+        min="0"
+        max={beats_per_loop - 1}
+        value="{pin.beat}"
+        on.change={move_to(value)}
+      />
+    </label>
+    <div class="turn" role="group" aria-label="Turn">
+      <button class="icon" aria-label="Turn left" on.click={turn_by(-turn_step)}>
+        <Icon name={icons.rotate_ccw}/>
+      </button>
+      <output>"{pin.turn}°"</output>
+      <button class="icon" aria-label="Turn right" on.click={turn_by(turn_step)}>
+        <Icon name={icons.rotate_cw}/>
+      </button>
+    </div>
+    <button
+      aria-pressed={pin.is_mirrored}
+      on.click={_ = pinning.put(Pin { ..pin, is_mirrored: not pin.is_mirrored })}
+    >
+      "Mirror"
+    </button>
+  </div>
+  if not @complaint.is_empty() { <p class="danger" role="alert">{@complaint}</p> }
+}
+
+fn parse_beat(typed: Str) -> Beat? { Beat.of(try typed.trim().to_int()) }

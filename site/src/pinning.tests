@@ -1,0 +1,81 @@
+import test_tabs { css }
+import ./helpers { hoop_angles, number_in, open_paused, pin_labels, text_of, type_beat }
+
+with test_tabs
+
+test "a picked formation lands where it fits, and the stage shows it" {
+  tab = open_paused()
+  tab.click("Pin Spiral")
+  expect pin_labels(tab).last() == "Spiral on beat 84"
+  expect hoop_angles(tab) == [12, 24, 36, 48, 60, 72]
+  tab.click("Remove")
+  expect pin_labels(tab).size == 5 and tab.is_visible("How it works")
+}
+
+test "a formation has a dot just when pinning it brings no miss" {
+  tab = open_paused()
+  expect text_of(tab, ".formation:not(:has(.fit-dot))") == "Line|Wave|Serpent|Heart"
+  for formation in Formation.all {
+    has_dot = tab.texts(css(".formation:has(.fit-dot)")).has(formation.label)
+    tab.click("Pin {formation.label}")
+    expect tab.count(css(".pin.missed")) == if has_dot { 0 } else { 1 }
+    tab.click("Remove")
+  }
+}
+
+test "the green marks are on the beats where the selected pin fits" {
+  tab = open_paused()
+  expect tab.count(css(".fits rect")) == 0
+  tab.click("Pin Spiral")
+  type_beat(tab, "10")
+  expect number_in(tab, ".fits rect", "x") == 83.5
+}
+
+test "a pin stays as it was put, though it's missed, and the others stay met" {
+  tab = open_paused()
+  tab.click("Line on beat 80")
+  type_beat(tab, "60")
+  expect pin_labels(tab) == [
+    "Three-armed star on beat 0", "Galaxy on beat 22", "Cross on beat 50",
+    "Line on beat 60, missed", "Five-armed star on beat 104",
+  ]
+}
+
+test "a beat that's taken, or isn't one, is refused in words" {
+  tab = open_paused()
+  before = pin_labels(tab)
+  tab.click("Line on beat 80")
+  type_beat(tab, "50")
+  expect text_of(tab, ".inspector .danger") == "Beat 50 already has a pin."
+  for typed in ["120", "-1", "2.5", ""] {
+    type_beat(tab, typed)
+    expect text_of(tab, ".inspector .danger") == "Choose a whole beat from 0 to 119."
+  }
+
+  expect pin_labels(tab) == before and tab.value("Beat") == "80"
+  tab.click("Cross on beat 50")
+  expect text_of(tab, ".inspector .danger") == "" and tab.value("Beat") == "50"
+}
+
+test "a lone pin can be turned and mirrored" {
+  tab = open_paused()
+  for label in pin_labels(tab) {
+    tab.click(label)
+    tab.click("Remove")
+  }
+
+  expect tab.is_visible("Nothing is pinned. Pick a formation to begin.")
+  tab.click("Pin Spiral")
+  tab.click("Turn left")
+  expect hoop_angles(tab) == [342, 354, 6, 18, 30, 42] and text_of(tab, ".turn output") == "330°"
+  tab.click("Turn right")
+  tab.click("Mirror")
+  expect hoop_angles(tab) == [348, 336, 324, 312, 300, 288]
+}
+
+test "a full timeline says so" {
+  tab = open_paused()
+  for _ in 0..3 { tab.click("Pin Bar") }
+  expect pin_labels(tab).size == 8 and tab.is_disabled("Pin Bar")
+  expect tab.is_visible("The timeline holds 8 pins. Remove one to add another.")
+}

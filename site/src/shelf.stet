@@ -1,0 +1,35 @@
+// The formations to pick from.
+import ./formations { Formation }
+import ./leeway { Leeway }
+import ./picture { Emblem }
+import ./pinning
+import ./pins { Pin, max_pins }
+import ./studio
+
+pub view Shelf() {
+  live leeway = Leeway(studio.design)
+  live is_full = studio.design.pins.all.size == max_pins
+
+  <div class="shelf">
+    for formation in Formation.all {
+      sample = Pin { id: 0, formation, beat: 0 }
+      <button
+        class="plain formation"
+        aria-label="Pin {formation.label}"
+        disabled={@is_full}
+        on.click={pinning.add(formation)}
+      >
+        <span class="sample"><Emblem pin={sample} style={studio.design.style}/></span>
+        {formation.label}
+        if not @is_full and @leeway.fits_somewhere(sample) { <span class="fit-dot"></span> }
+      </button>
+    }
+  </div>
+  <p class="hint">
+    if @is_full {
+      "The timeline holds {max_pins} pins. Remove one to add another."
+    } else {
+      "Pick one to pin it. " <span class="fit-dot"></span> " fits with what's already pinned."
+    }
+  </p>
+}
