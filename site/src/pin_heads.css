@@ -18,6 +18,8 @@
   border-radius: 30%;
   background: var(--night);
   translate: -50%;
+  cursor: grab;
+  touch-action: none;
 }
 
 .pin:hover, .pin[aria-pressed="true"] { border-color: white; }

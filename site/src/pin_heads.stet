@@ -1,4 +1,5 @@
 // The pins above the timeline.
+import ./dragging
 import ./motion { beats_per_loop }
 import ./picture { Emblem }
 import ./pinning
@@ -56,8 +57,27 @@ view PinHead(pin: Pin, along: Int) {
     aria-label="{pin.formation.label} on beat {pin.beat}{@verdict}"
     aria-pressed={pinning.selected == pin}
     on.click={pinning.select(pin)}
+    on.pointerdown={dragging.grab(pin, event)}
+    on.pointermove={dragging.follow(event)}
+    on.pointerup={dragging.let_go(event)}
+    on.pointercancel={dragging.cancel()}
+    on.keydown={press_key(pin, event)}
   >
     <Emblem pin={pin} style={studio.design.style}/>
     if @misses > 0 { <span class="miss-count">"{@misses}"</span> }
   </button>
+}
+
+fn press_key(pin: Pin, event: KeyEvent) {
+  stride = if event.shift { 10 } else { 1 }
+  match event.key {
+    "Escape" => dragging.cancel()
+    _ if dragging.is_holding => return
+    "ArrowLeft" => pinning.nudge(pin, -stride)
+    "ArrowRight" => pinning.nudge(pin, stride)
+    "Delete" | "Backspace" => pinning.remove(pin)
+    else => return
+  }
+
+  event.prevent_default()
 }

@@ -1,7 +1,7 @@
 // The selected pin, and what the designer does with pins.
 import ./formations { Formation }
 import ./leeway { Leeway }
-import ./motion { Beat }
+import ./motion { Beat, beats_per_loop }
 import ./pins { Pin }
 import ./playback
 import ./studio
@@ -41,6 +41,12 @@ pub fn put(pin: Pin) -> Bool {
   studio.apply(design)
   select(pin)
   true
+}
+
+// Moves a pin by so many beats, hopping over other pins and round the end of the loop.
+pub fn nudge(pin: Pin, beats: Int) {
+  var beat = (pin.beat + beats).floor_mod(beats_per_loop)
+  while not put(Pin { ..pin, beat }) { beat = (beat + beats).floor_mod(beats_per_loop) }
 }
 
 pub fn remove(pin: Pin) {

@@ -7,7 +7,7 @@ import ./pins { Pin, max_pins }
 import ./studio
 
 pub view Shelf() {
-  live leeway = Leeway(studio.design)
+  live leeway = Leeway(studio.settled)
   live is_full = studio.design.pins.all.size == max_pins
 
   <div class="shelf">

@@ -1,0 +1,60 @@
+// Dragging a pin along the timeline.
+import page
+import ./motion { Beat, beats_per_loop }
+import ./pinning
+import ./pins { Pin }
+import ./studio
+
+// A hand that shakes by fewer pixels than this is clicking, and not dragging.
+const click_slop = 4.0
+
+data Grip { pin: Pin, pointer: Int, from_x: F64, pixels_per_beat: F64 }
+
+var grip: Grip? = none
+pub live is_holding = @grip is not none
+
+// Any other change ends the drag, since the pin may be gone.
+task release_on_change {
+  restart on studio.settled
+
+  @grip = none
+}
+
+fn Grip.beat_at(self, x: F64) -> Beat {
+  if (x - @from_x).abs() < click_slop { return @pin.beat }
+  (F64(@pin.beat) + (x - @from_x) / @pixels_per_beat).round().to_int_clamped(0, beats_per_loop - 1)
+}
+
+pub fn grab(pin: Pin, event: PointerEvent) {
+  track = page.rect("#track") else return
+  if event.button != 0 { return }
+  cancel()
+  pinning.select(pin)
+  pixels_per_beat = track.width / F64(beats_per_loop)
+  @grip = Grip { pin, pointer: event.id, from_x: event.client_x, pixels_per_beat }
+}
+
+pub fn follow(event: PointerEvent) {
+  held = @grip else return
+  if held.pointer != event.id { return }
+
+  // Over a beat that's taken, the pin stays where it last was.
+  moved = Pin { ..held.pin, beat: held.beat_at(event.client_x) }
+  var design = copy studio.settled
+  if design.pins.put(moved) {
+    studio.preview(design)
+    pinning.select(moved)
+  }
+}
+
+pub fn let_go(event: PointerEvent) {
+  if @grip?.pointer != event.id { return }
+  @grip = none
+  studio.keep_draft()
+}
+
+pub fn cancel() {
+  held = @grip.take() else return
+  studio.drop_draft()
+  pinning.select(held.pin)
+}

@@ -1,0 +1,60 @@
+import test_tabs { BrowserTab, css }
+import ./helpers { open_paused, pin_labels, text_of }
+
+with test_tabs
+
+fn point_at_beat(tab: BrowserTab, beat: Int) {
+  width = tab.bounding_box(css(".heads")).width
+  tab.point_at(css(".heads"), width * F64(beat) / 120.0, 20.0)
+}
+
+// The line is the fourth pin, and begins on beat 80.
+fn hold_line_at(beat: Int) -> BrowserTab {
+  tab = open_paused()
+  point_at_beat(tab, 80)
+  tab.pointer_down()
+  point_at_beat(tab, beat)
+  tab
+}
+
+test "a pin follows the pointer until it's let go" {
+  tab = hold_line_at(65)
+  expect text_of(tab, ".clock") == "Beat 65 · 32.5 s"
+  tab.pointer_up()
+  point_at_beat(tab, 67)
+  expect pin_labels(tab)[3] == "Line on beat 65, missed"
+}
+
+test "a pin stops at the end of the timeline" {
+  tab = hold_line_at(140)
+  tab.pointer_up()
+  expect pin_labels(tab)[3] == "Line on beat 119, missed"
+}
+
+test "a pin can't be dropped on another" {
+  tab = hold_line_at(51)
+  point_at_beat(tab, 50)
+  tab.pointer_up()
+  expect pin_labels(tab)[2..4] == ["Cross on beat 50", "Line on beat 51, missed"]
+}
+
+test "Escape puts a dragged pin back, and other keys leave it alone" {
+  tab = hold_line_at(65)
+  tab.press("delete")
+  tab.press("escape")
+  point_at_beat(tab, 60)
+  tab.pointer_up()
+  expect pin_labels(tab)[3] == "Line on beat 80"
+}
+
+test "the keys move a pin past others and round the loop, and remove it" {
+  tab = open_paused()
+  tab.press_in("Three-armed star on beat 0", "left")
+  expect pin_labels(tab)[0] == "Three-armed star on beat 119, missed"
+  tab.press("right")
+  tab.focus("Line on beat 80")
+  for _ in 0..3 { tab.press("shift+left") }
+  expect pin_labels(tab)[3] == "Line on beat 40, missed"
+  tab.press("delete")
+  expect pin_labels(tab).size == 4 and tab.count(css(".pin.missed")) == 0
+}
