@@ -3,7 +3,7 @@ import icons { Icon }
 import ./motion { Beat, beats_per_loop, wrap }
 import ./pinning
 import ./pins { Pin }
-import ./studio
+import ./verdict { Verdict }
 
 const turn_step = 30
 
@@ -17,6 +17,7 @@ pub view Inspector() {
         </button>
       </header>
       <PinControls key={pin.id} pin={pin}/>
+      <Verdict pin={pin}/>
     } else {
       <h2>"How it works"</h2>
       <ol>

@@ -1,6 +1,6 @@
 // The appointments on the timeline. Only the designer changes them, through the methods here.
 import ./formations { Formation, HoopCount }
-import ./motion { Angle, Beat, wrap }
+import ./motion { Angle, Beat, beats_per_loop, wrap }
 
 pub const max_pins = 8
 
@@ -40,6 +40,11 @@ pub fn Pins.with_id(self, id: Int) -> Pin? { @all.first_where(pin => pin.id == i
 pub fn Pins.on_beat(self, beat: Beat) -> Pin? { @all.first_where(pin => pin.beat == beat) }
 
 pub fn Pins.in_time_order(self) -> List<Pin> { @all.sorted_by(pin => pin.beat) }
+
+// After the last pin comes the first again.
+pub fn Pins.next_after(self, beat: Beat) -> Pin? {
+  @all.min_by(pin => (pin.beat - beat - 1).floor_mod(beats_per_loop))
+}
 
 pub fn Pins.unused_id(self) -> Int {
   var id = 0

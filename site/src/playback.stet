@@ -8,6 +8,7 @@ const longest_frame_ms = 250.0
 pub var tick: Tick = 0
 pub var is_playing = not Window.matches_media("(prefers-reduced-motion: reduce)")
 pub live beat: Beat = @tick / ticks_per_beat % beats_per_loop
+pub live is_on_beat = not @is_playing and @tick % ticks_per_beat == 0
 
 pub fn toggle() { @is_playing = not @is_playing }
 

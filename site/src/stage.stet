@@ -1,8 +1,15 @@
 // The large picture, where the loop plays.
 import ./picture { Hoops }
+import ./pins { Pin }
 import ./playback
 import ./scene { Layout, hoops_at, outward }
 import ./studio
+
+live pin_on_stage: Pin? = if playback.is_on_beat {
+  studio.design.pins.on_beat(playback.beat)
+} else {
+  none
+}
 
 pub view Stage() {
   live style = studio.design.style
@@ -11,7 +18,10 @@ pub view Stage() {
     <svg viewBox="-500 -500 1000 1000" role="img" aria-label="{studio.design.hoops} hoops">
       <Tracks layout={@style.layout} hoops={studio.design.hoops}/>
       <Hoops hoops={hoops_at(studio.motions, playback.tick, @style)} style={@style}/>
+      if @pin_on_stage is some(pin) { <MissMarks pin={pin} layout={@style.layout}/> }
     </svg>
+    <Caption/>
+    <Tally/>
   </section>
 }
 
@@ -27,4 +37,40 @@ view Tracks(layout: Layout, hoops: Int) {
       }
     }
   </g>
+}
+
+// An outline stands where each missing hoop should be, and a line leads to where it is.
+view MissMarks(pin: Pin, layout: Layout) {
+  <g class="misses">
+    for miss in studio.misses_of(pin) {
+      out = outward(miss.hoop, studio.design.hoops)
+      wanted = layout.circle(out, F64(miss.wanted))
+      reached = layout.circle(out, F64(miss.reached))
+      <line x1={wanted.x} y1={wanted.y} x2={reached.x} y2={reached.y}/>
+      <circle cx={wanted.x} cy={wanted.y} r={wanted.radius}/>
+    }
+  </g>
+}
+
+view Caption() {
+  <p class="caption">
+    if @pin_on_stage is some(pin) {
+      <small>"Pinned here"</small> " " <strong>{pin.formation.label}</strong>
+    } else if studio.design.pins.next_after(playback.beat) is some(pin) {
+      <small>"Coming up"</small> " " <strong>{pin.formation.label}</strong>
+    }
+  </p>
+}
+
+view Tally() {
+  live pins = studio.design.pins.all
+  live missed = @pins.count(pin => not studio.misses_of(pin).is_empty())
+
+  <p class="tally" class.missed={@missed > 0} role="status">
+    if @missed > 0 {
+      "{@missed} of {@pins.size} pins missed"
+    } else if not @pins.is_empty() {
+      "Every pin is met"
+    }
+  </p>
 }

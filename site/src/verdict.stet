@@ -1,0 +1,53 @@
+// Says whether a pin is met, and if it isn't, by how much and what would help.
+import ./design { Design }
+import ./limits { Limits }
+import ./pinning
+import ./pins { Pin }
+import ./remedies { nearest_fit, speeds_needed, tolerance_needed }
+import ./studio
+
+pub view Verdict(pin: Pin) {
+  live misses = studio.misses_of(pin)
+
+  <div class="verdict" class.missed={not @misses.is_empty()}>
+    if @misses.map(miss => miss.degrees()).max() is some(worst) {
+      <strong>"Missed by {@misses.size} of {studio.design.hoops} hoops, by up to {worst}°"</strong>
+      <p>
+        "No allowed speed gets them here and to the other pins too. The pin stays as you set it."
+      </p>
+      // These take too long to work out again at each step of a drag.
+      if studio.design == studio.settled { <Remedies pin={pin} design={studio.settled}/> }
+    } else {
+      <strong>"Met by all {studio.design.hoops} hoops"</strong>
+    }
+  </div>
+}
+
+view Remedies(pin: Pin, design: Design) {
+  live beat = nearest_fit(design, pin)
+  live tolerance = tolerance_needed(design)
+  live speeds = speeds_needed(design)
+
+  fn allow(limits: Limits) { studio.apply(Design { ..design, limits }) }
+
+  <div class="remedies">
+    if @beat is some(beat) {
+      <button class="small" on.click={_ = pinning.put(Pin { ..pin, beat })}>
+        "Move to beat {beat}"
+      </button>
+    }
+    if @tolerance is some(tolerance) {
+      <button class="small" on.click={allow(Limits { ..design.limits, tolerance })}>
+        "Tolerate {tolerance}°"
+      </button>
+    }
+    if @speeds is some(speeds) {
+      <button class="small" on.click={allow(speeds)}>
+        "Allow 0 to {speeds.fastest} turns, either way"
+      </button>
+    }
+    if @beat is none and @tolerance is none and @speeds is none {
+      <p>"To make room for it, remove some other pins."</p>
+    }
+  </div>
+}
