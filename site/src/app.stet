@@ -1,5 +1,4 @@
-import ./inspector { Inspector }
-import ./shelf { Shelf }
+import ./sidebar { Sidebar }
 import ./stage { Stage }
 import ./timeline { Timeline }
 import ./transport { Transport }
@@ -19,10 +18,7 @@ view Page() {
           <Transport/>
           <Timeline/>
         </section>
-        <aside class="sidebar">
-          <Shelf/>
-          <Inspector/>
-        </aside>
+        <Sidebar/>
       </div>
     </main>
   </div>

@@ -6,6 +6,9 @@ import ./pins { Pin }
 import ./playback
 import ./studio
 
+// This lets a view notice when the pin that's already selected is pressed again.
+pub var times_selected = 0
+
 var selected_id: Int? = none
 
 pub live selected: Pin? = if @selected_id is some(id) {
@@ -26,6 +29,7 @@ fn beats_that_fit(pin: Pin) -> List<Beat> {
 // The stage stops on the pin, to show how the hoops meet it.
 pub fn select(pin: Pin) {
   @selected_id = pin.id
+  @times_selected += 1
   playback.stop_at(pin.beat)
 }
 
