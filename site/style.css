@@ -25,6 +25,7 @@ body, .page { background: var(--night); }
 h1, h2, p { margin: 0; }
 
 .masthead h1 { font-size: 1.15rem; white-space: nowrap; }
+.actions { display: flex; gap: 0.25rem; margin-inline-start: auto; }
 
 .desk {
   display: grid;

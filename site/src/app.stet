@@ -1,16 +1,35 @@
+import widgets/shortcuts { Command, Listener }
+import widgets/toasts
+import widgets/tooltips
+import ./masthead { Masthead }
+import ./playback
 import ./sidebar { Sidebar }
 import ./stage { Stage }
+import ./studio
 import ./timeline { Timeline }
 import ./transport { Transport }
 
+type Shortcut = play | undo | redo
+
+const commands: List<Command<Shortcut>> = [
+  Command { id: :play, label: "Play or pause", keys: "k" },
+  Command { id: :undo, label: "Undo", keys: "mod+z" },
+  Command { id: :redo, label: "Redo", keys: "mod+shift+z" },
+]
+
+fn run(shortcut: Shortcut) {
+  match shortcut {
+    :play => playback.toggle()
+    :undo => studio.undo()
+    :redo => studio.redo()
+  }
+}
+
 view Page() {
-  <div class="page dark">
-    <header class="masthead">
-      <h1>"Hoops in Step"</h1>
-      <p class="muted">
-        "Pin figures to the timeline. Every hoop finds a steady speed that gets it there."
-      </p>
-    </header>
+  var listener = Listener()
+
+  <div class="page dark" on.keydown={if @listener.press(event, commands) is some(id) { run(id) }}>
+    <Masthead/>
     <main>
       <div class="desk">
         <Stage/>
@@ -21,5 +40,7 @@ view Page() {
         <Sidebar/>
       </div>
     </main>
+    <toasts.ToastList/>
+    <tooltips.Tooltips/>
   </div>
 }

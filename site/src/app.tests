@@ -12,6 +12,8 @@ test "the page opens playing, and Pause holds it" {
   expect held[0] == 127
   wait(1s)
   expect hoop_angles(tab) == held
+  tab.press("k")
+  expect tab.is_visible("Pause")
 }
 
 test "with reduced motion, the page waits on its first formation" {

@@ -1,4 +1,6 @@
 // All that the designer has chosen. The hoops' motions follow from it, and aren't stored.
+import codec
+import json { Json }
 import ./formations { HoopCount }
 import ./limits { Limits }
 import ./motion { Beat, beats_per_loop }
@@ -18,7 +20,17 @@ pub data Design {
   style: Style = Style {},
 }
 
+pub Design is Json
+
 pub fn Design.describe_beat(self, beat: Beat) -> Text {
   seconds = F64(beat * @seconds) / F64(beats_per_loop)
   "Beat {beat} · {seconds.to_fixed(1)} s"
+}
+
+// This is the part of a link that follows the #.
+pub fn Design.to_link(self) -> Text { codec.base64(json.encode(self)) }
+
+pub fn Design.from_link(fragment: Str) -> Design? {
+  bytes = try codec.from_base64(fragment)
+  json.try_decode<Design>(try bytes.utf8())
 }

@@ -38,6 +38,11 @@ pub fn pin_labels(tab: BrowserTab) -> List<Text> {
   labels
 }
 
+pub fn start_from(tab: BrowserTab, example: Str) {
+  tab.click("Start from")
+  tab.click(example)
+}
+
 pub fn type_beat(tab: BrowserTab, typed: Str) {
   tab.type("Beat", typed)
   tab.press("enter")

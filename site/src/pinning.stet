@@ -33,6 +33,8 @@ pub fn select(pin: Pin) {
   playback.stop_at(pin.beat)
 }
 
+pub fn deselect() { @selected_id = none }
+
 pub fn add(formation: Formation) {
   pin = Pin { id: studio.design.pins.unused_id(), formation, beat: 0 }
   _ = put(Leeway(studio.design).best_placing(pin))

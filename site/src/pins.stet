@@ -1,4 +1,5 @@
 // The appointments on the timeline. Only the designer changes them, through the methods here.
+import json { Json }
 import ./formations { Formation, HoopCount }
 import ./motion { Angle, Beat, beats_per_loop, wrap }
 
@@ -25,6 +26,8 @@ pub type Pins { pub readonly all: List<Pin> }
       @all[earlier].id != @all[later].id and @all[earlier].beat != @all[later].beat
     }
   }
+
+pub Pins is Json
 
 pub fn Pins.new() -> Pins { Pins { all: [] } }
 

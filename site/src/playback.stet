@@ -12,6 +12,8 @@ pub live is_on_beat = not @is_playing and @tick % ticks_per_beat == 0
 
 pub fn toggle() { @is_playing = not @is_playing }
 
+pub fn rewind() { @tick = 0 }
+
 pub fn stop_at(wanted: Beat) {
   @is_playing = false
   @tick = wanted * ticks_per_beat

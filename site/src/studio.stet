@@ -1,11 +1,20 @@
 // The design that's being worked on, and all that follows from it.
+import storage
+import extra/undo { History }
 import ./design { Design }
 import ./examples { Example }
 import ./order { read_loop }
 import ./pins { Pin }
 import ./plan { Miss, find_misses, plan_motions }
 
-pub var settled = Example.music_box.design()
+var history = History<Design>.new()
+
+// Undo mustn't erase what was done in another tab.
+live saved = storage.slot("design", Example.music_box.design(), on.outside_change: forget_history())
+
+pub live settled = @saved.value
+pub live can_undo = @history.can_undo()
+pub live can_redo = @history.can_redo()
 
 // While something is being dragged, this is what letting go would give.
 var draft: Design? = none
@@ -17,8 +26,28 @@ pub live readings = read_loop(@motions)
 pub fn misses_of(pin: Pin) -> List<Miss> { find_misses(@design, @motions, pin) }
 
 pub fn apply(changed: Design) {
-  @settled = changed
-  @draft = none
+  if changed != @settled { @history.record(@settled) }
+  settle(changed)
+}
+
+pub fn undo() {
+  var earlier = copy @settled
+  if @history.undo(edit earlier) { settle(earlier) }
+}
+
+pub fn redo() {
+  var later = copy @settled
+  if @history.redo(edit later) { settle(later) }
+}
+
+fn settle(changed: Design) {
+  @saved.set(changed)
+  drop_draft()
+}
+
+fn forget_history() {
+  @history.clear()
+  drop_draft()
 }
 
 pub fn preview(changed: Design) { @draft = changed }

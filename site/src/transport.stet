@@ -5,7 +5,12 @@ import ./studio
 
 pub view Transport() {
   <div class="transport">
-    <button class="primary play" on.click={playback.toggle()}>
+    <button
+      class="primary play"
+      data-tip="Play or pause"
+      data-tip-keys="K"
+      on.click={playback.toggle()}
+    >
       if playback.is_playing {
         <Icon name={icons.pause}/>"Pause"
       } else {

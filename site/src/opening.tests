@@ -1,0 +1,64 @@
+import test_tabs { css, open_tab }
+import ./helpers { open_paused, pin_labels, start_from, text_of }
+
+with test_tabs
+
+test "changes are undone and redone one at a time, by button or by key" {
+  tab = open_paused()
+  expect tab.is_disabled("Undo")
+  tab.click("Pin Spiral")
+  start_from(tab, "Empty timeline")
+  expect pin_labels(tab).size == 0
+  tab.click("Undo")
+  expect pin_labels(tab).size == 6
+  tab.press("ctrl+z")
+  expect pin_labels(tab).size == 5 and tab.is_disabled("Undo")
+  tab.click("Redo")
+  tab.press("ctrl+shift+z")
+  expect pin_labels(tab).size == 0 and tab.is_disabled("Redo")
+}
+
+test "a whole slide is one step to undo" {
+  tab = open_paused()
+  tab.click("Motion")
+  tab.point_at("Tolerance", 80.0, 8.0)
+  tab.pointer_down()
+  for x in [150.0, 250.0, 316.0] { tab.point_at("Tolerance", x, 8.0) }
+  tab.pointer_up()
+  expect tab.value("Tolerance") == "20"
+  tab.click("Undo")
+  expect tab.value("Tolerance") == "5" and tab.is_disabled("Undo")
+}
+
+test "a design outlasts a reload, with its missed pins" {
+  tab = open_paused()
+  tab.click("Pin Wave")
+  before = pin_labels(tab)
+  tab.reload()
+  expect pin_labels(tab) == before and text_of(tab, ".tally") == "1 of 6 pins missed"
+}
+
+test "another tab's change arrives, and can't be undone from here" {
+  (first, second) = (open_paused(), open_paused())
+  first.click("Pin Spiral")
+  second.click("Pin Bar")
+  expect pin_labels(first).size == 7 and first.is_disabled("Undo")
+}
+
+test "a link opens the same loop in another browser, once" {
+  tab = open_paused()
+  start_from(tab, "Valentine")
+  tab.click("Copy link")
+  link = tab.copied() else ""
+  friend = open_tab("/#{link.cut('#').1 else ""}", browser: "friend")
+  expect pin_labels(friend) == ["Heart on beat 0", "Line on beat 57"]
+  expect friend.count(css(".stage .hoop")) == 40
+  friend.click("Undo")
+  friend.reload()
+  expect pin_labels(friend).size == 5
+}
+
+test "a damaged link says so, and changes nothing" {
+  tab = open_tab("/#eyJwaW5z")
+  expect tab.is_visible("That link doesn't hold a loop.") and pin_labels(tab).size == 5
+}
