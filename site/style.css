@@ -50,6 +50,17 @@ h1, h2, p { margin: 0; }
   background: var(--panel);
 }
 
+.chapter { max-width: 100rem; margin: 0 auto; padding: 2rem 1.25rem; }
+
+.chapter > header {
+  display: flex;
+  flex-wrap: wrap;
+  align-items: end;
+  justify-content: space-between;
+  gap: 0.75rem;
+  margin-bottom: 1rem;
+}
+
 .hint { color: var(--muted-foreground); font-size: 0.78rem; }
 
 @media (max-width: 72rem) {

@@ -1,6 +1,7 @@
 import widgets/shortcuts { Command, Listener }
 import widgets/toasts
 import widgets/tooltips
+import ./contact_sheet { ContactSheet }
 import ./masthead { Masthead }
 import ./playback
 import ./sidebar { Sidebar }
@@ -39,6 +40,7 @@ view Page() {
         </section>
         <Sidebar/>
       </div>
+      <ContactSheet/>
     </main>
     <toasts.ToastList/>
     <tooltips.Tooltips/>

@@ -21,6 +21,7 @@ pub fn Pin.place(self, hoop: Size, hoops: HoopCount) -> Angle {
 // They're in the order that they were last changed, and where they conflict, the earlier wins.
 pub type Pins { pub readonly all: List<Pin> }
   claim @all.size <= max_pins
+  // allow(slow-guard): the claim above is tested first, and allows only a few pins.
   claim every later in 0..@all.size {
     every earlier in 0..later {
       @all[earlier].id != @all[later].id and @all[earlier].beat != @all[later].beat

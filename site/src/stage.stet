@@ -14,7 +14,7 @@ live pin_on_stage: Pin? = if playback.is_on_beat {
 pub view Stage() {
   live style = studio.design.style
 
-  <section class="stage" aria-label="Stage">
+  <section id="stage" class="stage" aria-label="Stage">
     <svg viewBox="-500 -500 1000 1000" role="img" aria-label="{studio.design.hoops} hoops">
       <Tracks layout={@style.layout} hoops={studio.design.hoops}/>
       <Hoops hoops={hoops_at(studio.motions, playback.tick, @style)} style={@style}/>

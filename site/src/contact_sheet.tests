@@ -1,0 +1,39 @@
+import test_tabs { css, open_tab }
+import ./helpers { hoop_angles, open_paused, start_from, text_of }
+
+with test_tabs
+
+// The music box has its line on beat 80, and n straight arms at each nth of a loop from there. A
+// beat to either side, the arms bend by 3° a hoop, which costs n thirtieths of the order.
+test "the music box's sheet has each star and each spiral" {
+  tab = open_paused()
+  (figures, times, orders) =
+    (tab.texts(css(".figure")), tab.texts(css(".when")), tab.texts(css(".order")))
+  expect List.filled_by(figures.size, i => "{times[i]}: {figures[i]}, {orders[i]}") == [
+    "Beat 0 · 0.0 s: 3 straight arms, 100% order",
+    "Beat 1 · 0.5 s: 3 spiral arms, 90% order",
+    "Beat 7 · 3.5 s: 5 spiral arms, 83% order",
+    "Beat 19 · 9.5 s: 2 spiral arms, 93% order",
+    "Beat 20 · 10.0 s: 2 straight arms, 100% order",
+    "Beat 49 · 24.5 s: 4 spiral arms, 86% order",
+    "Beat 50 · 25.0 s: 4 straight arms, 100% order",
+    "Beat 59 · 29.5 s: 6 spiral arms, 80% order",
+    "Beat 60 · 30.0 s: 6 straight arms, 100% order",
+    "Beat 79 · 39.5 s: 1 spiral arm, 96% order",
+    "Beat 80 · 40.0 s: 1 straight arm, 100% order",
+    "Beat 104 · 52.0 s: 5 straight arms, 100% order",
+  ]
+}
+
+test "a frame shows its beat, and pressing it puts that on the stage" {
+  tab = open_tab("/")
+  expect hoop_angles(tab, ".frame:nth-of-type(2)") == [123, 246, 9, 132, 255, 18]
+  tab.click(css(".frame:nth-of-type(2)"))
+  expect hoop_angles(tab) == [123, 246, 9, 132, 255, 18] and tab.is_visible("Play")
+}
+
+test "with nothing pinned, the hoops stay in one line" {
+  tab = open_paused()
+  start_from(tab, "Empty timeline")
+  expect text_of(tab, ".figure") == "1 straight arm"
+}

@@ -1,0 +1,24 @@
+import ./order { Figure }
+
+fn reading(beat: Beat, order: Int, arms: Int) -> Reading {
+  Reading { beat, order, figure: Figure { arms, shape: :straight } }
+}
+
+fn beats(readings: [Reading], pinned: [Beat]) -> List<Int> {
+  choose_frames(readings, pinned).map(frame => Int(frame.beat))
+}
+
+test "each figure is shown at its best, in time order" {
+  readings = [reading(0, 70, 1), reading(1, 50, 2), reading(2, 90, 1), reading(3, 49, 3)]
+  expect beats(readings, [0]) == [1, 2]
+}
+
+test "a tie goes to a pinned beat, and then to the earlier" {
+  readings = [reading(0, 90, 1), reading(1, 90, 1), reading(2, 90, 1)]
+  expect beats(readings, [1]) == [1] and beats(readings, []) == [0]
+}
+
+test "of too many figures, the least orderly are left out" {
+  readings = List.filled_by(14, beat => reading(beat, 60 + beat, beat))
+  expect beats(readings, []) == [2, 3, 4, 5, 6, 7, 8, 9, 10, 11, 12, 13]
+}
