@@ -35,6 +35,9 @@ h1, h2, p { margin: 0; }
   border-bottom: 1px solid var(--rule);
 }
 
+.desk:has(.stage.expanded) { grid-template: "stage" calc(100dvh - 3.25rem) / 1fr; min-height: 0; }
+.desk:has(.stage.expanded) > :not(.stage) { display: none; }
+
 .time {
   grid-area: time;
   padding: 0.75rem 1.25rem;
@@ -49,6 +52,8 @@ h1, h2, p { margin: 0; }
   border-left: 1px solid var(--rule);
   background: var(--panel);
 }
+
+.sidebar [role="tabpanel"] { padding-top: 0.75rem; }
 
 .chapter { max-width: 100rem; margin: 0 auto; padding: 2rem 1.25rem; }
 

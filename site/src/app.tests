@@ -32,3 +32,11 @@ test "the loop starts over after its 60 seconds" {
   wait(61400ms)
   expect text_of(tab, ".clock") == "Beat 2 · 1.0 s"
 }
+
+test "the stage can have the window to itself, until Escape" {
+  tab = open_paused()
+  tab.click("Show only the stage")
+  expect not tab.is_visible("Play")
+  tab.press("escape")
+  expect tab.is_visible("Play")
+}

@@ -27,6 +27,7 @@
 .caption strong { font-size: 1.15rem; font-weight: 500; }
 .tally { right: 1.25rem; color: var(--met); font-size: 0.82rem; }
 .tally.missed { color: var(--missed); }
+.expand { position: absolute; right: 0.75rem; bottom: 0.75rem; }
 
 @media (max-width: 56rem) {
   .caption { top: 0.5rem; left: 0.75rem; }

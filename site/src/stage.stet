@@ -1,4 +1,5 @@
 // The large picture, where the loop plays.
+import icons { Icon }
 import ./picture { Hoops }
 import ./pins { Pin }
 import ./playback
@@ -12,9 +13,16 @@ live pin_on_stage: Pin? = if playback.is_on_beat {
 }
 
 pub view Stage() {
+  var is_expanded = false
   live style = studio.design.style
 
-  <section id="stage" class="stage" aria-label="Stage">
+  <section
+    id="stage"
+    class="stage"
+    class.expanded={@is_expanded}
+    on.keydown.escape={@is_expanded = false}
+    aria-label="Stage"
+  >
     <svg viewBox="-500 -500 1000 1000" role="img" aria-label="{studio.design.hoops} hoops">
       <Tracks layout={@style.layout} hoops={studio.design.hoops}/>
       <Hoops hoops={hoops_at(studio.motions, playback.tick, @style)} style={@style}/>
@@ -22,6 +30,15 @@ pub view Stage() {
     </svg>
     <Caption/>
     <Tally/>
+    <button
+      class="ghost icon expand"
+      aria-label="Show only the stage"
+      data-tip="Show only the stage"
+      aria-pressed={@is_expanded}
+      on.click={@is_expanded = not @is_expanded}
+    >
+      <Icon name={if @is_expanded { icons.minimize_2 } else { icons.maximize_2 }}/>
+    </button>
   </section>
 }
 

@@ -2,6 +2,7 @@
 import icons { Icon }
 import ./playback
 import ./studio
+import ./style_picker { StylePicker }
 
 pub view Transport() {
   <div class="transport">
@@ -18,5 +19,6 @@ pub view Transport() {
       }
     </button>
     <span class="clock">{studio.design.describe_beat(playback.beat)}</span>
+    <StylePicker/>
   </div>
 }
