@@ -27,10 +27,10 @@ pub fn Example.design(self) -> Design {
     :wave_and_star => Design {
       pins: Pins.from([
         Pin { id: 0, formation: :wave, beat: 0 },
-        Pin { id: 1, formation: :line, beat: 51 },
-        Pin { id: 2, formation: :three_star, beat: 91 },
+        Pin { id: 1, formation: :three_star, beat: 47 },
       ]),
-      limits: Limits { direction: :either },
+      hoops: 36,
+      limits: Limits { direction: :either, tolerance: 2 },
       seconds: 90,
       style: Style { colors: :glacier, has_thread: false },
     }

@@ -5,6 +5,7 @@
 import ./motion { Angle, Beat, Motion, beats_per_loop, gap, offset, wrap }
 
 const most_arms = 6
+const clear_lead = 10
 
 // Hoops that are strewn at random are this many degrees apart on average.
 const random_gap = 90
@@ -25,11 +26,13 @@ pub fn read_loop(motions: [Motion]) -> List<Reading> {
 }
 
 fn read_angles(beat: Beat, angles: [Angle]) -> Reading {
-  var candidates = List.filled_by(most_arms, i => read_folded(beat, angles, i + 1))
-  candidates.push(read_alternating(beat, angles))
-
   // The first of equals wins, which is the simplest figure.
-  candidates.min_by(reading => -reading.order) else panic("there are candidates")
+  folds = List.filled_by(most_arms, i => read_folded(beat, angles, i + 1))
+  best = folds.min_by(reading => -reading.order) else panic("there are folds")
+
+  // Any ragged arm reads a little better as two, so that reading has to win clearly.
+  alternating = read_alternating(beat, angles)
+  if alternating.order > best.order + clear_lead { alternating } else { best }
 }
 
 fn read_folded(beat: Beat, angles: [Angle], fold: Int) -> Reading {
@@ -52,11 +55,9 @@ fn read_folded(beat: Beat, angles: [Angle], fold: Int) -> Reading {
 
 // No fold finds two arms that bend different ways, as a heart's do.
 fn read_alternating(beat: Beat, angles: [Angle]) -> Reading {
-  Reading {
-    beat,
-    order: smoothness(bends_between(angles, 2)),
-    figure: Figure { arms: 2, shape: :curved },
-  }
+  strays = List.filled_by(angles.size, i => gap(angles[i], angles[i % 2]))
+  shape: Shape = if strays.all(it => it <= straight_slack) { :straight } else { :curved }
+  Reading { beat, order: smoothness(bends_between(angles, 2)), figure: Figure { arms: 2, shape } }
 }
 
 fn bends_between(angles: [Angle], stride: Int) -> List<Int> {

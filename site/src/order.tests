@@ -34,3 +34,8 @@ test "an empty arm isn't counted" {
 test "scattered hoops have little order" {
   expect read_angles(0, List.filled_by(30, i => wrap(i * i * i * 37 + i * i * 11))).order < 30
 }
+
+test "a ragged line is one arm, and a pair of rays is two" {
+  expect summary([3, 357, 3, 357, 3, 357]) == "1 straight arm, 93"
+  expect summary([0, 35, 0, 35, 0, 35]) == "2 straight arms, 100"
+}
