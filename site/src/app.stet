@@ -5,6 +5,7 @@ import ./contact_sheet { ContactSheet }
 import ./masthead { Masthead }
 import ./playback
 import ./sidebar { Sidebar }
+import ./speed_table { SpeedTable }
 import ./stage { Stage }
 import ./studio
 import ./timeline { Timeline }
@@ -41,6 +42,7 @@ view Page() {
         <Sidebar/>
       </div>
       <ContactSheet/>
+      <SpeedTable/>
     </main>
     <toasts.ToastList/>
     <tooltips.Tooltips/>

@@ -14,6 +14,10 @@ pub table Colors | label: Str | inner_hue: F64 | outer_hue: F64 {
   glacier        | "Glacier"  | 165.0          | 235.0
 }
 
+pub fn Colors.hue(self, out: F64) -> Int {
+  (@inner_hue + (@outer_hue - @inner_hue) * out).to_int_clamped(0, 720) % 360
+}
+
 pub data Style { layout: Layout = :rings, colors: Colors = :aurora, has_thread: Bool = true }
 
 pub data Circle { x: F64, y: F64, radius: F64 }
@@ -42,8 +46,7 @@ fn tidy(length: F64) -> F64 { length.round_to(2) + 0.0 }
 pub fn arrange(angles: [F64], style: Style) -> List<Hoop> {
   List.filled_by(angles.size, hoop => {
     out = outward(hoop, angles.size)
-    hue = style.colors.inner_hue + (style.colors.outer_hue - style.colors.inner_hue) * out
-    Hoop { circle: style.layout.circle(out, angles[hoop]), hue: hue.to_int_clamped(0, 720) % 360 }
+    Hoop { circle: style.layout.circle(out, angles[hoop]), hue: style.colors.hue(out) }
   })
 }
 

@@ -1,0 +1,31 @@
+import test_tabs { BrowserTab, css }
+import ./helpers { number_in, open_paused, start_from, type_beat }
+
+with test_tabs
+
+fn first_cells(tab: BrowserTab, column: Int) -> Text {
+  tab.texts(css("tbody tr > :nth-child({column})")).filter(it => not it.is_empty())[..5].join("|")
+}
+
+test "the table and the chart have the slowest speeds, and their starts" {
+  tab = open_paused()
+  start_from(tab, "Empty timeline")
+  tab.click("Pin Three-armed star")
+  tab.click("Pin Line")
+  type_beat(tab, "40")
+
+  // Standing still isn't allowed, so the hoops that start at the top need three turns.
+  expect first_cells(tab, 1) == "1|2|3|4|5"
+  expect first_cells(tab, 2) == "-1|1|3|-1|1"
+  expect first_cells(tab, 3) == "120°|240°|0°|120°|240°"
+  expect tab.texts(css(".speed-bars text"))[..3] == ["-1", "1", "3"]
+  expect number_in(tab, ".speed-bars .axis", "y1") == 240.0
+  expect number_in(tab, ".speed-bars g:nth-of-type(1) circle", "cy") == 310.0
+  expect number_in(tab, ".speed-bars g:nth-of-type(3) circle", "cy") == 30.0
+}
+
+test "the table says which hoops miss, and by how much" {
+  tab = open_paused()
+  tab.press_in("Line on beat 80", "right")
+  expect first_cells(tab, 4) == "None|None|None|Line on beat 81 by 12°|Line on beat 81 by 15°"
+}
