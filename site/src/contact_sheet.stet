@@ -1,10 +1,22 @@
 // The loop's most orderly moments, side by side.
+import browser
+import icons { Icon }
 import ./motion { ticks_per_beat }
 import ./order { Reading }
 import ./picture { Thumbnail }
 import ./playback
 import ./scene { hoops_at }
 import ./studio
+import ./svg_files { loop_svg, sheet_svg }
+
+fn download_sheet() {
+  svg = sheet_svg(studio.design, studio.motions, studio.frames)
+  Files.download(File([svg], "hoops-contact-sheet.svg"))
+}
+
+fn download_loop() {
+  Files.download(File([loop_svg(studio.design, studio.motions)], "hoops-loop.svg"))
+}
 
 pub view ContactSheet() {
   <section class="chapter" aria-label="Contact sheet">
@@ -15,6 +27,12 @@ pub view ContactSheet() {
           "The loop's most orderly figures, each at its best beat. Press one to see it on the stage."
         </p>
       </hgroup>
+      <div class="row">
+        <button on.click={download_sheet()}><Icon name={icons.download}/>"Download sheet"</button>
+        <button on.click={download_loop()}>
+          <Icon name={icons.download}/>"Download animated loop"
+        </button>
+      </div>
     </header>
     <div class="frames">
       for frame in studio.frames { <Frame frame={frame}/> }

@@ -37,3 +37,17 @@ test "with nothing pinned, the hoops stay in one line" {
   start_from(tab, "Empty timeline")
   expect text_of(tab, ".figure") == "1 straight arm"
 }
+
+test "the downloads hold what the page shows" {
+  tab = open_paused()
+  tab.click("Download sheet")
+  tab.click("Download animated loop")
+  [sheet, animation] = tab.downloads() else panic("there should be two files")
+  expect (sheet.name, animation.name) == ("hoops-contact-sheet.svg", "hoops-loop.svg")
+  expect animation.text().split_text("<circle").list().size == 1 + 30
+
+  cells = sheet.text().split_text("<g transform").list().map(cell => "{cell}")
+  expect cells.size == 1 + 12
+  expect cells[2].contains(">3 spiral arms<") and cells[2].contains(">Beat 1 · 0.5 s · 90% order<")
+  expect cells[2].contains("<circle cx='440' cy='0' r='40'")
+}

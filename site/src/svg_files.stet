@@ -1,0 +1,117 @@
+// The SVG files that the designer takes away: the contact sheet, and the loop itself.
+import markup
+import ./design { Design }
+import ./motion { Motion, ticks_per_beat }
+import ./order { Reading }
+import ./scene { Circle, Hoop, Layout, hoops_at, outward, thread_points }
+
+const sheet_columns = 4
+const cell_width = 1140
+const cell_height = 1300
+
+// A hoop moves in a straight line between these many points on each turn.
+const steps_per_turn = 72
+
+pub fn sheet_svg(design: Design, motions: [Motion], frames: [Reading]) -> Text {
+  var cells = List<Html>()
+  for i, frame in frames {
+    (x, y) = (i % sheet_columns * cell_width + 570, i / sheet_columns * cell_height + 570)
+    cells.push("<g transform='translate({x} {y})'>{sheet_cell(design, motions, frame)}</g>\n")
+  }
+
+  width = min(frames.size, sheet_columns) * cell_width
+  document(0, width, frames.size.ceil_div(sheet_columns) * cell_height, cells)
+}
+
+fn sheet_cell(design: Design, motions: [Motion], frame: Reading) -> List<Html> {
+  hoops = hoops_at(motions, frame.beat * ticks_per_beat, design.style)
+  var parts = List<Html>()
+  if design.style.has_thread {
+    parts.push(thread(["<polyline points='{thread_points(hoops)}'/>"]))
+  }
+
+  for hoop in hoops { parts.push(circle(hoop, design.style.layout, [])) }
+  parts.push("""
+    <text y='590' font-size='60' fill='white'>{frame.figure.describe()}</text>
+    <text y='660' font-size='44' fill='#a0a3b8'>{design.describe_beat(frame.beat)} · {frame.order}% order</text>
+    """)
+  parts
+}
+
+// One turn of one hoop. A hoop that stands still has a turn that goes nowhere.
+data Turn { points: List<Circle>, seconds: F64 }
+
+fn turn_of(design: Design, hoop: Int, motion: Motion) -> Turn {
+  out = outward(hoop, design.hoops)
+  step = motion.speed.clamp(-1, 1) * 360 / steps_per_turn
+  Turn {
+    points: List.filled_by(
+      steps_per_turn + 1,
+      i => design.style.layout.circle(out, F64(motion.start + i * step)),
+    ),
+    seconds: F64(design.seconds) / F64(max(1, motion.speed.abs())),
+  }
+}
+
+// Html takes no data in an <animate>. All of this is numbers and literals, so none needs escaping.
+fn Turn.animate(self, attribute: Literal, measure: fn(Circle) -> F64) -> Html {
+  values = @points.map(point => "{measure(point)}").join(";")
+  timing = "repeatCount='indefinite'"
+  markup.any_html(
+    "<animate attributeName='{attribute}' dur='{@seconds}s' values='{values}' {timing}/>"
+  )
+}
+
+pub fn loop_svg(design: Design, motions: [Motion]) -> Text {
+  turns = List.filled_by(motions.size, hoop => turn_of(design, hoop, motions[hoop]))
+  var parts = List<Html>()
+  if design.style.has_thread {
+    parts.push(thread(List.filled_by(turns.size - 1, i => moving_line(turns[i], turns[i + 1]))))
+  }
+
+  for i, hoop in hoops_at(motions, 0, design.style) {
+    parts.push(circle(hoop, design.style.layout, circle_animations(turns[i])))
+  }
+
+  document(-520, 1040, 1040, parts)
+}
+
+fn circle_animations(turn: Turn) -> List<Html> {
+  [
+    turn.animate("cx", it => it.x),
+    turn.animate("cy", it => it.y),
+    turn.animate("r", it => it.radius),
+  ]
+}
+
+fn moving_line(from: Turn, to: Turn) -> Html {
+  ends: List<Html> = [
+    from.animate("x1", it => it.x), from.animate("y1", it => it.y),
+    to.animate("x2", it => it.x), to.animate("y2", it => it.y),
+  ]
+  "<line>{ends}</line>"
+}
+
+fn circle(hoop: Hoop, layout: Layout, animations: List<Html>) -> Html {
+  (fill_opacity, stroke_width) = if layout == :petals { (0.045, 2.7) } else { (0.16, 4.5) }
+  """
+    <circle cx='{hoop.circle.x}' cy='{hoop.circle.y}' r='{hoop.circle.radius}'
+      stroke='hsl({hoop.hue},90%,68%)' stroke-width='{stroke_width}'
+      fill='hsl({hoop.hue},90%,60%)' fill-opacity='{fill_opacity}'>{animations}</circle>
+    """
+}
+
+fn thread(lines: List<Html>) -> Html {
+  "<g fill='none' stroke='#c9d2ff' stroke-opacity='0.25' stroke-width='1.6'>{lines}</g>"
+}
+
+fn document(corner: Int, width: Int, height: Int, parts: List<Html>) -> Text {
+  svg: Html = """
+    <svg xmlns='http://www.w3.org/2000/svg' viewBox='{corner} {corner} {width} {height}'
+      font-family='sans-serif' text-anchor='middle'>
+    <rect x='{corner}' y='{corner}' width='{width}' height='{height}' fill='#0a0b16'/>
+    {parts}
+    </svg>
+    """
+  svg.text()
+}
