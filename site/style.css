@@ -11,6 +11,15 @@
   --missed: #ffb454;
 }
 
+/* Stet's parts take the page's own night colors. */
+:root, .page {
+  --background: var(--night);
+  --card: var(--panel);
+  --popover: var(--raised);
+  --secondary: var(--rule);
+  --muted: var(--raised);
+}
+
 body, .page { background: var(--night); }
 
 .masthead {
@@ -78,5 +87,7 @@ h1, h2, p { margin: 0; }
     height: auto;
   }
 
-  .masthead, .time { padding-inline: 0.75rem; }
+  .masthead, .time, .chapter { padding-inline: 0.75rem; }
+  .masthead, .actions { gap: 0; }
+  .sidebar { border-left: none; }
 }

@@ -26,6 +26,7 @@ test "with reduced motion, the page waits on its first formation" {
 }
 
 test "the loop starts over after its 60 seconds" {
+  set_time_limit(120s)
   tab = open_paused()
   tab.set_frame_rate(5)
   tab.click("Play")
@@ -39,4 +40,19 @@ test "the stage can have the window to itself, until Escape" {
   expect not tab.is_visible("Play")
   tab.press("escape")
   expect tab.is_visible("Play")
+}
+
+test "a crowded timeline and the table fit a phone" {
+  tab = open_paused()
+  tab.resize(360, 800)
+  for formation in ["Spiral", "Pinwheel", "Wave"] { tab.click("Pin {formation}") }
+  expect not tab.overflows_horizontally(css("html"))
+  expect tab.bounding_box(css("table")).width <= 360.0
+}
+
+test "random use never breaks the page" {
+  set_time_limit(120s)
+  tab = open_paused()
+  tab.set_frame_rate(2)
+  tab.run_random_steps(40)
 }

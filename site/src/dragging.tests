@@ -58,3 +58,25 @@ test "the keys move a pin past others and round the loop, and remove it" {
   tab.press("delete")
   expect pin_labels(tab).size == 4 and tab.count(css(".pin.missed")) == 0
 }
+
+test "a whole drag is one step to undo, and an undo in the middle of one ends it" {
+  tab = hold_line_at(70)
+  point_at_beat(tab, 65)
+  tab.pointer_up()
+  tab.pointer_down()
+  point_at_beat(tab, 60)
+  tab.press("ctrl+z")
+  point_at_beat(tab, 58)
+  tab.pointer_up()
+  expect pin_labels(tab)[3] == "Line on beat 80" and tab.is_disabled("Undo")
+}
+
+test "a finger drags a pin too" {
+  tab = open_paused()
+  width = tab.bounding_box(css(".heads")).width
+  tab.finger_down(css(".heads"), width * 80.0 / 120.0, 20.0)
+  tab.finger_move(css(".heads"), width * 70.0 / 120.0, 60.0)
+  tab.finger_up()
+  tab.reload()
+  expect pin_labels(tab)[3] == "Line on beat 70, missed"
+}

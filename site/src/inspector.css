@@ -18,6 +18,7 @@ header, .controls, .turn {
 .controls { align-items: end; }
 .controls label { width: 5rem; }
 .turn output { width: 2.75rem; text-align: center; font-variant-numeric: tabular-nums; }
+.controls [aria-pressed="false"] { background: var(--secondary); }
 
 ol {
   display: grid;

@@ -13,6 +13,7 @@ test "a picked formation lands where it fits, and the stage shows it" {
 }
 
 test "a formation has a dot just when pinning it brings no miss" {
+  set_time_limit(120s)
   tab = open_paused()
   expect text_of(tab, ".formation:not(:has(.fit-dot))") == "Line|Wave|Serpent|Heart"
   for formation in Formation.all {

@@ -9,11 +9,17 @@ import ./studio
 fn preview_limits(limits: Limits) { studio.preview(Design { ..studio.design, limits }) }
 
 // Each control previews as it moves. Its change bubbles up here, so a whole slide is one change.
+// A slide that ends where it began sends no change, so letting go counts too.
 pub view Settings() {
   live design = studio.design
   live limits = @design.limits
 
-  <div class="settings" on.change={studio.keep_draft()} on.pointerup={studio.keep_draft()}>
+  <div
+    class="settings"
+    on.change={studio.keep_draft()}
+    on.pointerup={studio.keep_draft()}
+    on.pointercancel={studio.keep_draft()}
+  >
     <Setting
       name="Speeds"
       shown="{@limits.slowest} to {@limits.fastest} turns"

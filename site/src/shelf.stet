@@ -29,7 +29,7 @@ pub view Shelf() {
     if @is_full {
       "The timeline holds {max_pins} pins. Remove one to add another."
     } else {
-      "Pick one to pin it. " <span class="fit-dot"></span> " fits with what's already pinned."
+      "Pick one to pin it. " <span class="fit-dot"></span> " has a free beat where it fits."
     }
   </p>
 }

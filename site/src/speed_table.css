@@ -10,4 +10,4 @@
 .speed-bars .axis { stroke: #8185bd; }
 .speed-bars circle { fill: var(--night); }
 .speed-bars text { fill: var(--muted-foreground); stroke: none; font-size: 10px; text-anchor: middle; }
-.missed { color: var(--missed); }
+.missed { color: var(--missed); white-space: normal; }

@@ -30,9 +30,9 @@ fn hoop_rows(design: Design, motions: [Motion]) -> List<HoopRow> {
 
 pub view SpeedTable() {
   live columns = [
-    column("hoop", "Hoop", numeric: true),
-    column("speed", "Turns", numeric: true),
-    column("start", "Start", numeric: true),
+    column("hoop", "Hoop", width: 78, numeric: true),
+    column("speed", "Turns", width: 82, numeric: true),
+    column("start", "Start", width: 76, numeric: true),
     column("misses", "Misses"),
   ]
   live table = data_table.table(
