@@ -36,7 +36,10 @@ spec fn is_accounted_for(reading: Reading, frames: [Reading]) -> Bool {
 }
 
 pub fn choose_frames(readings: [Reading], pinned: [Beat]) -> List<Reading> {
-  claim is_permutation(result, most_orderly(readings, pinned))
+  claim result.size <= 12
+  claim every frame in result { readings.has(frame) and frame.order >= 50 }
+  claim every reading in readings { is_accounted_for(reading, result) }
+  claim every i in 1..result.size { result[i - 1].beat <= result[i].beat }
 
   most_orderly(readings, pinned).sorted_by(frame => frame.beat)
 }

@@ -59,6 +59,8 @@ pub fn Pins.unused_id(self) -> Int {
 // Adds a pin, or replaces the one that has its id. A changed pin goes last, so that it's the one to
 // show any miss that it causes. Returns false if its beat is taken, or there's no room.
 pub fn Pins.put(edit self, pin: Pin) -> Bool {
+  spec rest = (old @all).filter(other => other.id != pin.id)
+  claim result == (rest.size < max_pins and rest.all(other => other.beat != pin.beat))
   claim if result { @all.has(pin) } else { identical(self, old self) }
   claim every other in old @all { other.id == pin.id or @all.has(other) }
   claim every other in @all { other == pin or (old @all).has(other) }

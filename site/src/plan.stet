@@ -50,6 +50,12 @@ pub fn find_misses(design: Design, motions: [Motion], pin: Pin) -> List<Miss> {
     result.any(miss => miss.hoop == hoop) != is_in_place(design, hoop, motions[hoop], pin)
   }
 
+  claim every miss in result {
+    miss.hoop < motions.size
+      and miss.wanted == pin.place(miss.hoop, design.hoops)
+      and miss.reached == motions[miss.hoop].angle_at(pin.beat)
+  }
+
   var misses = List<Miss>()
   for hoop, motion in motions {
     invariant every miss in misses {
