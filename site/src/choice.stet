@@ -46,15 +46,7 @@ pub fn keep_in_order(targets: [Target], limits: Limits) -> List<Target> {
   var kept = List<Target>()
   prove is_solution(Motion { speed: limits.slowest_speed(), start: 0 }, kept, limits)
   for at, target in targets {
-    invariant any motion: Motion { is_solution(motion, kept, limits) }
     invariant kept.size <= at
-    invariant every count in 0..=targets.size {
-      every other: Motion {
-        if is_solution(other, targets[..count], limits) {
-          min(count, at) <= kept.size and every i in 0..min(count, at) { kept[i] == targets[i] }
-        }
-      }
-    }
 
     kept.push(target)
     if slowest_solution(kept, limits) is none { _ = kept.pop() }

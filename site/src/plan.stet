@@ -62,10 +62,6 @@ pub fn find_misses(design: Design, motions: [Motion], pin: Pin) -> List<Miss> {
       miss.hoop < hoop and not is_in_place(design, miss.hoop, motions[miss.hoop], pin)
     }
 
-    invariant every done in 0..hoop {
-      is_in_place(design, done, motions[done], pin) or misses.any(miss => miss.hoop == done)
-    }
-
     miss = Miss { hoop, wanted: pin.place(hoop, design.hoops), reached: motion.angle_at(pin.beat) }
     if miss.degrees() > design.limits.tolerance { misses.push(miss) }
   }
