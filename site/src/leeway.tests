@@ -2,6 +2,7 @@ import ./examples { Example }
 import ./limits { Limits }
 import ./pins { Pins }
 import ./plan { find_misses, plan_motions }
+import ./formations
 
 const star = Pin { id: 9, formation: :three_star, beat: 0 }
 
@@ -35,4 +36,14 @@ test "it foretells the misses that pinning brings" (
   misses = find_misses(design, plan_motions(design), pin)
   expect leeway.misses(pin) == misses.size
   expect leeway.fits(pin) == misses.is_empty()
+}
+
+test "any two formations can share an empty timeline" {
+  for first in formations.Formation.all {
+    pins = Pins.from([Pin { id: 0, formation: first, beat: 0 }])
+    leeway = Leeway(Design { ..Example.empty.design(), pins })
+    for formation in formations.Formation.all {
+      expect leeway.fits_somewhere(Pin { ..star, formation })
+    }
+  }
 }

@@ -62,3 +62,10 @@ test "a damaged link says so, and changes nothing" {
   tab = open_tab("/#eyJwaW5z")
   expect tab.is_visible("That link doesn't hold a loop.") and pin_labels(tab).size == 5
 }
+
+test "opening the design that's already open rewinds it, and leaves nothing to undo" {
+  tab = open_paused()
+  tab.type("Playhead", "30")
+  start_from(tab, "Music box")
+  expect text_of(tab, ".clock") == "Beat 0 · 0.0 s" and tab.is_disabled("Undo")
+}

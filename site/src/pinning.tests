@@ -28,6 +28,7 @@ test "the green marks are on the beats where the selected pin fits" {
   tab = open_paused()
   expect tab.count(css(".fits rect")) == 0
   tab.click("Pin Spiral")
+  expect number_in(tab, ".fits rect", "x") == 83.5
   type_beat(tab, "10")
   expect number_in(tab, ".fits rect", "x") == 83.5
 }

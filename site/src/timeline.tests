@@ -25,6 +25,7 @@ test "a bar is as tall as its beat is orderly" {
   // Beat 80 is the line, and by beat 84 it has bent by 12° a hoop.
   expect number_in(tab, ".order-bars rect:nth-of-type(81)", "height") == 100.0
   expect number_in(tab, ".order-bars rect:nth-of-type(85)", "height") == 86.0
+  expect number_in(tab, ".order-bars rect:nth-of-type(85)", "y") == 14.0
 }
 
 test "pressing the track puts the playhead under the pointer" {
@@ -38,4 +39,11 @@ test "pressing the track puts the playhead under the pointer" {
     expect text_of(tab, ".clock").starts_with("Beat {beat} ")
     expect tab.bounding_box(css(".playhead")).x.is_near(track.x + x, 2.0)
   }
+}
+
+test "a crowded pin's head steps aside, and its stem still points at its beat" {
+  tab = open_paused()
+  tab.click("Pin Spiral")
+  expect number_in(tab, ".stems line:last-of-type", "x1") == 87.0
+  expect number_in(tab, ".stems line:last-of-type", "x2") == 84.0
 }
