@@ -51,4 +51,4 @@ The formations' shapes, the measure of order and the figures' names, the tie bet
 
 It's in site/src. The rules are in motion, limits, search, choice, formations, pins, plan, leeway, remedies, order and frames. The state is in studio, playback, pinning, dragging and opening, and the views start at app.stet.
 
-The page uses Stet's look, icons, tabs, menus, toasts, tooltips, shortcuts, range slider, data table and undo. A pin's own keys aren't in widgets/shortcuts, since they act on whichever pin has the focus.
+The page uses Stet's look, icons, tabs, menus, toasts, tooltips, shortcuts, range slider, data table and undo. A pin's own keys aren't in widgets/shortcuts, since they act on whichever pin has the focus. Pins aren't dragged by extra/sortable, which puts rows in order and can't leave one on a beat.
