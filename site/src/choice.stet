@@ -1,6 +1,7 @@
 // The motion that a hoop takes, whether or not it can meet every appointment.
 import ./limits { Limits }
 import ./motion { Motion }
+import ./priority { favors_earlier }
 import ./search { Target, distance, is_solution, slowest_solution, solution_at }
 
 must not panic
@@ -25,6 +26,9 @@ pub fn choose_motion(targets: [Target], limits: Limits) -> Motion {
     }
   }
 
+  // Nor does it spoil a later one that could still be met.
+  claim favors_earlier(result, targets, limits)
+
   if slowest_solution(targets, limits) is some(found) { return found }
 
   kept = keep_in_order(targets, limits)
@@ -43,10 +47,18 @@ pub fn keep_in_order(targets: [Target], limits: Limits) -> List<Target> {
     }
   }
 
+  claim every motion: Motion {
+    if is_solution(motion, result, limits) { favors_earlier(motion, targets, limits) }
+  }
+
   var kept = List<Target>()
   prove is_solution(Motion { speed: limits.slowest_speed(), start: 0 }, kept, limits)
   for at, target in targets {
     invariant kept.size <= at
+    invariant every it in kept { targets[..at].has(it) }
+    invariant every motion: Motion {
+      if is_solution(motion, kept, limits) { favors_earlier(motion, targets[..at], limits) }
+    }
 
     kept.push(target)
     if slowest_solution(kept, limits) is none { _ = kept.pop() }

@@ -20,6 +20,17 @@ test "a target after an impossible one is still met" {
   expect motion == Motion { speed: 10, start: 0 }
 }
 
+test "one earlier target outranks two later ones, even after an impossible one" {
+  // Speed 1 meets the first of these, and speed 2 would meet both of the others.
+  rivals = [
+    Target { beat: 40, angle: 120 },
+    Target { beat: 20, angle: 120 },
+    Target { beat: 10, angle: 60 },
+  ]
+  motion = choose_motion([top, impossible] + rivals, exact)
+  expect rivals.map(target => distance(motion, target) == 0) == [true, false, false]
+}
+
 test "a speed outside the range isn't used, though it would meet the target" {
   targets = [top, Target { beat: 1, angle: 39 }]
   expect choose_motion(targets, exact).speed == 12

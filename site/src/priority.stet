@@ -1,0 +1,30 @@
+// Which targets a hoop meets when it can't meet them all. This is the rule, and none of it runs.
+import ./limits { Limits, Tolerance }
+import ./motion { Motion }
+import ./search { Target, meets }
+
+// `other` meets each of the first `count` targets that `chosen` meets.
+pub spec fn gives_up_none(
+  other: Motion,
+  chosen: Motion,
+  targets: [Target],
+  count: Int,
+  tolerance: Tolerance,
+) -> Bool {
+  every at in 0..min(count, targets.size) {
+    if meets(chosen, targets[at], tolerance) { meets(other, targets[at], tolerance) }
+  }
+}
+
+// A target is missed only if no allowed motion could meet it without giving up an earlier one.
+pub spec fn favors_earlier(chosen: Motion, targets: [Target], limits: Limits) -> Bool {
+  limits.allows(chosen.speed) and every at in 0..targets.size {
+    every other: Motion {
+      if limits.allows(other.speed)
+          and meets(other, targets[at], limits.tolerance)
+          and gives_up_none(other, chosen, targets, at, limits.tolerance) {
+        meets(chosen, targets[at], limits.tolerance)
+      }
+    }
+  }
+}
