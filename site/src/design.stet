@@ -4,7 +4,7 @@ import json { Json }
 import ./formations { HoopCount }
 import ./limits { Limits }
 import ./motion { Beat, beats_per_loop }
-import ./pins { Pins }
+import ./pins { Pin, Pins }
 import ./scene { Style }
 
 pub const min_seconds = 12
@@ -21,6 +21,26 @@ pub data Design {
 }
 
 pub Design is Json
+
+// The design with this pin added or changed. It's none if the timeline refuses the pin.
+pub fn Design.with_pin(self, pin: Pin) -> Design? {
+  claim (result is not none) == @pins.accepts(pin)
+  claim if result is some(it) {
+    it.pins.all.has(pin) and it == Design { ..self, pins: it.pins }
+  }
+
+  var changed = self
+  if changed.pins.put(pin) { changed } else { none }
+}
+
+pub fn Design.without_pin(self, id: Int) -> Design {
+  claim result.pins.all == @pins.all.filter(pin => pin.id != id)
+  claim result == Design { ..self, pins: result.pins }
+
+  var changed = self
+  changed.pins.remove(id)
+  changed
+}
 
 pub fn Design.describe_beat(self, beat: Beat) -> Text {
   seconds = F64(beat * @seconds) / F64(beats_per_loop)

@@ -40,8 +40,7 @@ pub fn follow(event: PointerEvent) {
 
   // Over a beat that's taken, the pin stays where it last was.
   moved = Pin { ..held.pin, beat: held.beat_at(event.client_x) }
-  var design = copy studio.settled
-  if design.pins.put(moved) {
+  if studio.settled.with_pin(moved) is some(design) {
     studio.preview(design)
     pinning.select(moved)
   }

@@ -25,6 +25,16 @@ test "a pin follows the pointer until it's let go" {
   expect pin_labels(tab)[3] == "Line on beat 65, missed"
 }
 
+test "a hand that shakes as it clicks doesn't move a pin, even on a phone's short timeline" {
+  tab = open_paused()
+  tab.resize(360, 800)
+  tab.point_at("Line on beat 80", 20.0, 20.0)
+  tab.pointer_down()
+  tab.point_at("Line on beat 80", 23.0, 20.0)
+  tab.pointer_up()
+  expect text_of(tab, ".clock") == "Beat 80 · 40.0 s" and tab.is_disabled("Undo")
+}
+
 test "a pin stops at the end of the timeline" {
   tab = hold_line_at(140)
   tab.pointer_up()

@@ -42,8 +42,7 @@ pub fn add(formation: Formation) {
 
 // Returns false if the timeline refuses the pin.
 pub fn put(pin: Pin) -> Bool {
-  var design = copy studio.design
-  if not design.pins.put(pin) { return false }
+  design = studio.design.with_pin(pin) else return false
   studio.apply(design)
   select(pin)
   true
@@ -55,8 +54,4 @@ pub fn nudge(pin: Pin, beats: Int) {
   while not put(Pin { ..pin, beat }) { beat = (beat + beats).floor_mod(beats_per_loop) }
 }
 
-pub fn remove(pin: Pin) {
-  var design = copy studio.design
-  design.pins.remove(pin.id)
-  studio.apply(design)
-}
+pub fn remove(pin: Pin) { studio.apply(studio.design.without_pin(pin.id)) }

@@ -43,6 +43,18 @@ test "a pin stays as it was put, though it's missed, and the others stay met" {
   ]
 }
 
+test "the oldest pin takes the miss once it's turned or mirrored, and keeps it after a reload" {
+  tab = open_paused()
+  others = pin_labels(tab)[1..]
+  tab.click("Three-armed star on beat 0")
+  tab.click(each("Turn right", "Mirror"))
+  expect pin_labels(tab)[0] == "Three-armed star on beat 0, missed"
+    and pin_labels(tab)[1..] == others
+  tab.reload()
+  expect pin_labels(tab)[0] == "Three-armed star on beat 0, missed"
+    and pin_labels(tab)[1..] == others
+}
+
 test "a beat that's taken, or isn't one, is refused in words" {
   tab = open_paused()
   before = pin_labels(tab)

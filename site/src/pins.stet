@@ -56,14 +56,23 @@ pub fn Pins.unused_id(self) -> Int {
   id
 }
 
+// The other pins leave room for this one, and its beat free.
+pub spec fn Pins.accepts(self, pin: Pin) -> Bool {
+  rest = @all.filter(other => other.id != pin.id)
+  rest.size < max_pins and rest.all(other => other.beat != pin.beat)
+}
+
 // Adds a pin, or replaces the one that has its id. A changed pin goes last, so that it's the one to
 // show any miss that it causes. Returns false if its beat is taken, or there's no room.
 pub fn Pins.put(edit self, pin: Pin) -> Bool {
   spec rest = (old @all).filter(other => other.id != pin.id)
-  claim result == (rest.size < max_pins and rest.all(other => other.beat != pin.beat))
+  claim result == (old self).accepts(pin)
   claim if result { @all.has(pin) } else { identical(self, old self) }
   claim every other in old @all { other.id == pin.id or @all.has(other) }
   claim every other in @all { other == pin or (old @all).has(other) }
+
+  // The others keep their order, and a pin that hasn't changed keeps its place among them.
+  claim if (old @all).has(pin) { @all == old @all } else if result { @all == rest + [pin] }
 
   if @all.has(pin) { return true }
   var others = copy self

@@ -4,9 +4,15 @@ import ./design { Design }
 import ./formations { HoopCount }
 import ./motion { Angle, Motion, gap }
 import ./pins { Pin }
+import ./priority { favors_earlier, later_targets_spoil_nothing }
 import ./search { Target }
 
 pub fn targets_for(pins: [Pin], hoop: Size, hoops: HoopCount) -> List<Target> {
+  claim result.size == pins.size
+  claim every at, pin in pins {
+    result[at] == Target { beat: pin.beat, angle: pin.place(hoop, hoops) }
+  }
+
   pins.map(pin => Target { beat: pin.beat, angle: pin.place(hoop, hoops) })
 }
 
@@ -27,8 +33,14 @@ spec fn is_best(design: Design, hoop: Size, chosen: Motion) -> Bool {
   }
 }
 
+// A pin is missed only if no allowed motion could meet it without giving up an older one.
+pub spec fn favors_older_pins(design: Design, hoop: Size, chosen: Motion) -> Bool {
+  favors_earlier(chosen, targets_for(design.pins.all, hoop, design.hoops), design.limits)
+}
+
 fn plan_hoop(design: Design, hoop: Size) -> Motion {
   claim is_best(design, hoop, result)
+  claim favors_older_pins(design, hoop, result)
 
   choose_motion(targets_for(design.pins.all, hoop, design.hoops), design.limits)
 }
@@ -36,8 +48,35 @@ fn plan_hoop(design: Design, hoop: Size) -> Motion {
 pub fn plan_motions(design: Design) -> List<Motion> {
   claim result.size == design.hoops
   claim every hoop in 0..design.hoops { is_best(design, hoop, result[hoop]) }
+  claim every hoop in 0..design.hoops { favors_older_pins(design, hoop, result[hoop]) }
 
   List.filled_by(design.hoops, hoop => plan_hoop(design, hoop))
+}
+
+// Whether the hoop, as it's played, is in place for the pin.
+pub spec fn is_met_by(design: Design, hoop: Size, pin: Pin) -> Bool {
+  motions = plan_motions(design)
+  hoop < motions.size and is_in_place(design, hoop, motions[hoop], pin)
+}
+
+// After a pin is added or changed, each hoop meets just those others that it would meet without it.
+pub proof fn the_changed_pin_takes_the_miss(design: Design, pin: Pin, changed: Design, hoop: Size) {
+  require hoop < design.hoops
+  require not design.pins.all.has(pin) and design.with_pin(pin) == changed
+
+  spec rest = design.without_pin(pin.id)
+  claim every other in rest.pins.all {
+    is_met_by(changed, hoop, other) == is_met_by(rest, hoop, other)
+  }
+
+  later_targets_spoil_nothing(
+    targets_for(rest.pins.all, hoop, design.hoops),
+    targets_for(changed.pins.all, hoop, design.hoops),
+    plan_motions(rest)[hoop],
+    plan_motions(changed)[hoop],
+    design.limits,
+    rest.pins.all.size,
+  )
 }
 
 pub data Miss { key hoop: Size, wanted: Angle, reached: Angle }

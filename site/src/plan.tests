@@ -20,3 +20,18 @@ test "only the hoops that need too much speed miss, and only at the last pin" {
   expect find_misses(design, motions, cross)
     == [Miss { hoop: 10, wanted: 270, reached: 180 }, Miss { hoop: 11, wanted: 0, reached: 270 }]
 }
+
+fn missed_ids(design: Design) -> List<Int> {
+  motions = plan_motions(design)
+  design.pins.all.filter(pin => not find_misses(design, motions, pin).is_empty()).map(pin => pin.id)
+}
+
+test "when the oldest pin is changed or removed, one that it kept out outranks the rest" {
+  // The hoops stand still, so they can't meet both an upright line and a turned one.
+  turned = Pin { ..line, id: 1, beat: 10, turn: 90 }
+  pins = Pins.from([line, turned, Pin { ..line, id: 2, beat: 20 }])
+  design = Design { pins, limits: Limits { slowest: 0, fastest: 0 } }
+  expect missed_ids(design) == [1]
+  expect missed_ids(design.without_pin(0)) == [2]
+  expect design.with_pin(Pin { ..line, beat: 5 }).map(missed_ids) == [2, 0]
+}
