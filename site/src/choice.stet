@@ -1,6 +1,6 @@
 // The motion that a hoop takes, whether or not it can meet every appointment.
 import ./limits { Limits }
-import ./motion { Motion }
+import ./motion { Motion, is_preferred }
 import ./priority { favors_earlier }
 import ./search { Target, distance, is_solution, slowest_solution, solution_at }
 
@@ -10,10 +10,10 @@ must not panic
 pub fn choose_motion(targets: [Target], limits: Limits) -> Motion {
   claim limits.allows(result.speed)
 
-  // If any allowed motion meets every target then this one does, and it's no faster.
+  // If any allowed motion meets every target then this one does, at the preferred speed.
   claim every other: Motion {
     if is_solution(other, targets, limits) {
-      is_solution(result, targets, limits) and result.speed.abs() <= other.speed.abs()
+      is_solution(result, targets, limits) and is_preferred(result.speed, other.speed)
     }
   }
 

@@ -23,6 +23,11 @@ pub data Limits {
 } where slowest <= fastest
 
 pub fn Limits.allows(self, speed: Speed) -> Bool {
+  // Every claim on the search leans on this function, so it has a claim of its own.
+  spec is_wrong_way =
+    @direction == :clockwise and speed < 0 or @direction == :counterclockwise and speed > 0
+  claim result == (@slowest <= speed.abs() <= @fastest and not is_wrong_way)
+
   match @direction {
     :either => @slowest <= speed.abs() <= @fastest
     :clockwise => @slowest <= speed <= @fastest

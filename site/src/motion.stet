@@ -22,6 +22,11 @@ pub type Speed = Int where -top_speed <= it <= top_speed
 
 pub data Motion { speed: Speed, start: Angle }
 
+// A speed beats a faster one, whichever way each goes, and clockwise wins a tie.
+pub spec fn is_preferred(speed: Speed, other: Speed) -> Bool {
+  speed.abs() < other.abs() or speed.abs() == other.abs() and speed >= other
+}
+
 pub fn wrap(degrees: Int) -> Angle { degrees.floor_mod(360) }
 
 // The shorter way round from one angle to another, which is negative if it's counterclockwise.

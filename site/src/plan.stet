@@ -2,7 +2,7 @@
 import ./choice { choose_motion }
 import ./design { Design }
 import ./formations { HoopCount }
-import ./motion { Angle, Motion, gap }
+import ./motion { Angle, Motion, gap, is_preferred }
 import ./pins { Pin }
 import ./priority { favors_earlier, later_targets_spoil_nothing }
 import ./search { Target }
@@ -24,11 +24,11 @@ spec fn meets_every_pin(design: Design, hoop: Size, motion: Motion) -> Bool {
   every pin in design.pins.all { is_in_place(design, hoop, motion, pin) }
 }
 
-// If any allowed motion meets every pin, then the chosen one does, and it's no faster.
+// If any allowed motion meets every pin, then the chosen one does, at the preferred speed.
 spec fn is_best(design: Design, hoop: Size, chosen: Motion) -> Bool {
   design.limits.allows(chosen.speed) and every other: Motion {
     if design.limits.allows(other.speed) and meets_every_pin(design, hoop, other) {
-      meets_every_pin(design, hoop, chosen) and chosen.speed.abs() <= other.speed.abs()
+      meets_every_pin(design, hoop, chosen) and is_preferred(chosen.speed, other.speed)
     }
   }
 }

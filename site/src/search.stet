@@ -1,6 +1,6 @@
 // The search for one hoop's speed and starting phase.
 import ./limits { Limits, Tolerance }
-import ./motion { Angle, Beat, Motion, Speed, gap, offset, travel, wrap }
+import ./motion { Angle, Beat, Motion, Speed, gap, is_preferred, offset, travel, wrap }
 
 // Where one hoop has to be for one appointment.
 pub data Target { beat: Beat, angle: Angle }
@@ -67,7 +67,7 @@ pub fn slowest_solution(targets: [Target], limits: Limits) -> Motion? {
   claim if result is some(found) { is_solution(found, targets, limits) }
   claim every other: Motion {
     if is_solution(other, targets, limits) {
-      result is some(found) and found.speed.abs() <= other.speed.abs()
+      result is some(found) and is_preferred(found.speed, other.speed)
     }
   }
 
