@@ -21,6 +21,29 @@ pub spec fn is_solution(motion: Motion, targets: [Target], limits: Limits) -> Bo
   limits.allows(motion.speed) and meets_all(motion, targets, limits.tolerance)
 }
 
+// At this speed, no other start would meet the targets under a stricter tolerance.
+spec fn is_tightest(motion: Motion, targets: [Target]) -> Bool {
+  every tolerance: Tolerance {
+    every start: Angle {
+      if meets_all(Motion { speed: motion.speed, start }, targets, tolerance) {
+        meets_all(motion, targets, tolerance)
+      }
+    }
+  }
+}
+
+// The start keeps the worst error as small as it can be. If two do, it's the one that's truer to
+// the first target.
+pub spec fn is_centered(motion: Motion, targets: [Target]) -> Bool {
+  first = targets.first() else return motion.start == 0
+  is_tightest(motion, targets) and every start: Angle {
+    other = Motion { speed: motion.speed, start }
+    if other != motion and is_tightest(other, targets) {
+      distance(motion, first) < distance(other, first)
+    }
+  }
+}
+
 // The start from which a hoop of this speed hits the target exactly.
 fn exact_start(speed: Speed, target: Target) -> Angle {
   claim every start: Angle {
@@ -34,6 +57,7 @@ fn exact_start(speed: Speed, target: Target) -> Angle {
 // enough arc, and the middle of that arc serves them best. So there's no need to try all 360.
 pub fn start_for(speed: Speed, targets: [Target], tolerance: Tolerance) -> Angle? {
   claim if result is some(start) { meets_all(Motion { speed, start }, targets, tolerance) }
+  claim if result is some(start) { is_centered(Motion { speed, start }, targets) }
   claim every start: Angle {
     if meets_all(Motion { speed, start }, targets, tolerance) { result is not none }
   }
@@ -47,9 +71,11 @@ pub fn start_for(speed: Speed, targets: [Target], tolerance: Tolerance) -> Angle
       low <= offset(anchor, exact_start(speed, done)) <= high
     }
 
-    invariant every start: Angle {
-      if meets_all(Motion { speed, start }, targets, tolerance) {
-        high - tolerance <= offset(anchor, start) <= low + tolerance
+    invariant every slack: Tolerance {
+      every start: Angle {
+        if meets_all(Motion { speed, start }, targets, slack) {
+          high - slack <= offset(anchor, start) <= low + slack
+        }
       }
     }
 
@@ -59,12 +85,24 @@ pub fn start_for(speed: Speed, targets: [Target], tolerance: Tolerance) -> Angle
     if high - low > 2 * tolerance { return none }
   }
 
-  wrap(anchor + (low + high) / 2)
+  middle = wrap(anchor + (low + high) / 2)
+  spec worst: Tolerance = (high - low + 1) / 2
+  prove offset(anchor, middle) == (low + high) / 2
+  prove meets_all(Motion { speed, start: middle }, targets, worst)
+  prove is_tightest(Motion { speed, start: middle }, targets)
+  prove every start: Angle {
+    if is_tightest(Motion { speed, start }, targets) {
+      meets_all(Motion { speed, start }, targets, worst)
+    }
+  }
+
+  middle
 }
 
 // The slowest allowed motion that meets every target. Clockwise wins a tie.
 pub fn slowest_solution(targets: [Target], limits: Limits) -> Motion? {
   claim if result is some(found) { is_solution(found, targets, limits) }
+  claim if result is some(found) { is_centered(found, targets) }
   claim every other: Motion {
     if is_solution(other, targets, limits) {
       result is some(found) and is_preferred(found.speed, other.speed)
@@ -82,7 +120,9 @@ pub fn slowest_solution(targets: [Target], limits: Limits) -> Motion? {
 pub fn solution_at(speed: Speed, targets: [Target], limits: Limits) -> Motion? {
   claim if result is some(found) { found.speed == speed and is_solution(found, targets, limits) }
   claim every other: Motion {
-    if other.speed == speed and is_solution(other, targets, limits) { result is not none }
+    if other.speed == speed and is_solution(other, targets, limits) {
+      result is some(found) and (found == other) == is_centered(other, targets)
+    }
   }
 
   if not limits.allows(speed) { return none }

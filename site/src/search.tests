@@ -30,6 +30,12 @@ test "the start shares the slack between the targets, even across the top" {
   expect slowest_solution(targets, Limits { ..exact, tolerance: 3 }) is none
 }
 
+test "an odd degree of slack goes against the later target" {
+  loose = Limits { ..exact, tolerance: 20 }
+  expect slowest_solution(from_top(60, 7), loose)?.start == 3
+  expect slowest_solution(from_top(60, 353), loose)?.start == 357
+}
+
 test "with no targets, a hoop goes as slowly as it may" {
   limits = Limits { slowest: 2, direction: :counterclockwise }
   expect slowest_solution([], limits) == Motion { speed: -2, start: 0 }
