@@ -29,7 +29,9 @@ The brief left these open, and this is what was decided.
 - A loop has 120 beats, and holds up to 8 pins, one to a beat. A speed is whole turns in a loop, up to 60 either way, and a starting phase is whole degrees.
 - A formation gives each hoop one place. A hoop meets a pin if it's within the tolerance of that place, which is 5° at first. Set it to 0° for exact figures.
 - "Slowest" ignores direction, and clockwise wins a tie.
-- A hoop that can't meet every pin favors those that have gone longest without a change, so the pin that was changed last takes the miss. Of the speeds that meet the rest, it takes the one that comes closest to them all.
+- A hoop's start is centered on the pins that it meets: it makes the worst error among them as small as it can be. If two starts do, it's the one that's truer to the oldest of those pins.
+- A hoop that can't meet every pin favors those that have gone longest without a change, so the pin that was changed last takes the miss. The others fare as they would without it. So changing or removing a pin can let in one that it had kept out, and that one may then keep out a newer pin.
+- After a miss, a hoop takes the closest of the speeds that meet the rest. "Closest" adds up the degrees from every pin, met or missed, with each speed judged from its centered start. A tie goes to the slower, and then to clockwise. Another start may give a smaller sum, but it would blur the figures that work for one that still wouldn't.
 - A beat's order measures how smoothly the hoops line up in one to six arms. The sheet looks only at whole beats, shows each figure once, and has up to 12 frames with at least 50% order.
 
 ## What's proved

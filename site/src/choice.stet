@@ -1,8 +1,8 @@
 // The motion that a hoop takes, whether or not it can meet every appointment.
 import ./limits { Limits }
 import ./motion { Motion, is_preferred }
-import ./priority { favors_earlier }
-import ./search { Target, distance, is_solution, slowest_solution, solution_at }
+import ./priority { comes_closest, favors_earlier, is_closer, targets_met }
+import ./search { Target, distance, is_centered, is_solution, slowest_solution, solution_at }
 
 must not panic
 
@@ -29,6 +29,9 @@ pub fn choose_motion(targets: [Target], limits: Limits) -> Motion {
   // Nor does it spoil a later one that could still be met.
   claim favors_earlier(result, targets, limits)
 
+  // That settles which targets are met, and this settles the start, and the speed after a miss.
+  claim comes_closest(result, targets, limits)
+
   if slowest_solution(targets, limits) is some(found) { return found }
 
   kept = keep_in_order(targets, limits)
@@ -48,7 +51,10 @@ pub fn keep_in_order(targets: [Target], limits: Limits) -> List<Target> {
   }
 
   claim every motion: Motion {
-    if is_solution(motion, result, limits) { favors_earlier(motion, targets, limits) }
+    if is_solution(motion, result, limits) {
+      favors_earlier(motion, targets, limits)
+        and result == targets_met(motion, targets, limits.tolerance)
+    }
   }
 
   var kept = List<Target>()
@@ -58,6 +64,12 @@ pub fn keep_in_order(targets: [Target], limits: Limits) -> List<Target> {
     invariant every it in kept { targets[..at].has(it) }
     invariant every motion: Motion {
       if is_solution(motion, kept, limits) { favors_earlier(motion, targets[..at], limits) }
+    }
+
+    invariant every motion: Motion {
+      if is_solution(motion, kept, limits) {
+        kept == targets_met(motion, targets[..at], limits.tolerance)
+      }
     }
 
     kept.push(target)
@@ -70,18 +82,36 @@ pub fn keep_in_order(targets: [Target], limits: Limits) -> List<Target> {
 // Of the speeds that meet the kept targets, as `known` does, this takes the one that comes closest
 // to them all.
 fn closest_motion(known: Motion, kept: [Target], targets: [Target], limits: Limits) -> Motion {
-  proved require is_solution(known, kept, limits)
-  claim is_solution(result, kept, limits)
-
-  var best = known
-  for pace in limits.slowest..=limits.fastest {
-    for speed in [Int(pace), -pace] {
-      motion = solution_at(speed, kept, limits) else continue
-      if total_distance(motion, targets) < total_distance(best, targets) { best = motion }
+  proved require known == slowest_solution(kept, limits)
+  claim is_solution(result, kept, limits) and is_centered(result, kept)
+  claim every other: Motion {
+    if is_solution(other, kept, limits) and is_centered(other, kept) {
+      is_closer(result, other, targets)
     }
   }
 
+  var best = known
+  for pace in limits.slowest..=limits.fastest {
+    invariant is_solution(best, kept, limits) and is_centered(best, kept)
+    invariant best == known or best.speed.abs() < pace
+    invariant every other: Motion {
+      if other.speed.abs() < pace
+          and is_solution(other, kept, limits)
+          and is_centered(other, kept) {
+        is_closer(best, other, targets)
+      }
+    }
+
+    best = closer_of(best, solution_at(pace, kept, limits), targets)
+    best = closer_of(best, solution_at(-pace, kept, limits), targets)
+  }
+
   best
+}
+
+fn closer_of(best: Motion, rival: Motion?, targets: [Target]) -> Motion {
+  other = rival else return best
+  if total_distance(other, targets) < total_distance(best, targets) { other } else { best }
 }
 
 fn total_distance(motion: Motion, targets: [Target]) -> Int {

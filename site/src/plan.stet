@@ -4,7 +4,7 @@ import ./design { Design }
 import ./formations { HoopCount }
 import ./motion { Angle, Motion, gap, is_preferred }
 import ./pins { Pin }
-import ./priority { favors_earlier, later_targets_spoil_nothing }
+import ./priority { comes_closest, favors_earlier, later_targets_spoil_nothing }
 import ./search { Target }
 
 pub fn targets_for(pins: [Pin], hoop: Size, hoops: HoopCount) -> List<Target> {
@@ -38,9 +38,14 @@ pub spec fn favors_older_pins(design: Design, hoop: Size, chosen: Motion) -> Boo
   favors_earlier(chosen, targets_for(design.pins.all, hoop, design.hoops), design.limits)
 }
 
+spec fn is_closest(design: Design, hoop: Size, chosen: Motion) -> Bool {
+  comes_closest(chosen, targets_for(design.pins.all, hoop, design.hoops), design.limits)
+}
+
 fn plan_hoop(design: Design, hoop: Size) -> Motion {
   claim is_best(design, hoop, result)
   claim favors_older_pins(design, hoop, result)
+  claim is_closest(design, hoop, result)
 
   choose_motion(targets_for(design.pins.all, hoop, design.hoops), design.limits)
 }
@@ -49,6 +54,7 @@ pub fn plan_motions(design: Design) -> List<Motion> {
   claim result.size == design.hoops
   claim every hoop in 0..design.hoops { is_best(design, hoop, result[hoop]) }
   claim every hoop in 0..design.hoops { favors_older_pins(design, hoop, result[hoop]) }
+  claim every hoop in 0..design.hoops { is_closest(design, hoop, result[hoop]) }
 
   List.filled_by(design.hoops, hoop => plan_hoop(design, hoop))
 }

@@ -1,7 +1,7 @@
-// Which targets a hoop meets when it can't meet them all. This is the rule, and none of it runs.
+// What a hoop does when it can't meet every target. This is the rule, and none of it runs.
 import ./limits { Limits, Tolerance }
-import ./motion { Motion }
-import ./search { Target, meets }
+import ./motion { Motion, is_preferred }
+import ./search { Target, distance, is_centered, is_solution, meets, meets_all }
 
 // `other` meets each of the first `count` targets that `chosen` meets.
 pub spec fn gives_up_none(
@@ -47,4 +47,28 @@ pub proof fn later_targets_spoil_nothing(
   if count > 0 {
     later_targets_spoil_nothing(shorter, longer, before, after, limits, count - 1)
   }
+}
+
+pub spec fn targets_met(motion: Motion, targets: [Target], tolerance: Tolerance) -> [Target] {
+  targets.filter(target => meets(motion, target, tolerance))
+}
+
+// Closeness is the sum of the degrees from every target, met or not. A tie goes by speed.
+pub spec fn is_closer(chosen: Motion, other: Motion, targets: [Target]) -> Bool {
+  lead = targets.sum(it => distance(other, it)) - targets.sum(it => distance(chosen, it))
+  lead > 0 or lead == 0 and is_preferred(chosen.speed, other.speed)
+}
+
+// Each speed is judged from the start that's centered on the targets that are met. Leaning the
+// start toward a missed one would blur the figures that work, for one that still wouldn't.
+pub spec fn comes_closest(chosen: Motion, targets: [Target], limits: Limits) -> Bool {
+  met = targets_met(chosen, targets, limits.tolerance)
+  is_centered(chosen, met)
+    and if not meets_all(chosen, targets, limits.tolerance) {
+      every other: Motion {
+        if is_solution(other, met, limits) and is_centered(other, met) {
+          is_closer(chosen, other, targets)
+        }
+      }
+    }
 }
