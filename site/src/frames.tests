@@ -22,3 +22,8 @@ test "of too many figures, the least orderly are left out" {
   readings = List.filled_by(14, beat => reading(beat, 60 + beat, beat))
   expect beats(readings, []) == [2, 3, 4, 5, 6, 7, 8, 9, 10, 11, 12, 13]
 }
+
+test "a pinned beat also wins a tie for the last place on a full sheet" {
+  readings = List.filled_by(13, beat => reading(beat, 80, beat))
+  expect beats(readings, [12]) == [0, 1, 2, 3, 4, 5, 6, 7, 8, 9, 10, 12]
+}
