@@ -1,7 +1,9 @@
 // The motion that a hoop takes, whether or not it can meet every appointment.
 import ./limits { Limits }
 import ./motion { Motion, is_preferred }
-import ./priority { comes_closest, favors_earlier, is_closer, targets_met }
+import ./priority {
+  comes_closest, favors_earlier, is_closer, later_targets_spoil_nothing, targets_met,
+}
 import ./search { Target, distance, is_centered, is_solution, slowest_solution, solution_at }
 
 must not panic
@@ -57,6 +59,10 @@ pub fn keep_in_order(targets: [Target], limits: Limits) -> List<Target> {
     }
   }
 
+  claim every motion: Motion {
+    if favors_earlier(motion, targets, limits) { is_solution(motion, result, limits) }
+  }
+
   var kept = List<Target>()
   prove is_solution(Motion { speed: limits.slowest_speed(), start: 0 }, kept, limits)
   for at, target in targets {
@@ -74,6 +80,16 @@ pub fn keep_in_order(targets: [Target], limits: Limits) -> List<Target> {
 
     kept.push(target)
     if slowest_solution(kept, limits) is none { _ = kept.pop() }
+  }
+
+  prove every known: Motion {
+    every motion: Motion {
+      if is_solution(known, kept, limits) and favors_earlier(motion, targets, limits) {
+        is_solution(motion, kept, limits)
+      }
+    }
+  } by {
+    later_targets_spoil_nothing(targets, targets, known, motion, limits, targets.size)
   }
 
   kept

@@ -1,30 +1,100 @@
 // Where one more pin could go, given what the others already ask of the hoops.
 import ./choice { keep_in_order }
 import ./design { Design }
-import ./motion { Beat, Speed, beats_per_loop, top_speed }
+import ./motion { Beat, Motion, Speed, beats_per_loop, top_speed }
 import ./pins { Pin }
-import ./plan { targets_for }
-import ./search { Target, solution_at }
+import ./plan { favors_older_pins, is_in_place, is_met, is_met_by, plan_motions, targets_for }
+import ./priority { the_last_is_met_if_it_can_be }
+import ./search { Target, is_solution, solution_at }
 
 // The targets that a hoop is bound to, and the speeds that they leave it.
 data HoopLeeway { kept: List<Target>, speeds: List<Speed> }
 
-pub type Leeway { design: Design, hoops: List<HoopLeeway> }
+spec fn HoopLeeway.is_true_to(self, design: Design, hoop: Size) -> Bool {
+  every motion: Motion {
+    is_open = favors_older_pins(design, hoop, motion)
+    is_solution(motion, @kept, design.limits) == is_open
+      and if is_open { @speeds.has(motion.speed) }
+  }
+}
+
+pub type Leeway { pub readonly design: Design, hoops: List<HoopLeeway> }
+  claim @hoops.size == @design.hoops
+  claim every hoop, leeway in @hoops { leeway.is_true_to(@design, hoop) }
+
+// This is what a green mark promises: the timeline would take the pin, and every hoop would meet
+// it.
+pub spec fn would_be_met(design: Design, pin: Pin) -> Bool {
+  design.with_pin(pin) is some(changed) and is_met(changed, pin)
+}
+
+// The hoop could meet this pin too, and give up none that it meets now.
+spec fn has_room(design: Design, hoop: Size, pin: Pin) -> Bool {
+  any motion: Motion {
+    favors_older_pins(design, hoop, motion) and is_in_place(design, hoop, motion, pin)
+  }
+}
+
+pub spec fn all_have_room(design: Design, pin: Pin) -> Bool {
+  every hoop in 0..design.hoops { has_room(design, hoop, pin) }
+}
+
+proof fn room_foretells_a_hoop(rest: Design, changed: Design, pin: Pin, hoop: Size) {
+  require hoop < rest.hoops and changed == Design { ..rest, pins: changed.pins }
+  require changed.pins.all == rest.pins.all + [pin]
+  claim is_met_by(changed, hoop, pin) == has_room(rest, hoop, pin)
+
+  targets = targets_for(rest.pins.all, hoop, rest.hoops)
+  longer = targets_for(changed.pins.all, hoop, changed.hoops)
+  chosen = plan_motions(changed)[hoop]
+  the_last_is_met_if_it_can_be(targets, longer, chosen, chosen, rest.limits)
+  prove favors_older_pins(rest, hoop, chosen)
+  prove every other: Motion {
+    if favors_older_pins(rest, hoop, other) and is_in_place(rest, hoop, other, pin) {
+      is_in_place(changed, hoop, chosen, pin)
+    }
+  } by {
+    the_last_is_met_if_it_can_be(targets, longer, chosen, other, rest.limits)
+  }
+}
+
+// A Leeway never plans the motions, and yet it knows whether they would meet a new or changed pin.
+pub proof fn room_foretells_the_plan(design: Design, pin: Pin) {
+  require not design.pins.all.has(pin)
+
+  spec rest = design.without_pin(pin.id)
+  claim would_be_met(design, pin) == (design.pins.accepts(pin) and all_have_room(rest, pin))
+
+  if design.with_pin(pin) is some(changed) {
+    prove every hoop in 0..design.hoops {
+      is_met_by(changed, hoop, pin) == has_room(rest, hoop, pin)
+    } by {
+      room_foretells_a_hoop(rest, changed, pin, hoop)
+    }
+  }
+}
 
 pub fn Leeway.new(design: Design) -> Leeway {
+  claim result.design == design
+
   Leeway { design, hoops: List.filled_by(design.hoops, hoop => leeway_of(design, hoop)) }
 }
 
 // The leeway for moving a pin that's already on the timeline.
-pub fn Leeway.without(take design: Design, id: Int) -> Leeway {
-  design.pins.remove(id)
-  Leeway(design)
-}
+pub fn Leeway.without(design: Design, id: Int) -> Leeway { Leeway(design.without_pin(id)) }
 
 fn leeway_of(design: Design, hoop: Size) -> HoopLeeway {
+  claim result.is_true_to(design, hoop)
+
   kept = keep_in_order(targets_for(design.pins.all, hoop, design.hoops), design.limits)
   var speeds = List<Speed>()
   for speed in -top_speed..=top_speed {
+    invariant every motion: Motion {
+      if motion.speed < speed and is_solution(motion, kept, design.limits) {
+        speeds.has(motion.speed)
+      }
+    }
+
     if solution_at(speed, kept, design.limits) is not none { speeds.push(speed) }
   }
 
@@ -32,6 +102,9 @@ fn leeway_of(design: Design, hoop: Size) -> HoopLeeway {
 }
 
 fn Leeway.can_meet(self, hoop: Size, pin: Pin) -> Bool {
+  proved require hoop < @hoops.size
+  claim result == has_room(@design, hoop, pin)
+
   added = Target { beat: pin.beat, angle: pin.place(hoop, @design.hoops) }
   targets = @hoops[hoop].kept + [added]
   @hoops[hoop].speeds.any(speed => solution_at(speed, targets, @design.limits) is not none)
@@ -49,6 +122,8 @@ pub fn Leeway.misses(self, pin: Pin) -> Int {
 
 // This stops at the first hoop that would miss, so it's far quicker than counting them.
 pub fn Leeway.fits(self, pin: Pin) -> Bool {
+  claim result == all_have_room(@design, pin)
+
   for hoop in reverse 0..@hoops.size {
     if not @can_meet(hoop, pin) { return false }
   }

@@ -16,7 +16,7 @@ pub fn targets_for(pins: [Pin], hoop: Size, hoops: HoopCount) -> List<Target> {
   pins.map(pin => Target { beat: pin.beat, angle: pin.place(hoop, hoops) })
 }
 
-spec fn is_in_place(design: Design, hoop: Size, motion: Motion, pin: Pin) -> Bool {
+pub spec fn is_in_place(design: Design, hoop: Size, motion: Motion, pin: Pin) -> Bool {
   gap(motion.angle_at(pin.beat), pin.place(hoop, design.hoops)) <= design.limits.tolerance
 }
 
@@ -63,6 +63,10 @@ pub fn plan_motions(design: Design) -> List<Motion> {
 pub spec fn is_met_by(design: Design, hoop: Size, pin: Pin) -> Bool {
   motions = plan_motions(design)
   hoop < motions.size and is_in_place(design, hoop, motions[hoop], pin)
+}
+
+pub spec fn is_met(design: Design, pin: Pin) -> Bool {
+  every hoop in 0..design.hoops { is_met_by(design, hoop, pin) }
 }
 
 // After a pin is added or changed, each hoop meets just those others that it would meet without it.
