@@ -1,5 +1,5 @@
 import test_tabs { BrowserTab, css }
-import ./helpers { open_paused, pin_labels, text_of }
+import ./helpers { green_beats, open_paused, pin_labels, start_from, text_of, type_beat }
 
 with test_tabs
 
@@ -46,6 +46,23 @@ test "a pin can't be dropped on another" {
   point_at_beat(tab, 50)
   tab.pointer_up()
   expect pin_labels(tab)[2..4] == ["Cross on beat 50", "Line on beat 51, missed"]
+}
+
+test "the beat that a pin came from stays green, since it keeps its rank if it's put back" {
+  tab = open_paused()
+  start_from(tab, "Valentine")
+  tab.click("Heart on beat 0")
+  type_beat(tab, "117")
+  point_at_beat(tab, 57)
+  tab.pointer_down()
+  before = green_beats(tab)
+  expect before.has(57)
+
+  point_at_beat(tab, 77)
+  expect green_beats(tab) == before
+  point_at_beat(tab, 57)
+  tab.pointer_up()
+  expect pin_labels(tab) == ["Heart on beat 117, missed", "Line on beat 57"]
 }
 
 test "Escape puts a dragged pin back, and other keys leave it alone" {

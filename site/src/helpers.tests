@@ -38,6 +38,16 @@ pub fn pin_labels(tab: BrowserTab) -> List<Text> {
   labels
 }
 
+// The beats that are green on the timeline, in rising order.
+pub fn green_beats(tab: BrowserTab) -> List<Int> {
+  var beats = List<Int>()
+  for number in 1..=tab.count(css(".fits rect")) {
+    beats.push((number_in(tab, ".fits rect:nth-of-type({number})", "x") + 0.5).to_int_clamped())
+  }
+
+  beats.sorted()
+}
+
 pub fn start_from(tab: BrowserTab, example: Str) {
   tab.click("Start from")
   tab.click(example)

@@ -3,7 +3,9 @@ import ./choice { keep_in_order }
 import ./design { Design }
 import ./motion { Beat, Motion, Speed, beats_per_loop, top_speed }
 import ./pins { Pin }
-import ./plan { favors_older_pins, is_in_place, is_met, is_met_by, plan_motions, targets_for }
+import ./plan {
+  favors_older_pins, find_misses, is_in_place, is_met, is_met_by, plan_motions, targets_for,
+}
 import ./priority { the_last_is_met_if_it_can_be }
 import ./search { Target, is_solution, solution_at }
 
@@ -80,9 +82,6 @@ pub fn Leeway.new(design: Design) -> Leeway {
   Leeway { design, hoops: List.filled_by(design.hoops, hoop => leeway_of(design, hoop)) }
 }
 
-// The leeway for moving a pin that's already on the timeline.
-pub fn Leeway.without(design: Design, id: Int) -> Leeway { Leeway(design.without_pin(id)) }
-
 fn leeway_of(design: Design, hoop: Size) -> HoopLeeway {
   claim result.is_true_to(design, hoop)
 
@@ -133,6 +132,11 @@ pub fn Leeway.fits(self, pin: Pin) -> Bool {
 
 // The pin as it would be on each free beat.
 fn Leeway.placings(self, pin: Pin) -> List<Pin> {
+  claim every it in result { it == Pin { ..pin, beat: it.beat } }
+  claim every beat: Beat {
+    result.has(Pin { ..pin, beat }) == (@design.pins.on_beat(beat) is none)
+  }
+
   everywhere = List.filled_by(beats_per_loop, beat => Pin { ..pin, beat })
   everywhere.filter(it => @design.pins.on_beat(it.beat) is none)
 }
@@ -141,8 +145,47 @@ fn Leeway.placings_either_way(self, pin: Pin) -> List<Pin> {
   @placings(Pin { ..pin, is_mirrored: false }) + @placings(Pin { ..pin, is_mirrored: true })
 }
 
-pub fn Leeway.fitting_beats(self, pin: Pin) -> List<Beat> {
+fn Leeway.fitting_beats(self, pin: Pin) -> List<Beat> {
+  claim every beat: Beat {
+    result.has(beat)
+      == (@design.pins.on_beat(beat) is none and all_have_room(@design, Pin { ..pin, beat }))
+  }
+
   @placings(pin).filter(it => @fits(it)).map(it => it.beat)
+}
+
+// The other beats on which one of the design's pins would be met.
+pub fn fitting_moves(design: Design, pin: Pin) -> List<Beat> {
+  claim if design.pins.all.has(pin) {
+    every beat: Beat {
+      result.has(beat) == (beat != pin.beat and would_be_met(design, Pin { ..pin, beat }))
+    }
+  }
+
+  beats = Leeway(design.without_pin(pin.id)).fitting_beats(pin)
+  prove every beat: Beat {
+    if design.pins.all.has(pin) and beat != pin.beat {
+      beats.has(beat) == would_be_met(design, Pin { ..pin, beat })
+    }
+  } by {
+    room_foretells_the_plan(design, Pin { ..pin, beat })
+  }
+
+  beats.filter(beat => beat != pin.beat)
+}
+
+// Moving a pin puts it behind the others, so its own beat is judged by the motions as they stand.
+pub fn green_beats(design: Design, motions: [Motion], id: Int) -> List<Beat> {
+  claim if design.pins.with_id(id) is some(pin) and motions == plan_motions(design) {
+    every beat: Beat {
+      result.has(beat) == would_be_met(design, Pin { ..pin, beat })
+    }
+  }
+
+  pin = design.pins.with_id(id) else return []
+  var beats = fitting_moves(design, pin)
+  if find_misses(design, motions, pin).is_empty() { beats.push(pin.beat) }
+  beats
 }
 
 pub fn Leeway.fits_somewhere(self, pin: Pin) -> Bool {

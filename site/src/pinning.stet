@@ -1,8 +1,9 @@
 // The selected pin, and what the designer does with pins.
 import ./formations { Formation }
-import ./leeway { Leeway }
+import ./leeway { Leeway, green_beats }
 import ./motion { Beat, beats_per_loop }
 import ./pins { Pin }
+import ./plan { plan_motions }
 import ./playback
 import ./studio
 
@@ -17,13 +18,14 @@ pub live selected: Pin? = if @selected_id is some(id) {
   none
 }
 
-pub live fitting_beats = if @selected is some(pin) { beats_that_fit(pin) } else { List<Beat>() }
+live is_dragged = studio.design.pins != studio.settled.pins
 
-// Moving a pin puts it behind the others, so its own beat is judged by how things stand.
-fn beats_that_fit(pin: Pin) -> List<Beat> {
-  var beats = Leeway.without(studio.design, pin.id).fitting_beats(pin).filter(it => it != pin.beat)
-  if studio.misses_of(pin).is_empty() { beats.push(pin.beat) }
-  beats
+// A pin that's dragged back to its beat hasn't changed, so the marks go by the design before the
+// drag.
+pub live fitting_beats = match @selected_id {
+  none => List<Beat>()
+  some(id) if @is_dragged => green_beats(studio.settled, plan_motions(studio.settled), id)
+  some(id) => green_beats(studio.design, studio.motions, id)
 }
 
 // The stage stops on the pin, to show how the hoops meet it.

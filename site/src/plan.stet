@@ -105,6 +105,8 @@ pub fn find_misses(design: Design, motions: [Motion], pin: Pin) -> List<Miss> {
       and miss.reached == motions[miss.hoop].angle_at(pin.beat)
   }
 
+  claim if motions == plan_motions(design) { result.is_empty() == is_met(design, pin) }
+
   var misses = List<Miss>()
   for hoop, motion in motions {
     invariant every miss in misses {

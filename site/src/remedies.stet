@@ -1,6 +1,6 @@
 // What the designer could change to mend a miss. The page only offers these.
 import ./design { Design }
-import ./leeway { Leeway, beats_apart }
+import ./leeway { beats_apart, fitting_moves }
 import ./limits { Limits, Pace, Tolerance, max_tolerance }
 import ./motion { Beat, top_speed }
 import ./pins { Pin }
@@ -9,7 +9,7 @@ import ./search { slowest_solution }
 
 // The nearest beat on which every hoop would meet this pin.
 pub fn nearest_fit(design: Design, pin: Pin) -> Beat? {
-  Leeway.without(design, pin.id).fitting_beats(pin).min_by(beat => beats_apart(beat, pin.beat))
+  fitting_moves(design, pin).min_by(beat => beats_apart(beat, pin.beat))
 }
 
 // The least tolerance at which every pin is met.
