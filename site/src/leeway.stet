@@ -1,8 +1,9 @@
 // Where one more pin could go, given what the others already ask of the hoops.
 import ./choice { keep_in_order }
 import ./design { Design }
+import ./formations { Formation }
 import ./motion { Beat, Motion, Speed, beats_per_loop, top_speed }
-import ./pins { Pin }
+import ./pins { Pin, max_pins }
 import ./plan {
   favors_older_pins, find_misses, is_in_place, is_met, is_met_by, plan_motions, targets_for,
 }
@@ -141,10 +142,6 @@ fn Leeway.placings(self, pin: Pin) -> List<Pin> {
   everywhere.filter(it => @design.pins.on_beat(it.beat) is none)
 }
 
-fn Leeway.placings_either_way(self, pin: Pin) -> List<Pin> {
-  @placings(Pin { ..pin, is_mirrored: false }) + @placings(Pin { ..pin, is_mirrored: true })
-}
-
 fn Leeway.fitting_beats(self, pin: Pin) -> List<Beat> {
   claim every beat: Beat {
     result.has(beat)
@@ -188,13 +185,67 @@ pub fn green_beats(design: Design, motions: [Motion], id: Int) -> List<Beat> {
   beats
 }
 
-pub fn Leeway.fits_somewhere(self, pin: Pin) -> Bool {
-  @placings_either_way(pin).any(it => @fits(it))
+fn new_pin(design: Design, formation: Formation) -> Pin {
+  claim result.formation == formation and every pin in design.pins.all { pin.id != result.id }
+
+  Pin { id: design.pins.unused_id(), formation, beat: 0 }
+}
+
+// The page may move or mirror a new pin to make it fit, but doesn't turn it.
+spec fn is_placing(placing: Pin, pin: Pin) -> Bool {
+  placing.id == pin.id and placing.formation == pin.formation and placing.turn == pin.turn
+}
+
+spec fn has_a_place(design: Design, pin: Pin) -> Bool {
+  any placing: Pin { is_placing(placing, pin) and would_be_met(design, placing) }
+}
+
+fn Leeway.placings_either_way(self, pin: Pin) -> List<Pin> {
+  claim every it: Pin {
+    result.has(it) == (is_placing(it, pin) and @design.pins.on_beat(it.beat) is none)
+  }
+
+  @placings(Pin { ..pin, is_mirrored: false }) + @placings(Pin { ..pin, is_mirrored: true })
+}
+
+proof fn room_foretells_a_new_pin(design: Design, pin: Pin) {
+  require every other in design.pins.all { other.id != pin.id }
+  claim every it: Pin {
+    if is_placing(it, pin) {
+      would_be_met(design, it)
+        == (design.pins.all.size < max_pins
+          and design.pins.on_beat(it.beat) is none
+          and all_have_room(design, it))
+    }
+  } by {
+    filter_all(design.pins.all, other => other.id != it.id)
+    prove design.without_pin(it.id) == design
+    room_foretells_the_plan(design, it)
+  }
+}
+
+// Whether the formation has a green dot on the shelf.
+pub fn Leeway.fits_somewhere(self, formation: Formation) -> Bool {
+  claim result == has_a_place(@design, new_pin(@design, formation))
+
+  pin = new_pin(@design, formation)
+  proof room_foretells_a_new_pin(@design, pin)
+  @design.pins.all.size < max_pins and @placings_either_way(pin).any(it => @fits(it))
 }
 
 // A new pin goes where the fewest hoops miss it, and then as far from the others as it can.
-pub fn Leeway.best_placing(self, pin: Pin) -> Pin {
+pub fn Leeway.best_placing(self, formation: Formation) -> Pin {
+  claim is_placing(result, new_pin(@design, formation))
+  claim @design.pins.on_beat(result.beat) is none
+  claim if has_a_place(@design, new_pin(@design, formation)) { would_be_met(@design, result) }
+
+  pin = new_pin(@design, formation)
+  proof room_foretells_a_new_pin(@design, pin)
   placings = @placings_either_way(pin).sorted_by(it => -@clearance(it.beat))
+  prove every it: Pin {
+    if is_placing(it, pin) and would_be_met(@design, it) { placings.has(it) }
+  }
+
   if placings.first_where(it => @fits(it)) is some(fitting) { return fitting }
   placings.min_by(it => @misses(it)) else panic("there are more beats than pins")
 }

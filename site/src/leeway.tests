@@ -1,8 +1,6 @@
 import ./examples { Example }
 import ./limits { Limits }
 import ./pins { Pins }
-import ./plan { find_misses, plan_motions }
-import ./formations
 
 const star = Pin { id: 9, formation: :three_star, beat: 0 }
 
@@ -13,15 +11,15 @@ test "an exact star at up to three turns is a third of a loop from a line" {
 }
 
 test "the first pin goes on beat 0" {
-  expect Leeway(Design {}).best_placing(Pin { ..star, beat: 7 }) == star
+  expect Leeway(Design {}).best_placing(:three_star) == Pin { ..star, id: 0 }
 }
 
 test "the music box has room for a spiral, and none for a wave" {
   leeway = Leeway(Example.music_box.design())
-  expect leeway.best_placing(Pin { ..star, formation: :spiral }).beat == 84
-  expect leeway.fits_somewhere(Pin { ..star, formation: :spiral })
-  expect not leeway.fits_somewhere(Pin { ..star, formation: :wave })
-  expect leeway.best_placing(star) == Pin { ..star, beat: 40, is_mirrored: true }
+  expect leeway.best_placing(:spiral).beat == 84
+  expect leeway.fits_somewhere(:spiral)
+  expect not leeway.fits_somewhere(:wave)
+  expect leeway.best_placing(:three_star) == Pin { ..star, id: 5, beat: 40, is_mirrored: true }
 }
 
 test "it foretells the misses that pinning brings" (
@@ -39,11 +37,29 @@ test "it foretells the misses that pinning brings" (
 }
 
 test "any two formations can share an empty timeline" {
-  for first in formations.Formation.all {
+  for first in Formation.all {
     pins = Pins.from([Pin { id: 0, formation: first, beat: 0 }])
     leeway = Leeway(Design { ..Example.empty.design(), pins })
-    for formation in formations.Formation.all {
-      expect leeway.fits_somewhere(Pin { ..star, formation })
+    for formation in Formation.all { expect leeway.fits_somewhere(formation) }
+  }
+}
+
+fn misses_if_pinned(design: Design, pin: Pin) -> Int? {
+  changed = try design.with_pin(pin)
+  find_misses(changed, plan_motions(changed), pin).size
+}
+
+test "a formation that fits nowhere lands where the fewest hoops miss it" {
+  design = Design { ..Example.music_box.design(), hoops: 12 }
+  formation = each(Formation.wave, :heart)
+  placed = Leeway(design).best_placing(formation)
+  var counts = List<Int>()
+  for beat in 0..120 {
+    for is_mirrored in [false, true] {
+      counts.push(misses_if_pinned(design, Pin { ..placed, beat, is_mirrored }) else continue)
     }
   }
+
+  expect misses_if_pinned(design, placed) == counts.min()
+  expect counts.min() != 0 and counts.min() != counts.max()
 }

@@ -37,10 +37,7 @@ pub fn select(pin: Pin) {
 
 pub fn deselect() { @selected_id = none }
 
-pub fn add(formation: Formation) {
-  pin = Pin { id: studio.design.pins.unused_id(), formation, beat: 0 }
-  _ = put(Leeway(studio.design).best_placing(pin))
-}
+pub fn add(formation: Formation) { _ = put(Leeway(studio.design).best_placing(formation)) }
 
 // Returns false if the timeline refuses the pin.
 pub fn put(pin: Pin) -> Bool {

@@ -91,5 +91,6 @@ test "a full timeline says so" {
   tab = open_paused()
   for _ in 0..3 { tab.click("Pin Bar") }
   expect pin_labels(tab).size == 8 and tab.is_disabled("Pin Bar")
+  expect tab.count(css(".fit-dot")) == 0
   expect tab.is_visible("The timeline holds 8 pins. Remove one to add another.")
 }

@@ -51,6 +51,8 @@ pub fn Pins.next_after(self, beat: Beat) -> Pin? {
 }
 
 pub fn Pins.unused_id(self) -> Int {
+  claim every pin in @all { pin.id != result }
+
   var id = 0
   while @with_id(id) is not none { id += 1 }
   id

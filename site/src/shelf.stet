@@ -21,7 +21,7 @@ pub view Shelf() {
       >
         <span class="sample"><Emblem pin={sample} style={studio.design.style}/></span>
         {formation.label}
-        if not @is_full and @leeway.fits_somewhere(sample) { <span class="fit-dot"></span> }
+        if @leeway.fits_somewhere(formation) { <span class="fit-dot"></span> }
       </button>
     }
   </div>
