@@ -255,4 +255,8 @@ fn Leeway.clearance(self, beat: Beat) -> Int {
 }
 
 // The loop's last beat is next to its first.
-pub fn beats_apart(a: Beat, b: Beat) -> Int { min((a - b).abs(), beats_per_loop - (a - b).abs()) }
+pub fn beats_apart(a: Beat, b: Beat) -> Int {
+  claim result == min((a - b).floor_mod(beats_per_loop), (b - a).floor_mod(beats_per_loop))
+
+  min((a - b).abs(), beats_per_loop - (a - b).abs())
+}

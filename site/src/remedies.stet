@@ -1,19 +1,99 @@
 // What the designer could change to mend a miss. The page only offers these.
 import ./design { Design }
-import ./leeway { beats_apart, fitting_moves }
+import ./leeway { beats_apart, fitting_moves, would_be_met }
 import ./limits { Limits, Pace, Tolerance, max_tolerance }
-import ./motion { Beat, top_speed }
+import ./motion { Beat, Motion, top_speed }
 import ./pins { Pin }
-import ./plan { targets_for }
-import ./search { slowest_solution }
+import ./plan {
+  find_misses, is_met, is_met_by, meets_all_pins, plan_motions, targets_for,
+  the_changed_pin_takes_the_miss,
+}
+import ./search { is_solution, slowest_solution }
 
-// The nearest beat on which every hoop would meet this pin.
+// The nearest beat on which every hoop would meet this pin, unless moving it would spoil another.
 pub fn nearest_fit(design: Design, pin: Pin) -> Beat? {
-  fitting_moves(design, pin).min_by(beat => beats_apart(beat, pin.beat))
+  claim if design.pins.all.has(pin) and result is some(beat) { move_would_mend(design, pin, beat) }
+  claim every beat: Beat {
+    if design.pins.all.has(pin) and move_would_mend(design, pin, beat) {
+      result is some(offered) and beats_apart(offered, pin.beat) <= beats_apart(beat, pin.beat)
+    }
+  }
+
+  prove every beat: Beat {
+    if design.pins.all.has(pin) and beat != pin.beat and would_be_met(design, Pin { ..pin, beat }) {
+      move_would_mend(design, pin, beat)
+        == spoils_no_other(design, design.without_pin(pin.id), pin.id)
+    }
+  } by {
+    any_move_spoils_the_same(design, Pin { ..pin, beat })
+  }
+
+  nearest = try fitting_moves(design, pin).min_by(beat => beats_apart(beat, pin.beat))
+  if shields_another(design, pin) { none } else { nearest }
+}
+
+spec fn move_would_mend(design: Design, pin: Pin, beat: Beat) -> Bool {
+  moved = Pin { ..pin, beat }
+  beat != pin.beat
+    and would_be_met(design, moved)
+    and design.with_pin(moved) is some(changed)
+    and spoils_no_other(design, changed, pin.id)
+}
+
+spec fn spoils_no_other(design: Design, changed: Design, id: Int) -> Bool {
+  every other in design.pins.all {
+    if other.id != id and is_met(design, other) { is_met(changed, other) }
+  }
+}
+
+// A pin that moves loses its rank. That can let in a pin that it had kept out, at a newer one's
+// cost.
+fn shields_another(design: Design, pin: Pin) -> Bool {
+  claim result == not spoils_no_other(design, design.without_pin(pin.id), pin.id)
+
+  rest = design.without_pin(pin.id)
+  (before, after) = (plan_motions(design), plan_motions(rest))
+  rest.pins.all.any(
+    other => find_misses(design, before, other).is_empty()
+      and not find_misses(rest, after, other).is_empty()
+  )
+}
+
+proof fn any_move_spoils_the_same(design: Design, moved: Pin) {
+  require not design.pins.all.has(moved)
+
+  spec rest = design.without_pin(moved.id)
+  claim if design.with_pin(moved) is some(changed) {
+    spoils_no_other(design, changed, moved.id) == spoils_no_other(design, rest, moved.id)
+  }
+
+  if design.with_pin(moved) is some(changed) {
+    prove every hoop in 0..design.hoops {
+      every other in rest.pins.all {
+        is_met_by(changed, hoop, other) == is_met_by(rest, hoop, other)
+      }
+    } by {
+      the_changed_pin_takes_the_miss(design, moved, changed, hoop)
+    }
+
+    prove every other in rest.pins.all { is_met(changed, other) == is_met(rest, other) }
+  }
 }
 
 // The least tolerance at which every pin is met.
 pub fn tolerance_needed(design: Design) -> Tolerance? {
+  claim if result is some(tolerance) {
+    tolerance >= design.limits.tolerance
+      and would_mend(design, Limits { ..design.limits, tolerance })
+  }
+
+  claim every tolerance: Tolerance {
+    if tolerance >= design.limits.tolerance
+        and would_mend(design, Limits { ..design.limits, tolerance }) {
+      result is some(offered) and offered <= tolerance
+    }
+  }
+
   for tolerance in design.limits.tolerance..=max_tolerance {
     if is_solvable(design, Limits { ..design.limits, tolerance }) { return tolerance }
   }
@@ -23,7 +103,29 @@ pub fn tolerance_needed(design: Design) -> Tolerance? {
 
 // The range is opened to both directions and to standing still, and then raised until it's enough.
 pub fn speeds_needed(design: Design) -> Limits? {
+  claim if result is some(offered) {
+    only_adds_speeds(design.limits, offered) and would_mend(design, offered)
+  }
+
+  // The button says "0 to … turns, either way".
+  claim if result is some(offered) { offered.slowest == 0 and offered.direction == :either }
+  claim every other: Limits {
+    if only_adds_speeds(design.limits, other) and would_mend(design, other) {
+      result is some(offered) and offered.fastest <= other.fastest
+    }
+  }
+
+  prove every other: Limits { would_mend(design, other) == has_solutions(design, other) } by {
+    the_plan_finds_them(design, other)
+  }
+
   for fastest in design.limits.fastest..=top_speed {
+    invariant every other: Limits {
+      if only_adds_speeds(design.limits, other) and has_solutions(design, other) {
+        fastest <= other.fastest
+      }
+    }
+
     limits = Limits { ..design.limits, slowest: 0, fastest, direction: :either }
     if is_solvable(design, limits) { return limits }
   }
@@ -31,11 +133,61 @@ pub fn speeds_needed(design: Design) -> Limits? {
   none
 }
 
+// Under these limits, the motions that the page would play meet every pin.
+spec fn would_mend(design: Design, limits: Limits) -> Bool {
+  meets_all_pins(Design { ..design, limits })
+}
+
+spec fn only_adds_speeds(limits: Limits, wider: Limits) -> Bool {
+  wider.tolerance == limits.tolerance
+    and wider.slowest <= limits.slowest
+    and wider.fastest >= limits.fastest
+    and (wider.direction == limits.direction or wider.direction == :either)
+}
+
 fn is_solvable(design: Design, limits: Limits) -> Bool {
+  claim result == has_solutions(design, limits)
+  claim result == would_mend(design, limits)
+
+  proof the_plan_finds_them(design, limits)
   for hoop in 0..design.hoops {
+    invariant every done in 0..hoop { has_solution(design, done, limits) }
+
     targets = targets_for(design.pins.all, hoop, design.hoops)
     if slowest_solution(targets, limits) is none { return false }
   }
 
   true
+}
+
+spec fn has_solution(design: Design, hoop: Size, limits: Limits) -> Bool {
+  any motion: Motion {
+    is_solution(motion, targets_for(design.pins.all, hoop, design.hoops), limits)
+  }
+}
+
+spec fn has_solutions(design: Design, limits: Limits) -> Bool {
+  every hoop in 0..design.hoops { has_solution(design, hoop, limits) }
+}
+
+proof fn the_plan_finds_them(design: Design, limits: Limits) {
+  claim would_mend(design, limits) == has_solutions(design, limits)
+
+  changed = Design { ..design, limits }
+  prove every hoop in 0..design.hoops {
+    has_solution(design, hoop, limits)
+      == every pin in design.pins.all { is_met_by(changed, hoop, pin) }
+  } by {
+    the_plan_finds_one(changed, hoop)
+  }
+}
+
+proof fn the_plan_finds_one(design: Design, hoop: Size) {
+  require hoop < design.hoops
+  claim has_solution(design, hoop, design.limits)
+    == every pin in design.pins.all { is_met_by(design, hoop, pin) }
+
+  targets = targets_for(design.pins.all, hoop, design.hoops)
+  prove is_solution(plan_motions(design)[hoop], targets, design.limits)
+    == every pin in design.pins.all { is_met_by(design, hoop, pin) }
 }

@@ -1,4 +1,5 @@
 import ./examples { Example }
+import ./formations { Formation }
 import ./pins { Pins }
 
 // Beat 41 is one too late for this star, which puts a hoop of speed 3 out by 9°.
@@ -17,4 +18,100 @@ test "the music box needs a turn for each of its hoops" {
   design = Design { ..Example.music_box.design(), limits: Limits { fastest: 20 } }
   expect speeds_needed(design) == Limits { slowest: 0, fastest: 30, direction: :either }
   expect tolerance_needed(design) is none
+}
+
+fn missed_ids(design: Design) -> List<Int> {
+  motions = plan_motions(design)
+  design.pins.all.filter(pin => not find_misses(design, motions, pin).is_empty()).map(pin => pin.id)
+}
+
+fn is_mended_by(design: Design, limits: Limits) -> Bool {
+  missed_ids(Design { ..design, limits }).is_empty()
+}
+
+test "a move isn't offered if it would turn a met pin amber" {
+  bar = Pin { id: 1, formation: :bar, beat: 12 }
+  pins = Pins.from([
+    Pin { id: 0, formation: :line, beat: 13 },
+    bar,
+    Pin { ..bar, id: 2, beat: 3 },
+    Pin { ..bar, id: 3, beat: 11 },
+  ])
+  design = Design { pins, hoops: 12 }
+  expect missed_ids(design) == [1, 2]
+  moves = fitting_moves(design, bar)
+  expect design.with_pin(Pin { ..bar, beat: moves[0] }).map(missed_ids) == [3]
+  expect nearest_fit(design, bar) is none
+}
+
+type Slip = Int where -3 <= it <= 3
+
+// A design that's likely to have a miss, and often one that can be mended.
+type Mishap = slipped(Example, [Slip; 2], Limits) | scattered([(Formation, Beat); 4])
+
+fn Mishap.design(self) -> Design {
+  match self {
+    :slipped(example, slips, limits) => Design {
+      pins: knock(example.design().pins, slips),
+      hoops: 12,
+      limits,
+    }
+    :scattered(picks) => {
+      pins = List.filled_by(4, id => Pin { id, formation: picks[id].0, beat: picks[id].1 })
+      Design { pins: Pins.from(pins), hoops: 12 }
+    }
+  }
+}
+
+fn knock(pins: Pins, slips: [Slip]) -> Pins {
+  var knocked = pins
+  for at, slip in slips {
+    pin = pins.all.get(at) else continue
+    _ = knocked.put(Pin { ..pin, beat: (pin.beat + slip).floor_mod(120) })
+  }
+
+  knocked
+}
+
+test "an offered move mends its pin, and spoils none that was met" (mishap: Mishap) {
+  set_time_limit(120s)
+  design = mishap.design()
+  missed = missed_ids(design)
+  for pin in design.pins.all.filter(it => missed.has(it.id)) {
+    beat = nearest_fit(design, pin) else continue
+    moved = design.with_pin(Pin { ..pin, beat }) else panic("the offered beat is taken")
+    expect missed_ids(moved).all(id => id != pin.id and missed.has(id))
+  }
+}
+
+test "an offered tolerance mends every pin, and one degree less wouldn't" (mishap: Mishap) {
+  set_time_limit(120s)
+  design = mishap.design()
+  if missed_ids(design).is_empty() { return }
+  if tolerance_needed(design) is some(tolerance) {
+    expect is_mended_by(design, Limits { ..design.limits, tolerance })
+    expect not is_mended_by(design, Limits { ..design.limits, tolerance: tolerance - 1 })
+  } else {
+    expect not is_mended_by(design, Limits { ..design.limits, tolerance: 20 })
+  }
+}
+
+test "offered speeds mend every pin, and raise the top speed no more than they must" (
+  mishap: Mishap,
+) {
+  set_time_limit(120s)
+  design = mishap.design()
+  if missed_ids(design).is_empty() { return }
+  if speeds_needed(design) is some(limits) {
+    expect is_mended_by(design, limits)
+    expect limits.fastest == design.limits.fastest
+      or not is_mended_by(design, Limits { ..limits, fastest: limits.fastest - 1 })
+  } else {
+    expect not is_mended_by(design, Limits {
+      ..design.limits,
+      slowest: 0,
+      fastest: 60,
+      direction: :either,
+    })
+  }
 }
