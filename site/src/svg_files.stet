@@ -1,7 +1,7 @@
 // The SVG files that the designer takes away: the contact sheet, and the loop itself.
 import markup
 import ./design { Design }
-import ./motion { Motion, ticks_per_beat }
+import ./motion { Motion, Tick, ticks_per_beat, ticks_per_loop }
 import ./order { Reading }
 import ./scene { Circle, Hoop, Layout, hoops_at, outward, thread_points }
 
@@ -11,6 +11,8 @@ const cell_height = 1300
 
 // A hoop moves in a straight line between these many points on each turn.
 const steps_per_turn = 72
+
+type Step = Int where 0 <= it <= steps_per_turn
 
 pub fn sheet_svg(design: Design, motions: [Motion], frames: [Reading]) -> Text {
   var cells = List<Html>()
@@ -41,15 +43,34 @@ fn sheet_cell(design: Design, motions: [Motion], frame: Reading) -> List<Html> {
 // One turn of one hoop. A hoop that stands still has a turn that goes nowhere.
 data Turn { points: List<Circle>, seconds: F64 }
 
+// The hoop's phase in degrees, so many steps into a turn.
+fn degrees_at_step(motion: Motion, step: Step) -> Int {
+  motion.start + step * (motion.speed.clamp(-1, 1) * 360 / steps_per_turn)
+}
+
+fn turns_per_loop(motion: Motion) -> Int { max(1, motion.speed.abs()) }
+
+// A player repeats the turn, and gives each step an equal share of its time. At every tick, that
+// takes the hoop just as far between two steps as the stage does.
+pub proof fn keeps_time_with_the_stage(motion: Motion, tick: Tick) {
+  claim played_phase(motion, tick) == motion.phase_at(tick)
+}
+
+spec fn played_phase(motion: Motion, tick: Tick) -> Int {
+  progress = (turns_per_loop(motion) * tick) % ticks_per_loop * steps_per_turn
+  step = progress / ticks_per_loop
+  (from, to) = (degrees_at_step(motion, step) * 1000, degrees_at_step(motion, step + 1) * 1000)
+  (from + (to - from) * (progress % ticks_per_loop) / ticks_per_loop).floor_mod(360_000)
+}
+
 fn turn_of(design: Design, hoop: Int, motion: Motion) -> Turn {
   out = outward(hoop, design.hoops)
-  step = motion.speed.clamp(-1, 1) * 360 / steps_per_turn
   Turn {
     points: List.filled_by(
       steps_per_turn + 1,
-      i => design.style.layout.circle(out, F64(motion.start + i * step)),
+      step => design.style.layout.circle(out, F64(degrees_at_step(motion, step))),
     ),
-    seconds: F64(design.seconds) / F64(max(1, motion.speed.abs())),
+    seconds: F64(design.seconds) / F64(turns_per_loop(motion)),
   }
 }
 

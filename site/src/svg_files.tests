@@ -1,3 +1,9 @@
+import ./examples { Example }
+import ./frames { choose_frames }
+import ./order { read_loop }
+import ./plan { plan_motions }
+import ./scene { Style }
+
 fn loop_with_outermost(motion: Motion) -> Text {
   still = List.filled(11, Motion { speed: 0, start: 0 })
   loop_svg(Design { hoops: 12, seconds: 30 }, still + [motion])
@@ -16,4 +22,105 @@ test "a hoop's animation is one turn, from its start, in its own direction and t
 test "a still hoop stays put" {
   still = loop_with_outermost(Motion { speed: 0, start: 90 })
   expect still.contains("attributeName='cx' dur='30s' values='440;440;")
+}
+
+// This reads an <animate> back from the file's text, and plays it as a browser does.
+data Track { seconds: F64, values: List<F64> }
+
+fn attribute_of(tag: Str, name: Str) -> Text {
+  rest = tag.cut_text(" {name}='").1 else panic("there's no {name}")
+  rest.cut('\'').0
+}
+
+fn number(text: Str) -> F64 {
+  text.replace("s", "").to_float() else panic("{text} isn't a number")
+}
+
+// Each of these elements has one animation of this attribute.
+fn read_tracks(svg: Str, element: Str, attribute: Str) -> List<Track> {
+  svg.split_text("<{element}").list()[1..].map(rest => {
+    tags = rest.cut_text("</{element}>").0.split_text("<animate").list()[1..]
+    [tag] = tags.filter(it => attribute_of(it, "attributeName") == attribute)
+      else panic("one {attribute}")
+    expect attribute_of(tag, "repeatCount") == "indefinite"
+    Track {
+      seconds: number(attribute_of(tag, "dur")),
+      values: attribute_of(tag, "values").split(';').list().map(number),
+    }
+  })
+}
+
+fn Track.at(self, seconds: F64) -> F64 {
+  turns = seconds / @seconds
+  steps = (turns - turns.floor()) * F64(@values.size - 1)
+  step = steps.to_int_clamped(0, @values.size - 2)
+  @values[step] + (@values[step + 1] - @values[step]) * (steps - F64(step))
+}
+
+// The furthest that any hoop's center or radius, or any end of the thread, strays from the stage's.
+fn worst_stray(design: Design, motions: [Motion]) -> F64 {
+  svg = loop_svg(design, motions)
+  [cx, cy, r] = ["cx", "cy", "r"].map(name => read_tracks(svg, "circle", name)) else panic("three")
+  [x1, y1, x2, y2] =
+    ["x1", "y1", "x2", "y2"].map(name => read_tracks(svg, "line", name)) else panic("four")
+  expect cx.size == motions.size
+  expect x1.size == if design.style.has_thread { motions.size - 1 } else { 0 }
+
+  // The stride is prime, so that the samples fall all along the steps.
+  var worst = 0.0
+  for sample in 0..ticks_per_loop + 997 by 997 {
+    tick = min(sample, ticks_per_loop)
+    seconds = F64(design.seconds * tick) / F64(ticks_per_loop)
+    for i, hoop in hoops_at(motions, tick, design.style) {
+      worst = max(worst, stray(hoop.circle, cx[i], cy[i], seconds))
+      worst = max(worst, (r[i].at(seconds) - hoop.circle.radius).abs())
+      if i < x1.size {
+        worst = max(worst, stray(hoop.circle, x1[i], y1[i], seconds))
+      }
+
+      if 0 < i <= x2.size {
+        worst = max(worst, stray(hoop.circle, x2[i - 1], y2[i - 1], seconds))
+      }
+    }
+  }
+
+  worst
+}
+
+fn stray(staged: Circle, x: Track, y: Track, seconds: F64) -> F64 {
+  (x.at(seconds) - staged.x).hypot(y.at(seconds) - staged.y)
+}
+
+// A chord of 5° cuts 0.42 inside the widest ring, whose radius is 440, and rounding adds a little.
+const chord_error = 0.44
+
+test "the file follows the stage through a whole loop, at every speed and in every drawing" {
+  set_time_limit(120s)
+  style = Style { layout: each(Layout.all), has_thread: each(true, false) }
+  lowest = each(-60, -20, 20)
+  motions = List.filled_by(41, i => Motion { speed: lowest + i, start: i * 97 % 360 })
+  expect worst_stray(Design { hoops: 41, seconds: each(12, 174), style }, motions) < chord_error
+}
+
+test "each example's file follows the stage through a whole loop" {
+  design = each(Example.all).design()
+  expect worst_stray(design, plan_motions(design)) < chord_error
+}
+
+test "each cell of the sheet has the stage's hoops on its beat" {
+  design = each(Example.all).design()
+  motions = plan_motions(design)
+  frames = choose_frames(read_loop(motions), [])
+  cells =
+    sheet_svg(design, motions, frames).split_text("<g transform").list().map(it => "{it}")[1..]
+  expect cells.size == frames.size
+  for i, frame in frames {
+    drawn = cells[i].split_text("<circle").list()[1..].map(tag => Circle {
+      x: number(attribute_of(tag, "cx")),
+      y: number(attribute_of(tag, "cy")),
+      radius: number(attribute_of(tag, "r")),
+    })
+
+    expect drawn == hoops_at(motions, frame.beat * 1000, design.style).map(hoop => hoop.circle)
+  }
 }
