@@ -12,6 +12,9 @@ const cell_height = 1300
 // A hoop moves in a straight line between these many points on each turn.
 const steps_per_turn = 72
 
+// These are the times at which an animation begins: at once, and whenever the loop's timer ends.
+const each_loop = "0s;hoops_loop.end"
+
 type Step = Int where 0 <= it <= steps_per_turn
 
 pub fn sheet_svg(design: Design, motions: [Motion], frames: [Reading]) -> Text {
@@ -77,15 +80,23 @@ fn turn_of(design: Design, hoop: Int, motion: Motion) -> Turn {
 // Html takes no data in an <animate>. All of this is numbers and literals, so none needs escaping.
 fn Turn.animate(self, attribute: Literal, measure: fn(Circle) -> F64) -> Html {
   values = @points.map(point => "{measure(point)}").join(";")
-  timing = "repeatCount='indefinite'"
+  timing = "repeatCount='indefinite' begin='{each_loop}'"
   markup.any_html(
     "<animate attributeName='{attribute}' dur='{@seconds}s' values='{values}' {timing}/>"
   )
 }
 
+// A browser rounds the time of a turn, so left alone, the hoops would slowly drift out of step.
+// This timer changes nothing that's seen, and starts them all afresh after each loop.
+fn loop_timer(seconds: Int) -> Html {
+  markup.any_html(
+    "<set id='hoops_loop' attributeName='opacity' to='1' dur='{seconds}s' begin='{each_loop}'/>"
+  )
+}
+
 pub fn loop_svg(design: Design, motions: [Motion]) -> Text {
   turns = List.filled_by(motions.size, hoop => turn_of(design, hoop, motions[hoop]))
-  var parts = List<Html>()
+  var parts: List<Html> = [loop_timer(design.seconds)]
   if design.style.has_thread {
     parts.push(thread(List.filled_by(turns.size - 1, i => moving_line(turns[i], turns[i + 1]))))
   }

@@ -25,7 +25,7 @@ test "a still hoop stays put" {
 }
 
 // This reads an <animate> back from the file's text, and plays it as a browser does.
-data Track { seconds: F64, values: List<F64> }
+data Track { seconds: F64, values: List<F64>, restarts_every: F64? }
 
 fn attribute_of(tag: Str, name: Str) -> Text {
   rest = tag.cut_text(" {name}='").1 else panic("there's no {name}")
@@ -46,12 +46,22 @@ fn read_tracks(svg: Str, element: Str, attribute: Str) -> List<Track> {
     Track {
       seconds: number(attribute_of(tag, "dur")),
       values: attribute_of(tag, "values").split(';').list().map(number),
+      restarts_every: restart_period(svg, tag),
     }
   })
 }
 
+// An animation can begin again each time that a timer ends, if that timer restarts itself too.
+fn restart_period(svg: Str, tag: Str) -> F64? {
+  timer = (try svg.cut_text("<set").1).cut('>').0
+  begin = "0s;{attribute_of(timer, "id")}.end"
+  if attribute_of(timer, "begin") != begin or attribute_of(tag, "begin") != begin { return none }
+  number(attribute_of(timer, "dur"))
+}
+
 fn Track.at(self, seconds: F64) -> F64 {
-  turns = seconds / @seconds
+  began = if @restarts_every is some(period) { (seconds / period).floor() * period } else { 0.0 }
+  turns = (seconds - began) / @seconds
   steps = (turns - turns.floor()) * F64(@values.size - 1)
   step = steps.to_int_clamped(0, @values.size - 2)
   @values[step] + (@values[step + 1] - @values[step]) * (steps - F64(step))
@@ -105,6 +115,15 @@ test "the file follows the stage through a whole loop, at every speed and in eve
 test "each example's file follows the stage through a whole loop" {
   design = each(Example.all).design()
   expect worst_stray(design, plan_motions(design)) < chord_error
+}
+
+test "a hoop is still in step after an hour, though the player rounds the time of a turn" {
+  svg = loop_with_outermost(Motion { speed: each(7, -29, 59), start: 90 })
+  exact = read_tracks(svg, "circle", "cy")[11]
+
+  // Chromium keeps whole microseconds.
+  played = Track { ..exact, seconds: (exact.seconds * 1e6).floor() / 1e6 }
+  expect played.at(3600.0) == 0.0 and played.at(3601.0) == played.at(1.0)
 }
 
 test "each cell of the sheet has the stage's hoops on its beat" {
