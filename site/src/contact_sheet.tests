@@ -1,5 +1,7 @@
 import test_tabs { css, open_tab }
+import ./examples { Example }
 import ./helpers { hoop_angles, open_paused, start_from, text_of }
+import ./plan { plan_motions }
 
 with test_tabs
 
@@ -50,4 +52,12 @@ test "the downloads hold what the page shows" {
   expect cells.size == 1 + 12
   expect cells[2].contains(">3 spiral arms<") and cells[2].contains(">Beat 1 · 0.5 s · 90% order<")
   expect cells[2].contains("<circle cx='440' cy='0' r='40'")
+}
+
+test "the downloaded loop is that of the design that's open" {
+  tab = open_paused()
+  start_from(tab, "Valentine")
+  tab.click("Download animated loop")
+  design = Example.valentine.design()
+  expect tab.downloads()[0].text() == loop_svg(design, plan_motions(design))
 }

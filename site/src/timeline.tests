@@ -1,5 +1,5 @@
 import test_tabs { css, open_tab }
-import ./helpers { hoop_angles, number_in, open_paused, text_of }
+import ./helpers { green_beats, hoop_angles, number_in, open_paused, start_from, text_of }
 
 with test_tabs
 
@@ -46,4 +46,21 @@ test "a crowded pin's head steps aside, and its stem still points at its beat" {
   tab.click("Pin Spiral")
   expect number_in(tab, ".stems line:last-of-type", "x1") == 87.0
   expect number_in(tab, ".stems line:last-of-type", "x2") == 84.0
+}
+
+test "the green beats follow the selected pin and the limits" {
+  tab = open_paused()
+  start_from(tab, "Empty timeline")
+  tab.click("Pin Line")
+  expect green_beats(tab).size == 120
+  tab.click("Pin Three-armed star")
+  tab.click("Motion")
+  tab.type("Tolerance", "0")
+
+  // A hoop of speed 1 is a third of a turn from the line on these beats, and speed 2 adds two more.
+  tab.type("Slowest", "0")
+  tab.type("Fastest", "1")
+  expect green_beats(tab) == [40, 80]
+  tab.type("Fastest", "2")
+  expect green_beats(tab) == [20, 40, 80, 100]
 }
