@@ -39,3 +39,12 @@ test "a ragged line is one arm, and a pair of rays is two" {
   expect summary([3, 357, 3, 357, 3, 357]) == "1 straight arm, 93"
   expect summary([0, 35, 0, 35, 0, 35]) == "2 straight arms, 100"
 }
+
+test "turning the whole picture changes neither its order nor its figure" (
+  angles: [Angle; 12],
+  turn: Angle,
+) {
+  reading = read_angles(0, angles)
+  expect 0 <= reading.order <= 100 and 1 <= reading.figure.arms <= 6
+  expect read_angles(0, angles.map(angle => wrap(angle + turn))) == reading
+}
