@@ -173,6 +173,7 @@ pub fn fitting_moves(design: Design, pin: Pin) -> List<Beat> {
 
 // Moving a pin puts it behind the others, so its own beat is judged by the motions as they stand.
 pub fn green_beats(design: Design, motions: [Motion], id: Int) -> List<Beat> {
+  claim never panics
   claim if design.pins.with_id(id) is some(pin) and motions == plan_motions(design) {
     every beat: Beat {
       result.has(beat) == would_be_met(design, Pin { ..pin, beat })

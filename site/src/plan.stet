@@ -51,6 +51,7 @@ fn plan_hoop(design: Design, hoop: Size) -> Motion {
 }
 
 pub fn plan_motions(design: Design) -> List<Motion> {
+  claim never panics
   claim result.size == design.hoops
   claim every hoop in 0..design.hoops { is_best(design, hoop, result[hoop]) }
   claim every hoop in 0..design.hoops { favors_older_pins(design, hoop, result[hoop]) }

@@ -12,6 +12,7 @@ import ./search { is_solution, slowest_solution }
 
 // The nearest beat on which every hoop would meet this pin, unless moving it would spoil another.
 pub fn nearest_fit(design: Design, pin: Pin) -> Beat? {
+  claim never panics
   claim if design.pins.all.has(pin) and result is some(beat) { move_would_mend(design, pin, beat) }
   claim every beat: Beat {
     if design.pins.all.has(pin) and move_would_mend(design, pin, beat) {
@@ -82,6 +83,7 @@ proof fn any_move_spoils_the_same(design: Design, moved: Pin) {
 
 // The least tolerance at which every pin is met.
 pub fn tolerance_needed(design: Design) -> Tolerance? {
+  claim never panics
   claim if result is some(tolerance) {
     tolerance >= design.limits.tolerance
       and would_mend(design, Limits { ..design.limits, tolerance })
@@ -103,6 +105,7 @@ pub fn tolerance_needed(design: Design) -> Tolerance? {
 
 // The range is opened to both directions and to standing still, and then raised until it's enough.
 pub fn speeds_needed(design: Design) -> Limits? {
+  claim never panics
   claim if result is some(offered) {
     only_adds_speeds(design.limits, offered) and would_mend(design, offered)
   }
