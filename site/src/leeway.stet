@@ -10,6 +10,8 @@ import ./plan {
 import ./priority { the_last_is_met_if_it_can_be }
 import ./search { Target, is_solution, solution_at }
 
+part proofs/leeway
+
 // The targets that a hoop is bound to, and the speeds that they leave it.
 data HoopLeeway { kept: List<Target>, speeds: List<Speed> }
 
@@ -25,8 +27,7 @@ pub type Leeway { pub readonly design: Design, hoops: List<HoopLeeway> }
   claim @hoops.size == @design.hoops
   claim every hoop, leeway in @hoops { leeway.is_true_to(@design, hoop) }
 
-// This is what a green mark promises: the timeline would take the pin, and every hoop would meet
-// it.
+// A green mark promises that the timeline would take the pin, and every hoop would meet it.
 pub spec fn would_be_met(design: Design, pin: Pin) -> Bool {
   design.with_pin(pin) is some(changed) and is_met(changed, pin)
 }
@@ -38,43 +39,8 @@ spec fn has_room(design: Design, hoop: Size, pin: Pin) -> Bool {
   }
 }
 
-pub spec fn all_have_room(design: Design, pin: Pin) -> Bool {
+spec fn all_have_room(design: Design, pin: Pin) -> Bool {
   every hoop in 0..design.hoops { has_room(design, hoop, pin) }
-}
-
-proof fn room_foretells_a_hoop(rest: Design, changed: Design, pin: Pin, hoop: Size) {
-  require hoop < rest.hoops and changed == Design { ..rest, pins: changed.pins }
-  require changed.pins.all == rest.pins.all + [pin]
-  claim is_met_by(changed, hoop, pin) == has_room(rest, hoop, pin)
-
-  targets = targets_for(rest.pins.all, hoop, rest.hoops)
-  longer = targets_for(changed.pins.all, hoop, changed.hoops)
-  chosen = plan_motions(changed)[hoop]
-  the_last_is_met_if_it_can_be(targets, longer, chosen, chosen, rest.limits)
-  prove favors_older_pins(rest, hoop, chosen)
-  prove every other: Motion {
-    if favors_older_pins(rest, hoop, other) and is_in_place(rest, hoop, other, pin) {
-      is_in_place(changed, hoop, chosen, pin)
-    }
-  } by {
-    the_last_is_met_if_it_can_be(targets, longer, chosen, other, rest.limits)
-  }
-}
-
-// A Leeway never plans the motions, and yet it knows whether they would meet a new or changed pin.
-pub proof fn room_foretells_the_plan(design: Design, pin: Pin) {
-  require not design.pins.all.has(pin)
-
-  spec rest = design.without_pin(pin.id)
-  claim would_be_met(design, pin) == (design.pins.accepts(pin) and all_have_room(rest, pin))
-
-  if design.with_pin(pin) is some(changed) {
-    prove every hoop in 0..design.hoops {
-      is_met_by(changed, hoop, pin) == has_room(rest, hoop, pin)
-    } by {
-      room_foretells_a_hoop(rest, changed, pin, hoop)
-    }
-  }
 }
 
 pub fn Leeway.new(design: Design) -> Leeway {
@@ -121,7 +87,7 @@ pub fn Leeway.misses(self, pin: Pin) -> Int {
 }
 
 // This stops at the first hoop that would miss, so it's far quicker than counting them.
-pub fn Leeway.fits(self, pin: Pin) -> Bool {
+fn Leeway.fits(self, pin: Pin) -> Bool {
   claim result == all_have_room(@design, pin)
 
   for hoop in reverse 0..@hoops.size {
@@ -207,22 +173,6 @@ fn Leeway.placings_either_way(self, pin: Pin) -> List<Pin> {
   }
 
   @placings(Pin { ..pin, is_mirrored: false }) + @placings(Pin { ..pin, is_mirrored: true })
-}
-
-proof fn room_foretells_a_new_pin(design: Design, pin: Pin) {
-  require every other in design.pins.all { other.id != pin.id }
-  claim every it: Pin {
-    if is_placing(it, pin) {
-      would_be_met(design, it)
-        == (design.pins.all.size < max_pins
-          and design.pins.on_beat(it.beat) is none
-          and all_have_room(design, it))
-    }
-  } by {
-    filter_all(design.pins.all, other => other.id != it.id)
-    prove design.without_pin(it.id) == design
-    room_foretells_the_plan(design, it)
-  }
 }
 
 // Whether the formation has a green dot on the shelf.

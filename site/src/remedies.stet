@@ -10,6 +10,8 @@ import ./plan {
 }
 import ./search { is_solution, slowest_solution }
 
+part proofs/remedies
+
 // The nearest beat on which every hoop would meet this pin, unless moving it would spoil another.
 pub fn nearest_fit(design: Design, pin: Pin) -> Beat? {
   claim never panics
@@ -47,8 +49,7 @@ spec fn spoils_no_other(design: Design, changed: Design, id: Int) -> Bool {
   }
 }
 
-// A pin that moves loses its rank. That can let in a pin that it had kept out, at a newer one's
-// cost.
+// A moved pin loses its rank. That can let in a pin that it had kept out, at a newer one's cost.
 fn shields_another(design: Design, pin: Pin) -> Bool {
   claim result == not spoils_no_other(design, design.without_pin(pin.id), pin.id)
 
@@ -58,27 +59,6 @@ fn shields_another(design: Design, pin: Pin) -> Bool {
     other => find_misses(design, before, other).is_empty()
       and not find_misses(rest, after, other).is_empty()
   )
-}
-
-proof fn any_move_spoils_the_same(design: Design, moved: Pin) {
-  require not design.pins.all.has(moved)
-
-  spec rest = design.without_pin(moved.id)
-  claim if design.with_pin(moved) is some(changed) {
-    spoils_no_other(design, changed, moved.id) == spoils_no_other(design, rest, moved.id)
-  }
-
-  if design.with_pin(moved) is some(changed) {
-    prove every hoop in 0..design.hoops {
-      every other in rest.pins.all {
-        is_met_by(changed, hoop, other) == is_met_by(rest, hoop, other)
-      }
-    } by {
-      the_changed_pin_takes_the_miss(design, moved, changed, hoop)
-    }
-
-    prove every other in rest.pins.all { is_met(changed, other) == is_met(rest, other) }
-  }
 }
 
 // The least tolerance at which every pin is met.
@@ -171,26 +151,4 @@ spec fn has_solution(design: Design, hoop: Size, limits: Limits) -> Bool {
 
 spec fn has_solutions(design: Design, limits: Limits) -> Bool {
   every hoop in 0..design.hoops { has_solution(design, hoop, limits) }
-}
-
-proof fn the_plan_finds_them(design: Design, limits: Limits) {
-  claim would_mend(design, limits) == has_solutions(design, limits)
-
-  changed = Design { ..design, limits }
-  prove every hoop in 0..design.hoops {
-    has_solution(design, hoop, limits)
-      == every pin in design.pins.all { is_met_by(changed, hoop, pin) }
-  } by {
-    the_plan_finds_one(changed, hoop)
-  }
-}
-
-proof fn the_plan_finds_one(design: Design, hoop: Size) {
-  require hoop < design.hoops
-  claim has_solution(design, hoop, design.limits)
-    == every pin in design.pins.all { is_met_by(design, hoop, pin) }
-
-  targets = targets_for(design.pins.all, hoop, design.hoops)
-  prove is_solution(plan_motions(design)[hoop], targets, design.limits)
-    == every pin in design.pins.all { is_met_by(design, hoop, pin) }
 }
