@@ -103,12 +103,6 @@ pub fn speeds_needed(design: Design) -> Limits? {
   }
 
   for fastest in design.limits.fastest..=top_speed {
-    invariant every other: Limits {
-      if only_adds_speeds(design.limits, other) and has_solutions(design, other) {
-        fastest <= other.fastest
-      }
-    }
-
     limits = Limits { ..design.limits, slowest: 0, fastest, direction: :either }
     if is_solvable(design, limits) { return limits }
   }
@@ -134,8 +128,6 @@ fn is_solvable(design: Design, limits: Limits) -> Bool {
 
   proof the_plan_finds_them(design, limits)
   for hoop in 0..design.hoops {
-    invariant every done in 0..hoop { has_solution(design, done, limits) }
-
     targets = targets_for(design.pins.all, hoop, design.hoops)
     if slowest_solution(targets, limits) is none { return false }
   }

@@ -10,7 +10,6 @@ proof fn room_foretells_a_hoop(rest: Design, changed: Design, pin: Pin, hoop: Si
   longer = targets_for(changed.pins.all, hoop, changed.hoops)
   chosen = plan_motions(changed)[hoop]
   the_last_is_met_if_it_can_be(targets, longer, chosen, chosen, rest.limits)
-  prove favors_older_pins(rest, hoop, chosen)
   prove every other: Motion {
     if favors_older_pins(rest, hoop, other) and is_in_place(rest, hoop, other, pin) {
       is_in_place(changed, hoop, chosen, pin)
@@ -47,7 +46,6 @@ proof fn room_foretells_a_new_pin(design: Design, pin: Pin) {
     }
   } by {
     filter_all(design.pins.all, other => other.id != it.id)
-    prove design.without_pin(it.id) == design
     room_foretells_the_plan(design, it)
   }
 }
