@@ -38,6 +38,18 @@ test "a design outlasts a reload, with its missed pins" {
   expect pin_labels(tab) == before and text_of(tab, ".tally") == "1 of 6 pins missed"
 }
 
+test "a saved design with two pins on one beat is refused" {
+  tab = open_paused()
+  start_from(tab, "Valentine")
+  saved = tab.stored(:local, "design") else panic("the design wasn't saved")
+  tab.store(:local, "design", saved.replace(`"beat":57`, `"beat":1`))
+  tab.reload()
+  expect pin_labels(tab).size == 2 and pin_labels(tab)[1].starts_with("Line on beat 1")
+  tab.store(:local, "design", saved.replace(`"beat":57`, `"beat":0`))
+  tab.reload()
+  expect pin_labels(tab).size == 5
+}
+
 test "another tab's change arrives, and can't be undone from here" {
   (first, second) = (open_paused(), open_paused())
   first.click("Pin Spiral")
