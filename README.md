@@ -12,7 +12,7 @@ It's HTML and SVG, written in Stet. Stet's pages are experimental, and this one 
 
 - **Pick a formation,** and it's pinned to the beat that suits it best. A green dot marks those that fit somewhere.
 - **Drag a pin,** or use its arrow keys (Shift moves ten beats) and Delete. Green on the timeline shows where it fits. A pin can also be turned or mirrored.
-- **A missed pin turns amber.** Press it to see where each hoop should have been, and any one change that would mend it.
+- **A missed pin turns amber.** Press it to see where each hoop should have been, and to be offered another beat, a looser tolerance or more speeds, where that would mend it.
 - **Motion** sets the allowed speeds, the tolerance, the number of hoops and the loop's length. Rings, Petals and Rows are three drawings of the same motion.
 - **Download** the contact sheet or the animated loop as SVG, or copy a link to it. The design is saved in the browser. K plays and pauses, and Ctrl+Z undoes.
 
@@ -32,25 +32,45 @@ The brief left these open, and this is what was decided.
 - A hoop's start is centered on the pins that it meets: it makes the worst error among them as small as it can be. If two starts do, it's the one that's truer to the oldest of those pins.
 - A hoop that can't meet every pin favors those that have gone longest without a change, so the pin that was changed last takes the miss. The others fare as they would without it. So changing or removing a pin can let in one that it had kept out, and that one may then keep out a newer pin.
 - After a miss, a hoop takes the closest of the speeds that meet the rest. "Closest" adds up the degrees from every pin, met or missed, with each speed judged from its centered start. A tie goes to the slower, and then to clockwise. Another start may give a smaller sum, but it would blur the figures that work for one that still wouldn't.
-- A beat's order measures how smoothly the hoops line up in one to six arms. The sheet looks only at whole beats, shows each figure once, and has up to 12 frames with at least 50% order.
+- A green beat promises that the selected pin would be met there. If another pin is already missed, it promises nothing about the others.
+- A remedy promises more. An offered beat mends its pin and spoils none that's met, and an offered tolerance or range of speeds mends every pin. Turning or mirroring a pin is never offered.
+- A beat's order measures how smoothly the hoops line up in one to six arms. The sheet looks only at whole beats, shows each figure once, and has up to 12 frames with at least 50% order. A tie goes to a pinned beat, and then to the earlier.
 
 ## What's proved
 
-- A hoop's phase at the end of the loop is its starting phase, and it moves by the same amount at every tick, including where the loop starts over. On each beat it's where the search took it to be (motion.stet).
-- Each hoop's speed is in the allowed range. If any allowed speed, from any start, meets every pin, then the hoop meets every pin, and no slower allowed speed does (plan.stet).
-- If a hoop can meet its first few targets together, it does, whatever comes after them (choice.stet). That pins reach it in the right order is only tested.
-- A pin's list of misses has just the hoops that are out of place, with where each is and where it should be (plan.stet).
-- Adding, changing or removing a pin alters no other. A pin is refused just when its beat is taken or the timeline is full (pins.stet). The search only reads the pins, which the compiler enforces.
-- A beat is left off the sheet only if it has under 50% order, or its figure is there at least as orderly, or the sheet is full of moments at least as orderly (frames.stet).
+- **The loop closes** (motion.stet). A hoop's phase at the end of the loop is its starting phase, and it moves by the same amount at every tick, including where the loop starts over. On each beat it's where the search took it to be.
+- **Each hoop takes the slowest speed** (plan.stet). Its speed is in the allowed range. If any allowed speed, from any start, meets every pin, then the hoop meets every pin, no slower allowed speed does, and clockwise wins a tie. Its start is the centered one.
+- **The pin that was changed last takes the miss** (plan.stet). A hoop misses a pin only if it couldn't meet it without giving up an older one, and it then takes the closest speed, as defined above. After a pin is added or changed, each hoop meets just those others that it would meet without it. If all the others were met, they still are.
+- **The misses are exact** (plan.stet). A pin's list has just the hoops that are out of place, with where each is and where it should be.
+- **Pins stay as they were set** (pins.stet). Adding, changing or removing a pin alters no other, nor their order, and a changed pin goes last. A pin is refused just when its beat is taken or the timeline is full. The search only reads the pins, which the compiler enforces.
+- **Green is kept** (leeway.stet). A beat is green just if the timeline would take the pin there and every hoop would then meet it. A formation has a dot just if a new pin of it, mirrored or not but unturned, would be met on some beat, and picking it then gives such a pin.
+- **Remedies mend** (remedies.stet). Each keeps the promise above, and is found whenever one of its kind would. It's the nearest such beat, the least such tolerance, or the least rise in the top speed.
+- **The sheet has the best moments** (frames.stet). It has up to 12, in time order, each with at least 50% order and a figure of its own. A beat is left off only if it has under 50% order, or its figure is there at a moment as good, or the sheet is full of moments as good. The more orderly moment is the better, and a pinned beat wins a tie.
+- **The download keeps time** (svg_files.stet). Played evenly, the angles of its 72 steps give the stage's phase at every tick of the loop.
 
-The proofs are about calls that return. The search for a hoop's motion is also proved not to panic.
+### Where the proofs stop
+
+- They're about the functions that work out these answers. That the page passes them the right design, and draws or applies what they return, is only tested.
+- They take a formation's places, and a beat's order and figure, as given.
+- The download's proof stops at angles and the number of turns. Its coordinates, seconds and text are only tested.
+- They're about calls that return. The plan, the green beats and the remedies are also proved not to panic.
+
+## What's checked at run time
+
+A design from a link or from the browser's storage is checked as it's read, and refused if a number is out of range, it has over 8 pins, or two pins share a beat or an id.
 
 ## What's only tested
 
-The formations' shapes, the measure of order and the figures' names, the tie between directions, the closest speed after a miss, the green marks and the offered remedies. So is all that the page draws and does: playback, dragging, undo, saving, links and the downloads. The animated SVG follows each turn in 72 straight steps, so it's a close copy of the motion and not an exact one.
+- The formations' shapes, turning and mirroring, the measure of order and the figures' names.
+- That the earlier beat wins a remaining tie on the sheet.
+- Which of the fitting beats a new pin lands on, and that one that fits nowhere lands where the fewest hoops miss it.
+- All that the page draws and does: playback, dragging, undo, saving, links and the downloads.
+- The animated SVG cuts each turn into 72 straight steps, so it's a close copy of the motion and not an exact one. A test reads the file back and plays it through a whole loop, at every speed and in every drawing, and it stays within 0.44 of the stage, in a picture 1,000 wide. That test's player is a model of a browser. A real one rounds the time of a turn, so the file restarts every hoop after each loop, and the error can't build up.
+
+As a check on the claims themselves, choice.tests compares a hoop's speed and start with a search of every start at every speed.
 
 ## The code
 
-It's in site/src. The rules are in motion, limits, search, choice, formations, pins, plan, leeway, remedies, order and frames. The state is in studio, playback, pinning, dragging and opening, and the views start at app.stet.
+It's in site/src. The rules are in motion, limits, search, priority, choice, formations, pins, plan, leeway, remedies, order and frames, and their lemmas in site/src/proofs. The state is in studio, playback, pinning, dragging and opening, and the views start at app.stet.
 
 The page uses Stet's look, icons, tabs, menus, toasts, tooltips, shortcuts, range slider, data table and undo. A pin's own keys aren't in widgets/shortcuts, since they act on whichever pin has the focus. Pins aren't dragged by extra/sortable, which puts rows in order and can't leave one on a beat.
