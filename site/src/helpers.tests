@@ -1,7 +1,14 @@
 import test_tabs { BrowserTab, css, open_tab }
+import ./design { Design }
 
 pub fn open_paused() -> BrowserTab {
   tab = open_tab("/")
+  tab.click("Pause")
+  tab
+}
+
+pub fn open_design(design: Design) -> BrowserTab {
+  tab = open_tab("/#{design.to_link()}")
   tab.click("Pause")
   tab
 }

@@ -1,5 +1,9 @@
 import test_tabs { css }
-import ./helpers { hoop_angles, number_in, open_paused, pin_labels, text_of, type_beat }
+import ./design { Design }
+import ./helpers {
+  hoop_angles, number_in, open_design, open_paused, pin_labels, text_of, type_beat,
+}
+import ./pins { Pins }
 
 with test_tabs
 
@@ -53,6 +57,16 @@ test "the oldest pin takes the miss once it's turned or mirrored, and keeps it a
   tab.reload()
   expect pin_labels(tab)[0] == "Three-armed star on beat 0, missed"
     and pin_labels(tab)[1..] == others
+}
+
+test "removing a missed pin leaves the met ones met" {
+  bar = Pin { id: 1, formation: :bar, beat: 12 }
+  line = Pin { id: 0, formation: :line, beat: 13 }
+  pins = Pins.from([line, bar, Pin { ..bar, id: 2, beat: 3 }, Pin { ..bar, id: 3, beat: 11 }])
+  tab = open_design(Design { pins, hoops: 12 })
+  expect pin_labels(tab)[2..] == ["Bar on beat 3, missed", "Bar on beat 11"]
+  tab.press_in("Bar on beat 12, missed", "delete")
+  expect pin_labels(tab) == ["Line on beat 13", "Bar on beat 3, missed", "Bar on beat 11"]
 }
 
 test "a beat that's taken, or isn't one, is refused in words" {

@@ -1,5 +1,5 @@
 import test_tabs { BrowserTab, css, wait }
-import ./helpers { hoop_angles, open_paused, pin_labels, text_of, type_beat }
+import ./helpers { hoop_angles, open_paused, pin_labels, start_from, text_of, type_beat }
 
 with test_tabs
 
@@ -37,6 +37,17 @@ test "the offered tolerance mends a miss, and moves no pin" {
   expect text_of(tab, ".miss-count") == "1"
   tab.click(css(".pin[aria-pressed=true]"))
   expect text_of(tab, ".verdict strong") == "Missed by 1 of 12 hoops, by up to 36°"
+}
+
+test "a looser tolerance leaves the met pins met" {
+  tab = open_paused()
+  start_from(tab, "Pendulums")
+  tab.click("Pin Wave")
+  tab.click("Pin Spiral")
+  expect pin_labels(tab)[3..] == ["Wave on beat 92, missed", "Spiral on beat 112"]
+  tab.click("Motion")
+  tab.type("Tolerance", "18")
+  expect pin_labels(tab)[3..] == ["Wave on beat 92, missed", "Spiral on beat 112"]
 }
 
 test "counterclockwise hoops go the long way to the same formations" {
