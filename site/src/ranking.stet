@@ -1,0 +1,61 @@
+// Keeps the pins that are met ahead of those that are missed, so that a miss can't spread to them.
+import ./design { Design }
+import ./limits { Limits }
+import ./motion { Speed }
+import ./pins { Pin }
+import ./plan { is_met, is_met_by, plan_motions, targets_for }
+import ./priority { gives_up_none }
+import ./search { meets }
+
+part proofs/ranking
+
+// Hoops favor the earlier pins. A missed pin that was ahead of a met one could take its hoops, as
+// soon as a change gave it room.
+pub type Ranked { pub readonly design: Design }
+  claim every later, pin in @design.pins.all {
+    every earlier in 0..later {
+      if is_met(@design, pin) { is_met(@design, @design.pins.all[earlier]) }
+    }
+  }
+
+// Only the order of the pins changes, and the same ones are met.
+pub fn Ranked.new(design: Design) -> Ranked {
+  claim result.design == Design { ..design, pins: result.design.pins }
+  claim is_permutation(result.design.pins.all, design.pins.all)
+  claim every pin in design.pins.all { is_met(result.design, pin) == is_met(design, pin) }
+
+  Ranked { design }
+}
+
+// Each pin that's met, and is left as it was, is still met afterward.
+pub spec fn spoils_none(design: Design, changed: Design) -> Bool {
+  every pin in design.pins.all {
+    if is_met(design, pin) and changed.pins.all.has(pin) { is_met(changed, pin) }
+  }
+}
+
+pub proof fn putting_a_pin_spoils_none(ranked: Ranked, pin: Pin, changed: Design) {
+  require ranked.design.with_pin(pin) == changed
+  claim spoils_none(ranked.design, changed)
+
+  leading_pins_stay_met(ranked.design, changed)
+}
+
+pub proof fn removing_a_pin_spoils_none(ranked: Ranked, id: Int) {
+  claim spoils_none(ranked.design, ranked.design.without_pin(id))
+
+  leading_pins_stay_met(ranked.design, ranked.design.without_pin(id))
+}
+
+pub proof fn looser_limits_spoil_none(ranked: Ranked, limits: Limits) {
+  require is_as_loose(limits, ranked.design.limits)
+  claim spoils_none(ranked.design, Design { ..ranked.design, limits })
+
+  leading_pins_stay_met(ranked.design, Design { ..ranked.design, limits })
+}
+
+spec fn is_as_loose(looser: Limits, limits: Limits) -> Bool {
+  looser.tolerance >= limits.tolerance and every speed: Speed {
+    if limits.allows(speed) { looser.allows(speed) }
+  }
+}
