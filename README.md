@@ -29,10 +29,10 @@ The brief left these open, and this is what was decided.
 - A loop has 120 beats, and holds up to 8 pins, one to a beat. A speed is whole turns in a loop, up to 60 either way, and a starting phase is whole degrees.
 - A formation gives each hoop one place. A hoop meets a pin if it's within the tolerance of that place, which is 5° at first. Set it to 0° for exact figures.
 - "Slowest" ignores direction, and clockwise wins a tie.
-- A hoop's start is centered on the pins that it meets: it makes the worst error among them as small as it can be. If two starts do, it's the one that's truer to the oldest of those pins.
-- A hoop that can't meet every pin favors those that have gone longest without a change, so the pin that was changed last takes the miss. The others fare as they would without it. So changing or removing a pin can let in one that it had kept out, and that one may then keep out a newer pin.
+- A hoop's start is centered on the pins that it meets: it makes the worst error among them as small as it can be. If two starts do, it's the one that's truer to the highest ranked of those pins.
+- A hoop that can't meet every pin goes by their rank. A pin goes last when it's changed, so it takes any miss that it causes, and after each change the met pins move ahead of the missed. So nothing that's done to one pin turns another amber, and nor does a looser tolerance or a wider range of speeds. Tighter limits or another number of hoops can, and going back by the slider may then leave a different pin missed. Undo puts the ranks back too.
 - After a miss, a hoop takes the closest of the speeds that meet the rest. "Closest" adds up the degrees from every pin, met or missed, with each speed judged from its centered start. A tie goes to the slower, and then to clockwise. Another start may give a smaller sum, but it would blur the figures that work for one that still wouldn't.
-- A green beat promises that the selected pin would be met there. If another pin is already missed, it promises nothing about the others.
+- A green beat promises that the selected pin would be met there.
 - A remedy promises more. An offered beat mends its pin and spoils none that's met, and an offered tolerance or range of speeds mends every pin. Turning or mirroring a pin is never offered.
 - A beat's order measures how smoothly the hoops line up in one to six arms. The sheet looks only at whole beats, shows each figure once, and has up to 12 frames with at least 50% order. A tie goes to a pinned beat, and then to the earlier.
 
@@ -40,7 +40,8 @@ The brief left these open, and this is what was decided.
 
 - **The loop closes** (motion.stet). A hoop's phase at the end of the loop is its starting phase, and it moves by the same amount at every tick, including where the loop starts over. On each beat it's where the search took it to be.
 - **Each hoop takes the slowest speed** (plan.stet). Its speed is in the allowed range. If any allowed speed, from any start, meets every pin, then the hoop meets every pin, no slower allowed speed does, and clockwise wins a tie. Its start is the centered one.
-- **The pin that was changed last takes the miss** (plan.stet). A hoop misses a pin only if it couldn't meet it without giving up an older one, and it then takes the closest speed, as defined above. After a pin is added or changed, each hoop meets just those others that it would meet without it. If all the others were met, they still are.
+- **The pin that was changed last takes the miss** (plan.stet). A hoop misses a pin only if it couldn't meet it without giving up one that outranks it, and it then takes the closest speed, as defined above. After a pin is added or changed, each hoop meets just those others that it would meet without it.
+- **A met pin stays met** (ranking.stet), when another is added, changed or removed, or the limits are loosened. Ranking the pins alters none of them, and the same ones are met afterward.
 - **The misses are exact** (plan.stet). A pin's list has just the hoops that are out of place, with where each is and where it should be.
 - **Pins stay as they were set** (pins.stet). Adding, changing or removing a pin alters no other, nor their order, and a changed pin goes last. A pin is refused just when its beat is taken or the timeline is full. The search only reads the pins, which the compiler enforces.
 - **Green is kept** (leeway.stet). A beat is green just if the timeline would take the pin there and every hoop would then meet it. A formation has a dot just if a new pin of it, mirrored or not but unturned, would be met on some beat, and picking it then gives such a pin.
@@ -62,6 +63,7 @@ A design from a link or from the browser's storage is checked as it's read, and 
 ## What's only tested
 
 - The formations' shapes, turning and mirroring, the measure of order and the figures' names.
+- That ranking the pins changes no hoop's motion, and that the page ranks them before every change.
 - That the earlier beat wins a remaining tie on the sheet.
 - Which of the fitting beats a new pin lands on, and that one that fits nowhere lands where the fewest hoops miss it.
 - All that the page draws and does: playback, dragging, undo, saving, links and the downloads.
@@ -71,6 +73,6 @@ As a check on the claims themselves, choice.tests compares a hoop's speed and st
 
 ## The code
 
-It's in site/src. The rules are in motion, limits, search, priority, choice, formations, pins, plan, leeway, remedies, order and frames, and their lemmas in site/src/proofs. The state is in studio, playback, pinning, dragging and opening, and the views start at app.stet.
+It's in site/src. The rules are in motion, limits, search, priority, choice, formations, pins, plan, ranking, leeway, remedies, order and frames, and their lemmas in site/src/proofs. The state is in studio, playback, pinning, dragging and opening, and the views start at app.stet.
 
 The page uses Stet's look, icons, tabs, menus, toasts, tooltips, shortcuts, range slider, data table and undo. A pin's own keys aren't in widgets/shortcuts, since they act on whichever pin has the focus. Pins aren't dragged by extra/sortable, which puts rows in order and can't leave one on a beat.

@@ -8,7 +8,7 @@ import ./search { Target, distance, is_centered, is_solution, slowest_solution, 
 
 must not panic
 
-// The targets come in the order that they were pinned.
+// The targets come in the order of their pins' ranks.
 pub fn choose_motion(targets: [Target], limits: Limits) -> Motion {
   claim limits.allows(result.speed)
 

@@ -18,7 +18,7 @@ pub fn Pin.place(self, hoop: Size, hoops: HoopCount) -> Angle {
   wrap(@turn + if @is_mirrored { -angle } else { angle })
 }
 
-// They're in the order that they were last changed, and where they conflict, the earlier wins.
+// Where they conflict, the earlier wins. A pin goes last when it's changed, or when it's missed.
 pub type Pins { pub readonly all: List<Pin> }
   claim @all.size <= max_pins
   // allow(slow-guard): the claim above is tested first, and allows only a few pins.
@@ -88,4 +88,11 @@ pub fn Pins.remove(edit self, id: Int) {
   claim @all == (old @all).filter(pin => pin.id != id)
 
   @all.retain(pin => pin.id != id)
+}
+
+// Moves these pins behind the rest. Each group keeps its own order.
+pub fn Pins.put_last(edit self, pins: [Pin]) {
+  claim is_permutation(@all, old @all)
+
+  @all = @all.filter(it => not pins.has(it)) + @all.filter(it => pins.has(it))
 }

@@ -26,6 +26,7 @@ fn missed_ids(design: Design) -> List<Int> {
   design.pins.all.filter(pin => not find_misses(design, motions, pin).is_empty()).map(pin => pin.id)
 }
 
+// This is why the page ranks a design before it changes it.
 test "when the oldest pin is changed or removed, one that it kept out outranks the rest" {
   // The hoops stand still, so they can't meet both an upright line and a turned one.
   turned = Pin { ..line, id: 1, beat: 10, turn: 90 }

@@ -1,10 +1,10 @@
 // Keeps the pins that are met ahead of those that are missed, so that a miss can't spread to them.
 import ./design { Design }
 import ./limits { Limits }
-import ./motion { Speed }
+import ./motion { Motion, Speed }
 import ./pins { Pin }
-import ./plan { is_met, is_met_by, plan_motions, targets_for }
-import ./priority { gives_up_none }
+import ./plan { find_misses, is_in_place, is_met, is_met_by, plan_motions, targets_for }
+import ./priority { gives_up_none, later_targets_spoil_nothing }
 import ./search { meets }
 
 part proofs/ranking
@@ -24,7 +24,14 @@ pub fn Ranked.new(design: Design) -> Ranked {
   claim is_permutation(result.design.pins.all, design.pins.all)
   claim every pin in design.pins.all { is_met(result.design, pin) == is_met(design, pin) }
 
-  Ranked { design }
+  motions = plan_motions(design)
+  missed = design.pins.all.filter(pin => not find_misses(design, motions, pin).is_empty())
+  var ranked = design
+  ranked.pins.put_last(missed)
+  prove every pin in design.pins.all { missed.has(pin) != is_met(design, pin) }
+  proof the_last_overtake_none(design.pins.all, missed, ranked.pins.all)
+  proof the_same_pins_are_met(design, ranked)
+  Ranked { design: ranked }
 }
 
 // Each pin that's met, and is left as it was, is still met afterward.

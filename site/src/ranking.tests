@@ -1,5 +1,7 @@
 import test_tabs { BrowserTab }
+import ./formations { Formation }
 import ./helpers { open_design, pin_labels }
+import ./motion { Beat }
 import ./pins { Pins }
 
 // In each of these, a missed pin is older than a met one.
@@ -25,7 +27,7 @@ const crowded = [
   },
 ]
 
-// A met pin's label doesn't end in "missed". The test makes one change, which this undoes.
+// This follows one change, and undoes it.
 fn expect_still_met(tab: BrowserTab, before: [Text], except: Str = "") {
   after = pin_labels(tab)
   expect before.filter(it => not it.ends_with("missed") and it != except and not after.has(it))
@@ -63,4 +65,21 @@ test "no looser limit turns a pin amber" with test_tabs {
 
   tab.click("Either way")
   expect_still_met(tab, before)
+}
+
+// So a loop that was saved or shared in another order still plays as it did.
+test "ranking changes no hoop's motion" (picks: [(Formation, Beat); 5], limits: Limits) {
+  pins = List.filled_by(5, id => Pin { id, formation: picks[id].0, beat: picks[id].1 })
+  design = Design { pins: Pins.from(pins), hoops: 12, limits }
+  expect plan_motions(Ranked(design).design) == plan_motions(design)
+}
+
+test "ranking a crowded design changes its order, and not its motions" {
+  design = each(crowded)
+  expect Ranked(design).design != design
+  expect plan_motions(Ranked(design).design) == plan_motions(design)
+}
+
+test "the met pins go first, and each group keeps its order" {
+  expect Ranked(crowded[0]).design.pins.all.map(pin => pin.id) == [0, 3, 1, 2]
 }

@@ -7,13 +7,16 @@ import ./frames { choose_frames }
 import ./order { read_loop }
 import ./pins { Pin }
 import ./plan { Miss, find_misses, plan_motions }
+import ./ranking { Ranked }
 
 var history = History<Design>.new()
 
 // Undo mustn't erase what was done in another tab.
 live saved = storage.slot("design", Example.music_box.design(), on.outside_change: forget_history())
 
-pub live settled = @saved.value
+// Every change is made to this, so every change starts with the met pins ahead of the missed.
+pub live ranked = Ranked(@saved.value)
+pub live settled = @ranked.design
 pub live can_undo = @history.can_undo()
 pub live can_redo = @history.can_redo()
 
@@ -28,7 +31,7 @@ pub live frames = choose_frames(@readings, @design.pins.all.map(pin => pin.beat)
 pub fn misses_of(pin: Pin) -> List<Miss> { find_misses(@design, @motions, pin) }
 
 pub fn apply(changed: Design) {
-  if changed != @settled { @history.record(@settled) }
+  if Ranked(changed).design != @settled { @history.record(@settled) }
   settle(changed)
 }
 

@@ -1,4 +1,4 @@
-// Why a met pin is safe while only met pins are ahead of it.
+// Why a met pin is safe while only met pins are ahead of it, and why ranking changes no verdict.
 part of ranking
 
 proof fn a_leading_pin_stays_met(design: Design, changed: Design, at: Size, hoop: Size) {
@@ -32,5 +32,80 @@ proof fn leading_pins_stay_met(design: Design, changed: Design) {
     }
   } by {
     a_leading_pin_stays_met(design, changed, at, hoop)
+  }
+}
+
+// The pin at this place is behind all those that it was behind before.
+spec fn overtook_none(before: [Pin], after: [Pin], at: Int) -> Bool {
+  any was in 0..before.size {
+    before[was] == after[at] and every earlier in 0..was {
+      any now in 0..at { after[now] == before[earlier] }
+    }
+  }
+}
+
+proof fn the_last_overtake_none(before: [Pin], last: [Pin], after: [Pin]) {
+  require after == before.filter(it => not last.has(it)) + before.filter(it => last.has(it))
+  claim every at in 0..after.size {
+    if last.has(after[at]) { overtook_none(before, after, at) }
+  }
+}
+
+proof fn a_miss_is_still_forced(design: Design, pins: [Pin], hoop: Size, at: Size, other: Motion) {
+  require hoop < design.hoops and at < pins.size and overtook_none(design.pins.all, pins, at)
+  require design.limits.allows(other.speed) and is_in_place(design, hoop, other, pins[at])
+  require every earlier in 0..at {
+    if is_met_by(design, hoop, pins[earlier]) { is_in_place(design, hoop, other, pins[earlier]) }
+  }
+
+  claim is_met_by(design, hoop, pins[at])
+
+  targets = targets_for(design.pins.all, hoop, design.hoops)
+  chosen = plan_motions(design)[hoop]
+  prove any was in 0..targets.size {
+    design.pins.all[was] == pins[at]
+      and gives_up_none(other, chosen, targets, was, design.limits.tolerance)
+  }
+}
+
+proof fn a_hoop_meets_the_same_pins(design: Design, ranked: Design, hoop: Size) {
+  require hoop < design.hoops and ranked == Design { ..design, pins: ranked.pins }
+  require every at, pin in ranked.pins.all {
+    is_met_by(design, hoop, pin) or overtook_none(design.pins.all, ranked.pins.all, at)
+  }
+
+  claim every pin in ranked.pins.all {
+    is_met_by(ranked, hoop, pin) == is_met_by(design, hoop, pin)
+  }
+
+  targets = targets_for(ranked.pins.all, hoop, design.hoops)
+  (before, after) = (plan_motions(design)[hoop], plan_motions(ranked)[hoop])
+  prove every at in 0..targets.size {
+    every other: Motion {
+      if design.limits.allows(other.speed)
+          and meets(other, targets[at], design.limits.tolerance)
+          and gives_up_none(other, before, targets, at, design.limits.tolerance) {
+        meets(before, targets[at], design.limits.tolerance)
+      }
+    }
+  } by {
+    a_miss_is_still_forced(design, ranked.pins.all, hoop, at, other)
+  }
+
+  later_targets_spoil_nothing(targets, targets, before, after, design.limits, targets.size)
+}
+
+proof fn the_same_pins_are_met(design: Design, ranked: Design) {
+  require ranked == Design { ..design, pins: ranked.pins }
+  require every at, pin in ranked.pins.all {
+    is_met(design, pin) or overtook_none(design.pins.all, ranked.pins.all, at)
+  }
+
+  claim every pin in ranked.pins.all { is_met(ranked, pin) == is_met(design, pin) }
+
+  prove every hoop in 0..design.hoops {
+    every pin in ranked.pins.all { is_met_by(ranked, hoop, pin) == is_met_by(design, hoop, pin) }
+  } by {
+    a_hoop_meets_the_same_pins(design, ranked, hoop)
   }
 }
