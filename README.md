@@ -33,7 +33,7 @@ The brief left these open, and this is what was decided.
 - A hoop that can't meet every pin goes by their rank. A pin goes last when it's changed, so it takes any miss that it causes, and after each change the met pins move ahead of the missed. So nothing that's done to one pin turns another amber, and nor does a looser tolerance or a wider range of speeds. Tighter limits or another number of hoops can, and going back by the slider may then leave a different pin missed. Undo puts the ranks back too.
 - After a miss, a hoop takes the closest of the speeds that meet the rest. "Closest" adds up the degrees from every pin, met or missed, with each speed judged from its centered start. A tie goes to the slower, and then to clockwise. Another start may give a smaller sum, but it would blur the figures that work for one that still wouldn't.
 - A green beat promises that the selected pin would be met there.
-- A remedy promises more. An offered beat mends its pin and spoils none that's met, and an offered tolerance or range of speeds mends every pin. Turning or mirroring a pin is never offered.
+- An offered beat mends its pin and spoils none that's met, and an offered tolerance or range of speeds mends every pin. Turning or mirroring a pin is never offered.
 - A beat's order measures how smoothly the hoops line up in one to six arms. The sheet looks only at whole beats, shows each figure once, and has up to 12 frames with at least 50% order. A tie goes to a pinned beat, and then to the earlier.
 
 ## What's proved

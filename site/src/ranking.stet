@@ -41,11 +41,10 @@ pub spec fn spoils_none(design: Design, changed: Design) -> Bool {
   }
 }
 
-pub proof fn putting_a_pin_spoils_none(ranked: Ranked, pin: Pin, changed: Design) {
-  require ranked.design.with_pin(pin) == changed
-  claim spoils_none(ranked.design, changed)
+pub proof fn putting_a_pin_spoils_none(ranked: Ranked, pin: Pin) {
+  claim if ranked.design.with_pin(pin) is some(changed) { spoils_none(ranked.design, changed) }
 
-  leading_pins_stay_met(ranked.design, changed)
+  if ranked.design.with_pin(pin) is some(changed) { leading_pins_stay_met(ranked.design, changed) }
 }
 
 pub proof fn removing_a_pin_spoils_none(ranked: Ranked, id: Int) {

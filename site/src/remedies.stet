@@ -4,16 +4,15 @@ import ./leeway { beats_apart, fitting_moves, would_be_met }
 import ./limits { Limits, Pace, Tolerance, max_tolerance }
 import ./motion { Beat, Motion, top_speed }
 import ./pins { Pin }
-import ./plan {
-  find_misses, is_met, is_met_by, meets_all_pins, plan_motions, targets_for,
-  the_changed_pin_takes_the_miss,
-}
+import ./plan { is_met_by, meets_all_pins, plan_motions, targets_for }
+import ./ranking { Ranked, putting_a_pin_spoils_none, spoils_none }
 import ./search { is_solution, slowest_solution }
 
 part proofs/remedies
 
-// The nearest beat on which every hoop would meet this pin, unless moving it would spoil another.
-pub fn nearest_fit(design: Design, pin: Pin) -> Beat? {
+// The nearest beat on which every hoop would meet this pin.
+pub fn nearest_fit(ranked: Ranked, pin: Pin) -> Beat? {
+  spec design = ranked.design
   claim never panics
   claim if design.pins.all.has(pin) and result is some(beat) { move_would_mend(design, pin, beat) }
   claim every beat: Beat {
@@ -23,16 +22,12 @@ pub fn nearest_fit(design: Design, pin: Pin) -> Beat? {
   }
 
   prove every beat: Beat {
-    if design.pins.all.has(pin) and beat != pin.beat and would_be_met(design, Pin { ..pin, beat }) {
-      move_would_mend(design, pin, beat)
-        == spoils_no_other(design, design.without_pin(pin.id), pin.id)
-    }
+    if design.with_pin(Pin { ..pin, beat }) is some(changed) { spoils_none(design, changed) }
   } by {
-    any_move_spoils_the_same(design, Pin { ..pin, beat })
+    putting_a_pin_spoils_none(ranked, Pin { ..pin, beat })
   }
 
-  nearest = try fitting_moves(design, pin).min_by(beat => beats_apart(beat, pin.beat))
-  if shields_another(design, pin) { none } else { nearest }
+  fitting_moves(ranked.design, pin).min_by(beat => beats_apart(beat, pin.beat))
 }
 
 spec fn move_would_mend(design: Design, pin: Pin, beat: Beat) -> Bool {
@@ -40,25 +35,7 @@ spec fn move_would_mend(design: Design, pin: Pin, beat: Beat) -> Bool {
   beat != pin.beat
     and would_be_met(design, moved)
     and design.with_pin(moved) is some(changed)
-    and spoils_no_other(design, changed, pin.id)
-}
-
-spec fn spoils_no_other(design: Design, changed: Design, id: Int) -> Bool {
-  every other in design.pins.all {
-    if other.id != id and is_met(design, other) { is_met(changed, other) }
-  }
-}
-
-// A moved pin loses its rank. That can let in a pin that it had kept out, at a newer one's cost.
-fn shields_another(design: Design, pin: Pin) -> Bool {
-  claim result == not spoils_no_other(design, design.without_pin(pin.id), pin.id)
-
-  rest = design.without_pin(pin.id)
-  (before, after) = (plan_motions(design), plan_motions(rest))
-  rest.pins.all.any(
-    other => find_misses(design, before, other).is_empty()
-      and not find_misses(rest, after, other).is_empty()
-  )
+    and spoils_none(design, changed)
 }
 
 // The least tolerance at which every pin is met.

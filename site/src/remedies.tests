@@ -1,6 +1,7 @@
 import ./examples { Example }
 import ./formations { Formation }
 import ./pins { Pins }
+import ./plan { find_misses }
 
 // Beat 41 is one too late for this star, which puts a hoop of speed 3 out by 9°.
 const late_star = Pin { id: 1, formation: :three_star, beat: 41 }
@@ -10,8 +11,8 @@ fn late_design() -> Design {
   Design { pins, limits: Limits { fastest: 3, tolerance: 0 } }
 }
 
-expect nearest_fit(late_design(), late_star) == 40
-expect nearest_fit(late_design(), Pin { ..late_star, beat: 61 }) == 80
+expect nearest_fit(Ranked(late_design()), late_star) == 40
+expect nearest_fit(Ranked(late_design()), Pin { ..late_star, beat: 61 }) == 80
 expect tolerance_needed(late_design()) == 5
 
 test "the music box needs a turn for each of its hoops" {
@@ -41,7 +42,7 @@ test "a move isn't offered if it would turn a met pin amber" {
   expect missed_ids(design) == [1, 2]
   moves = fitting_moves(design, bar)
   expect design.with_pin(Pin { ..bar, beat: moves[0] }).map(missed_ids) == [3]
-  expect nearest_fit(design, bar) is none
+  expect nearest_fit(Ranked(design), bar) is none
 }
 
 type Slip = Int where -3 <= it <= 3
@@ -75,10 +76,11 @@ fn knock(pins: Pins, slips: [Slip]) -> Pins {
 
 test "an offered move mends its pin, and spoils none that was met" (mishap: Mishap) {
   set_time_limit(120s)
-  design = mishap.design()
+  ranked = Ranked(mishap.design())
+  design = ranked.design
   missed = missed_ids(design)
   for pin in design.pins.all.filter(it => missed.has(it.id)) {
-    beat = nearest_fit(design, pin) else continue
+    beat = nearest_fit(ranked, pin) else continue
     moved = design.with_pin(Pin { ..pin, beat }) else panic("the offered beat is taken")
     expect missed_ids(moved).all(id => id != pin.id and missed.has(id))
   }

@@ -3,6 +3,7 @@ import ./design { Design }
 import ./limits { Limits }
 import ./pinning
 import ./pins { Pin }
+import ./ranking { Ranked }
 import ./remedies { nearest_fit, speeds_needed, tolerance_needed }
 import ./studio
 
@@ -16,19 +17,20 @@ pub view Verdict(pin: Pin) {
         "No allowed speed gets them here and to the other pins too. The pin stays as you set it."
       </p>
       // These take too long to work out again at each step of a drag.
-      if studio.design == studio.settled { <Remedies pin={pin} design={studio.settled}/> }
+      if studio.design == studio.settled { <Remedies pin={pin} ranked={studio.ranked}/> }
     } else {
       <strong>"Met by all {studio.design.hoops} hoops"</strong>
     }
   </div>
 }
 
-view Remedies(pin: Pin, design: Design) {
-  live beat = nearest_fit(design, pin)
-  live tolerance = tolerance_needed(design)
-  live speeds = speeds_needed(design)
+view Remedies(pin: Pin, ranked: Ranked) {
+  live design = ranked.design
+  live beat = nearest_fit(ranked, pin)
+  live tolerance = tolerance_needed(@design)
+  live speeds = speeds_needed(@design)
 
-  fn allow(limits: Limits) { studio.apply(Design { ..design, limits }) }
+  fn allow(limits: Limits) { studio.apply(Design { ..@design, limits }) }
 
   <div class="remedies">
     if @beat is some(beat) {
@@ -37,7 +39,7 @@ view Remedies(pin: Pin, design: Design) {
       </button>
     }
     if @tolerance is some(tolerance) {
-      <button class="small" on.click={allow(Limits { ..design.limits, tolerance })}>
+      <button class="small" on.click={allow(Limits { ..@design.limits, tolerance })}>
         "Tolerate {tolerance}°"
       </button>
     }
