@@ -1,4 +1,5 @@
 import test_tabs { css, open_tab }
+import ./examples { Example }
 import ./helpers { open_paused, pin_labels, start_from, text_of }
 
 with test_tabs
@@ -68,6 +69,17 @@ test "a link opens the same loop in another browser, once" {
   friend.click("Undo")
   friend.reload()
   expect pin_labels(friend).size == 5
+}
+
+test "a loop outlasts a friend's link that's opened in another tab, and closed" {
+  tab = open_paused()
+  start_from(tab, "Valentine")
+  tab.click("Pin Bar")
+  mine = pin_labels(tab)
+  open_tab("/#{Example.nautilus.design().to_link()}").close()
+  expect pin_labels(tab).size == 4 and tab.is_disabled("Undo")
+  start_from(tab, "Heart, Line, Bar")
+  expect pin_labels(tab) == mine
 }
 
 test "a damaged link says so, and changes nothing" {
