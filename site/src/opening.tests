@@ -1,4 +1,4 @@
-import test_tabs { css, open_tab }
+import test_tabs { BrowserTab, css, open_tab }
 import ./examples { Example }
 import ./helpers { open_paused, pin_labels, start_from, text_of }
 
@@ -80,6 +80,53 @@ test "a loop outlasts a friend's link that's opened in another tab, and closed" 
   expect pin_labels(tab).size == 4 and tab.is_disabled("Undo")
   start_from(tab, "Heart, Line, Bar")
   expect pin_labels(tab) == mine
+}
+
+type Opening = example | link_here | link_elsewhere
+
+fn open_another(tab: BrowserTab, opening: Opening, example: Example) {
+  link = "/#{example.design().to_link()}"
+  match opening {
+    :example => start_from(tab, example.label)
+    :link_here => tab.visit(link)
+    :link_elsewhere => open_tab(link).close()
+  }
+}
+
+// A link holds the whole of a design.
+fn link_of(tab: BrowserTab) -> Text {
+  tab.click("Copy link")
+  tab.copied() else panic("nothing was copied")
+}
+
+test "however loops are replaced, each can be had again after a reload" {
+  set_time_limit(120s)
+  opening = each(Opening.all)
+  tab = open_paused()
+  start_from(tab, "Valentine")
+  tab.click("Rows")
+  first = link_of(tab)
+  open_another(tab, opening, :empty)
+  tab.click("Pin Cross")
+  second = link_of(tab)
+  open_another(tab, opening, :wave_and_star)
+  open_another(tab, opening, :pendulums)
+  tab.reload()
+
+  // Coming back to one replaces a loop too, and so does undoing that.
+  tab.click("Pin Bar")
+  third = link_of(tab)
+  start_from(tab, "Heart, Line")
+  tab.click("Undo")
+  tab.reload()
+  for (name, link) in [
+    ("Cross", second),
+    ("Heart, Line", first),
+    ("Spiral, Three-armed star, Galaxy, Bar", third),
+  ] {
+    start_from(tab, name)
+    expect link_of(tab) == link
+  }
 }
 
 test "a damaged link says so, and changes nothing" {
