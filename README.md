@@ -15,6 +15,7 @@ It's HTML and SVG, written in Stet. Stet's pages are experimental, and this one 
 - **A missed pin turns amber.** Press it to see where each hoop should have been, and to be offered another beat, a looser tolerance or more speeds, where that would mend it.
 - **Motion** sets the allowed speeds, the tolerance, the number of hoops and the loop's length. Rings, Petals and Rows are three drawings of the same motion.
 - **Download** the contact sheet or the animated loop as SVG, or copy a link to it. The design is saved in the browser. K plays and pauses, and Ctrl+Z undoes.
+- **Start from** opens an example. A loop that an example or a link replaces is kept at the foot of that menu, for good.
 
 Steady motion is strict. Two formations can nearly always share a loop, but a third fits on few beats, or none. Stars and spirals go together easily, and waves and hearts don't.
 
@@ -47,6 +48,7 @@ The brief left these open, and this is what was decided.
 - **Green is kept** (leeway.stet). A beat is green just if the timeline would take the pin there and every hoop would then meet it. A formation has a dot just if a new pin of it, mirrored or not but unturned, would be met on some beat, and picking it then gives such a pin.
 - **Remedies mend** (remedies.stet). Each keeps the promise above, and is found whenever one of its kind would. It's the nearest such beat, the least such tolerance, or the least rise in the top speed.
 - **The sheet has the best moments** (frames.stet). It has up to 12, in time order, each with at least 50% order and a figure of its own. A beat is left off only if it has under 50% order, or its figure is there at a moment as good, or the sheet is full of moments as good. The more orderly moment is the better, and a pinned beat wins a tie.
+- **A replaced loop is kept** (earlier_loops.stet). Keeping a loop puts it on the list, unless it's an untouched example, and takes no other off.
 - **The download keeps time** (svg_files.stet). Played evenly, the angles of its 72 steps give the stage's phase at every tick of the loop.
 
 ### Where the proofs stop
@@ -73,6 +75,6 @@ As a check on the claims themselves, choice.tests compares a hoop's speed and st
 
 ## The code
 
-It's in site/src. The rules are in motion, limits, search, priority, choice, formations, pins, plan, ranking, leeway, remedies, order and frames, and their lemmas in site/src/proofs. The state is in studio, playback, pinning, dragging and opening, and the views start at app.stet.
+It's in site/src. The rules are in motion, limits, search, priority, choice, formations, pins, plan, ranking, leeway, remedies, order, frames and earlier_loops, and their lemmas in site/src/proofs. The state is in studio, playback, pinning, dragging and opening, and the views start at app.stet.
 
 The page uses Stet's look, icons, tabs, menus, toasts, tooltips, shortcuts, range slider, data table and undo. A pin's own keys aren't in widgets/shortcuts, since they act on whichever pin has the focus. Pins aren't dragged by extra/sortable, which puts rows in order and can't leave one on a beat.

@@ -36,6 +36,10 @@ h1, h2, p { margin: 0; }
 .masthead h1 { font-size: 1.15rem; white-space: nowrap; }
 .actions { display: flex; gap: 0.25rem; margin-inline-start: auto; }
 
+.earlier { max-width: min(22rem, 85vw); }
+.earlier .hint { padding: 0.25rem 0.5rem; }
+.earlier button { height: auto; white-space: normal; }
+
 .desk {
   display: grid;
   grid-template: "stage side" minmax(0, 1fr) "time side" auto / minmax(0, 1fr) 22rem;

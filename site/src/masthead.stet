@@ -1,6 +1,7 @@
 // The title, and the buttons that act on the whole design.
 import icons { Icon }
 import widgets/menus
+import ./earlier_loops { name_of }
 import ./examples { Example }
 import ./opening
 import ./studio
@@ -43,7 +44,18 @@ pub view Masthead() {
         for example in Example.all {
           <menus.MenuItem on.click={opening.open(example.design())}>{example.label}</menus.MenuItem>
         }
+        if not opening.earlier.is_empty() { <EarlierItems/> }
       </menus.Menu>
     </div>
   </header>
+}
+
+view EarlierItems() {
+  <hr/>
+  <div class="earlier" role="group" aria-labelledby="earlier">
+    <p id="earlier" class="hint">"Your earlier loops, newest first"</p>
+    for i, design in opening.earlier key i {
+      <menus.MenuItem on.click={opening.open(design)}>{name_of(design)}</menus.MenuItem>
+    }
+  </div>
 }

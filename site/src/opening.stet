@@ -1,14 +1,21 @@
 // Opening another design, from an example or from a link.
 import browser
 import router
+import storage
 import widgets/toasts
 import ./design { Design }
+import ./earlier_loops { EarlierLoops }
 import ./pinning
 import ./playback
 import ./studio
 
-// This is a change like any other, so Undo brings back the design that was open.
+live kept = storage.slot("earlier_loops", EarlierLoops())
+pub live earlier = @kept.value.all
+
+// Undo brings back the design that was open, and so does the menu, in any tab and after a reload.
 pub fn open(design: Design) {
+  replaced = studio.settled
+  if design != replaced { @kept.change(it => it.keep(replaced)) }
   studio.apply(design)
   pinning.deselect()
   playback.rewind()
@@ -31,7 +38,7 @@ task open_link {
   if router.fragment().is_empty() { return }
   if Design.from_link(router.fragment()) is some(design) {
     open(design)
-    toasts.show("This loop came from a link. Undo brings back the one you had.")
+    toasts.show("This loop came from a link. The one you had is under Start from.")
   } else {
     toasts.show("That link doesn't hold a loop.", kind: :error)
   }

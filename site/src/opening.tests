@@ -122,7 +122,7 @@ test "however loops are replaced, each can be had again after a reload" {
   for (name, link) in [
     ("Cross", second),
     ("Heart, Line", first),
-    ("Spiral, Three-armed star, Galaxy, Bar", third),
+    ("Spiral, Three-armed star, Bar, Galaxy", third),
   ] {
     start_from(tab, name)
     expect link_of(tab) == link
