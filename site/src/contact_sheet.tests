@@ -1,6 +1,9 @@
 import test_tabs { css, open_tab }
+import ./design { Design }
 import ./examples { Example }
-import ./helpers { hoop_angles, open_paused, start_from, text_of }
+import ./helpers { hoop_angles, open_design, open_paused, start_from, text_of }
+import ./limits { Limits }
+import ./pins { Pin, Pins }
 import ./plan { plan_motions }
 
 with test_tabs
@@ -38,6 +41,20 @@ test "with nothing pinned, the hoops stay in one line" {
   tab = open_paused()
   start_from(tab, "Empty timeline")
   expect text_of(tab, ".figure") == "1 straight arm"
+}
+
+test "a loop with no orderly beat says so, and offers no sheet" {
+  pins = Pins.from([
+    Pin { id: 0, formation: :snowflake, beat: 0 },
+    Pin { id: 1, formation: :galaxy, beat: 1 },
+  ])
+  tab = open_design(Design { pins, limits: Limits { tolerance: 12 } })
+  expect tab.count(css(".frame")) == 0 and tab.is_disabled("Download sheet")
+  expect tab.is_visible(
+    "No beat is orderly enough to show. A tighter tolerance sharpens the figures."
+  )
+  start_from(tab, "Valentine")
+  expect tab.is_enabled("Download sheet") and tab.count(css(".no-frames")) == 0
 }
 
 test "the downloads hold what the page shows" {
