@@ -18,6 +18,9 @@ const each_loop = "0s;hoops_loop.end"
 type Step = Int where 0 <= it <= steps_per_turn
 
 pub fn sheet_svg(design: Design, motions: [Motion], frames: [Reading]) -> Text {
+  // With no frames, the picture would have no size.
+  proved require not frames.is_empty()
+
   var cells = List<Html>()
   for i, frame in frames {
     (x, y) = (i % sheet_columns * cell_width + 570, i / sheet_columns * cell_height + 570)
