@@ -10,7 +10,9 @@ import ./studio
 import ./svg_files { loop_svg, sheet_svg }
 
 fn download_sheet() {
-  svg = sheet_svg(studio.design, studio.motions, studio.frames)
+  frames = studio.frames
+  if frames.is_empty() { return }
+  svg = sheet_svg(studio.design, studio.motions, frames)
   Files.download(File([svg], "hoops-contact-sheet.svg"))
 }
 
@@ -28,12 +30,19 @@ pub view ContactSheet() {
         </p>
       </hgroup>
       <div class="row">
-        <button on.click={download_sheet()}><Icon name={icons.download}/>"Download sheet"</button>
+        <button disabled={studio.frames.is_empty()} on.click={download_sheet()}>
+          <Icon name={icons.download}/>"Download sheet"
+        </button>
         <button on.click={download_loop()}>
           <Icon name={icons.download}/>"Download animated loop"
         </button>
       </div>
     </header>
+    if studio.frames.is_empty() {
+      <p class="no-frames muted">
+        "No beat is orderly enough to show. A tighter tolerance sharpens the figures."
+      </p>
+    }
     <div class="frames">
       for frame in studio.frames { <Frame frame={frame}/> }
     </div>
