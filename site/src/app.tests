@@ -42,6 +42,14 @@ test "the stage can have the window to itself, until Escape" {
   expect tab.is_visible("Play")
 }
 
+test "Escape brings the controls back after a press on the picture" {
+  tab = open_paused()
+  tab.click("Show only the stage")
+  tab.click(css(".stage > svg"))
+  tab.press("escape")
+  expect tab.is_visible("Play")
+}
+
 test "a crowded timeline and the table fit a phone" {
   tab = open_paused()
   tab.resize(360, 800)
