@@ -50,6 +50,33 @@ test "Escape brings the controls back after a press on the picture" {
   expect tab.is_visible("Play")
 }
 
+test "the page's keys work wherever the focus is" {
+  set_time_limit(120s)
+  tab = open_paused()
+  for place in [
+    css(".stage > svg"), css("h1"), "Copy link", "Download sheet", css(".frame:first-child"),
+    "Turns",
+  ] {
+    tab.click("Show only the stage")
+    tab.click(place)
+    tab.press("escape")
+    expect tab.is_visible("Play")
+    tab.press("k")
+    expect tab.is_visible("Pause")
+    tab.press("k")
+  }
+}
+
+test "Escape closes a menu before it brings the controls back" {
+  tab = open_paused()
+  tab.click("Show only the stage")
+  tab.click("Start from")
+  tab.press("escape")
+  expect not tab.is_visible("Valentine") and not tab.is_visible("Play")
+  tab.press("escape")
+  expect tab.is_visible("Play")
+}
+
 test "a crowded timeline and the table fit a phone" {
   tab = open_paused()
   tab.resize(360, 800)
