@@ -14,7 +14,7 @@ It's HTML and SVG, written in Stet. Stet's pages are experimental, and this one 
 - **Drag a pin,** or use its arrow keys (Shift moves ten beats) and Delete. Green on the timeline shows where it fits. A pin can also be turned or mirrored.
 - **A missed pin turns amber.** Press it to see where each hoop should have been, and to be offered another beat, a looser tolerance or more speeds, where that would mend it.
 - **Motion** sets the allowed speeds, the tolerance, the number of hoops and the loop's length. Rings, Petals and Rows are three drawings of the same motion.
-- **Download** the contact sheet or the animated loop as SVG, or copy a link to it. The design is saved in the browser. K plays and pauses, and Ctrl+Z undoes.
+- **Download** the contact sheet or the animated loop as SVG, or copy a link to it. The design is saved in the browser. K plays and pauses, Ctrl+Z undoes, and Escape brings back the controls when only the stage shows.
 - **Start from** opens an example. A loop that an example or a link replaces is kept at the foot of that menu, for good.
 
 Steady motion is strict. Two formations can nearly always share a loop, but a third fits on few beats, or none. Stars and spirals go together easily, and waves and hearts don't.

@@ -11,12 +11,13 @@ import ./studio
 import ./timeline { Timeline }
 import ./transport { Transport }
 
-type Shortcut = play | undo | redo
+type Shortcut = play | undo | redo | shrink_stage
 
 const commands: List<Command<Shortcut>> = [
   Command { id: :play, label: "Play or pause", keys: "k" },
   Command { id: :undo, label: "Undo", keys: "mod+z" },
   Command { id: :redo, label: "Redo", keys: "mod+shift+z" },
+  Command { id: :shrink_stage, label: "Show the controls", keys: "escape" },
 ]
 
 fn run(shortcut: Shortcut) {
@@ -24,6 +25,7 @@ fn run(shortcut: Shortcut) {
     :play => playback.toggle()
     :undo => studio.undo()
     :redo => studio.redo()
+    :shrink_stage => stage.shrink()
   }
 }
 

@@ -12,15 +12,17 @@ live pin_on_stage: Pin? = if playback.is_on_beat {
   none
 }
 
+pub var is_expanded = false
+
+pub fn shrink() { @is_expanded = false }
+
 pub view Stage() {
-  var is_expanded = false
   live style = studio.design.style
 
   <section
     id="stage"
     class="stage"
     class.expanded={@is_expanded}
-    on.keydown.escape={@is_expanded = false}
     aria-label="Stage"
   >
     <svg viewBox="-500 -500 1000 1000" role="img" aria-label="{studio.design.hoops} hoops">
