@@ -86,6 +86,12 @@ test "the keys move a pin past others and round the loop, and remove it" {
   expect pin_labels(tab).size == 4 and tab.count(css(".pin.missed")) == 0
 }
 
+test "the browser's Back key doesn't move the pin that has the focus" {
+  tab = open_paused()
+  tab.press_in("Line on beat 80", "alt+left")
+  expect pin_labels(tab)[3] == "Line on beat 80"
+}
+
 test "a whole drag is one step to undo, and an undo in the middle of one ends it" {
   tab = hold_line_at(70)
   point_at_beat(tab, 65)
