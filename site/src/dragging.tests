@@ -92,6 +92,16 @@ test "the browser's Back key doesn't move the pin that has the focus" {
   expect pin_labels(tab)[3] == "Line on beat 80"
 }
 
+test "a pin's keys do nothing while Alt, Ctrl or Cmd is held" {
+  tab = open_paused()
+  tab.focus("Line on beat 80")
+  for held in ["alt", "ctrl", "meta", "ctrl+shift"] {
+    for key in ["left", "right", "delete", "backspace"] { tab.press("{held}+{key}") }
+  }
+
+  expect pin_labels(tab)[3] == "Line on beat 80" and tab.is_disabled("Undo")
+}
+
 test "a whole drag is one step to undo, and an undo in the middle of one ends it" {
   tab = hold_line_at(70)
   point_at_beat(tab, 65)
