@@ -69,6 +69,9 @@ view PinHead(pin: Pin, along: Int) {
 }
 
 fn press_key(pin: Pin, event: KeyEvent) {
+  // With these held, a key is the browser's, such as Alt+Left for Back.
+  if event.alt or event.ctrl or event.meta { return }
+
   stride = if event.shift { 10 } else { 1 }
   match event.key {
     "Escape" => dragging.cancel()
