@@ -85,6 +85,15 @@ test "a beat that's taken, or isn't one, is refused in words" {
   expect text_of(tab, ".inspector .danger") == "" and tab.value("Beat") == "50"
 }
 
+test "a beat that's typed is kept when another pin is pressed" {
+  tab = open_paused()
+  tab.click("Line on beat 80")
+  tab.type("Beat", "70")
+  tab.click("Cross on beat 50")
+  expect pin_labels(tab)[3] == "Line on beat 70, missed"
+  expect text_of(tab, ".inspector h2") == "Cross" and tab.value("Beat") == "50"
+}
+
 test "a lone pin can be turned and mirrored" {
   tab = open_paused()
   for label in pin_labels(tab) {
