@@ -94,6 +94,22 @@ test "a beat that's typed is kept when another pin is pressed" {
   expect text_of(tab, ".inspector h2") == "Cross" and tab.value("Beat") == "50"
 }
 
+test "a beat that's typed is kept, whatever is pressed next" {
+  set_time_limit(120s)
+  is_finger = each(false, true)
+  tab = open_paused()
+  for next in [
+    "Cross on beat 50", "Line on beat 80", "Pin Spiral", "Motion", "Playhead", "Rings", "Mirror",
+    css(".frame:first-child"),
+  ] {
+    tab.click("Line on beat 80")
+    tab.type("Beat", "70")
+    if is_finger { tab.tap(next) } else { tab.click(next) }
+    expect pin_labels(tab)[3] == "Line on beat 70, missed"
+    while tab.is_enabled("Undo") { tab.click("Undo") }
+  }
+}
+
 test "a lone pin can be turned and mirrored" {
   tab = open_paused()
   for label in pin_labels(tab) {
