@@ -1,4 +1,5 @@
 // Dragging a pin along the timeline.
+import browser
 import page
 import ./motion { Beat, beats_per_loop }
 import ./pinning
@@ -29,9 +30,19 @@ pub fn grab(pin: Pin, event: PointerEvent) {
   track = page.rect("#track") else return
   if event.button != 0 { return }
   cancel()
-  pinning.select(pin)
+  leave_field_and_select(pin.id)
   pixels_per_beat = track.width / F64(beats_per_loop)
   @grip = Grip { pin, pointer: event.id, from_x: event.client_x, pixels_per_beat }
+}
+
+// Selecting a pin replaces the Beat field. That has to lose the focus first, or it would never send
+// what was typed in it.
+action leave_field_and_select(id: Int) {
+  restart if running
+
+  if document.query_selector("#beat") is some(field) { field.blur() }
+  await next_draw()
+  if studio.design.pins.with_id(id) is some(pin) { pinning.select(pin) }
 }
 
 pub fn follow(event: PointerEvent) {

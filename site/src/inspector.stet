@@ -61,6 +61,7 @@ view PinControls(pin: Pin) {
     <label>
       "Beat"
       <input
+        id="beat"
         type="number"
         min="0"
         max={beats_per_loop - 1}
