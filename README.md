@@ -43,7 +43,7 @@ The brief left these open, and this is what was decided.
 - **Each hoop takes the slowest speed** (plan.stet). Its speed is in the allowed range. If any allowed speed, from any start, meets every pin, then the hoop meets every pin, no slower allowed speed does, and clockwise wins a tie. Its start is the centered one.
 - **The pin that was changed last takes the miss** (plan.stet). A hoop misses a pin only if it couldn't meet it without giving up one that outranks it, and it then takes the closest speed, as defined above. After a pin is added or changed, each hoop meets just those others that it would meet without it.
 - **A met pin stays met** (ranking.stet), when another is added, changed or removed, or the limits are loosened. Ranking the pins alters none of them, and the same ones are met afterward.
-- **The misses are exact** (plan.stet). A pin's list has just the hoops that are out of place, with where each is and where it should be.
+- **The misses are exact** (plan.stet). A pin's list has just the hoops that are out of place, each once, with where it is, where it should be and how far apart those are.
 - **Pins stay as they were set** (pins.stet). Adding, changing or removing a pin alters no other, nor their order, and a changed pin goes last. A pin is refused just when its beat is taken or the timeline is full. The search only reads the pins, which the compiler enforces.
 - **Green is kept** (leeway.stet). A beat is green just if the timeline would take the pin there and every hoop would then meet it. A formation has a dot just if a new pin of it, mirrored or not but unturned, would be met on some beat, and picking it then gives such a pin.
 - **Remedies mend** (remedies.stet). Each keeps the promise above, and is found whenever one of its kind would. It's the nearest such beat, the least such tolerance, or the least rise in the top speed.
@@ -56,7 +56,7 @@ The brief left these open, and this is what was decided.
 - They're about the functions that work out these answers. That the page passes them the right design, and draws or applies what they return, is only tested.
 - They take a formation's places, and a beat's order and figure, as given.
 - The download's proof stops at angles and the number of turns. Its coordinates, seconds and text are only tested.
-- They're about calls that return. The plan, the green beats and the remedies are also proved not to panic.
+- They're about calls that return. The plan, the ranking, the green beats and the remedies are also proved not to panic.
 
 ## What's checked at run time
 

@@ -5,7 +5,7 @@ import ./formations { Formation }
 import ./motion { Beat, Motion, Speed, beats_per_loop, top_speed }
 import ./pins { Pin, max_pins }
 import ./plan {
-  favors_older_pins, find_misses, is_in_place, is_met, is_met_by, plan_motions, targets_for,
+  favors_earlier_pins, find_misses, is_in_place, is_met, is_met_by, plan_motions, targets_for,
 }
 import ./priority { the_last_is_met_if_it_can_be }
 import ./search { Target, is_solution, solution_at }
@@ -17,7 +17,7 @@ data HoopLeeway { kept: List<Target>, speeds: List<Speed> }
 
 spec fn HoopLeeway.is_true_to(self, design: Design, hoop: Size) -> Bool {
   every motion: Motion {
-    is_open = favors_older_pins(design, hoop, motion)
+    is_open = favors_earlier_pins(design, hoop, motion)
     is_solution(motion, @kept, design.limits) == is_open
       and if is_open { @speeds.has(motion.speed) }
   }
@@ -35,7 +35,7 @@ pub spec fn would_be_met(design: Design, pin: Pin) -> Bool {
 // The hoop could meet this pin too, and give up none that it meets now.
 spec fn has_room(design: Design, hoop: Size, pin: Pin) -> Bool {
   any motion: Motion {
-    favors_older_pins(design, hoop, motion) and is_in_place(design, hoop, motion, pin)
+    favors_earlier_pins(design, hoop, motion) and is_in_place(design, hoop, motion, pin)
   }
 }
 

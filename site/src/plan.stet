@@ -2,7 +2,7 @@
 import ./choice { choose_motion }
 import ./design { Design }
 import ./formations { HoopCount }
-import ./motion { Angle, Motion, gap, is_preferred }
+import ./motion { Angle, Motion, gap, is_preferred, wrap }
 import ./pins { Pin }
 import ./priority { comes_closest, favors_earlier, later_targets_spoil_nothing }
 import ./search { Target }
@@ -33,8 +33,8 @@ spec fn is_best(design: Design, hoop: Size, chosen: Motion) -> Bool {
   }
 }
 
-// A pin is missed only if no allowed motion could meet it without giving up an older one.
-pub spec fn favors_older_pins(design: Design, hoop: Size, chosen: Motion) -> Bool {
+// A pin is missed only if no allowed motion could meet it without giving up one that outranks it.
+pub spec fn favors_earlier_pins(design: Design, hoop: Size, chosen: Motion) -> Bool {
   favors_earlier(chosen, targets_for(design.pins.all, hoop, design.hoops), design.limits)
 }
 
@@ -44,7 +44,7 @@ spec fn is_closest(design: Design, hoop: Size, chosen: Motion) -> Bool {
 
 fn plan_hoop(design: Design, hoop: Size) -> Motion {
   claim is_best(design, hoop, result)
-  claim favors_older_pins(design, hoop, result)
+  claim favors_earlier_pins(design, hoop, result)
   claim is_closest(design, hoop, result)
 
   choose_motion(targets_for(design.pins.all, hoop, design.hoops), design.limits)
@@ -54,7 +54,7 @@ pub fn plan_motions(design: Design) -> List<Motion> {
   claim never panics
   claim result.size == design.hoops
   claim every hoop in 0..design.hoops { is_best(design, hoop, result[hoop]) }
-  claim every hoop in 0..design.hoops { favors_older_pins(design, hoop, result[hoop]) }
+  claim every hoop in 0..design.hoops { favors_earlier_pins(design, hoop, result[hoop]) }
   claim every hoop in 0..design.hoops { is_closest(design, hoop, result[hoop]) }
 
   List.filled_by(design.hoops, hoop => plan_hoop(design, hoop))
@@ -115,7 +115,12 @@ pub proof fn met_pins_stay_met(design: Design, pin: Pin, changed: Design, hoop: 
 
 pub data Miss { key hoop: Size, wanted: Angle, reached: Angle }
 
-pub fn Miss.degrees(self) -> Int { gap(@reached, @wanted) }
+pub fn Miss.degrees(self) -> Int {
+  claim 0 <= result <= 180
+  claim wrap(@wanted + result) == @reached or wrap(@wanted - result) == @reached
+
+  gap(@reached, @wanted)
+}
 
 // The hoops that are out of place on a pin's beat.
 pub fn find_misses(design: Design, motions: [Motion], pin: Pin) -> List<Miss> {
@@ -129,6 +134,8 @@ pub fn find_misses(design: Design, motions: [Motion], pin: Pin) -> List<Miss> {
       and miss.reached == motions[miss.hoop].angle_at(pin.beat)
   }
 
+  // No hoop is there twice, so the list's size is the count that the page shows.
+  claim every i in 1..result.size { result[i - 1].hoop < result[i].hoop }
   claim if motions == plan_motions(design) { result.is_empty() == is_met(design, pin) }
 
   var misses = List<Miss>()

@@ -20,6 +20,7 @@ pub type Ranked { pub readonly design: Design }
 
 // Only the order of the pins changes, and the same ones are met.
 pub fn Ranked.new(design: Design) -> Ranked {
+  claim never panics
   claim result.design == Design { ..design, pins: result.design.pins }
   claim is_permutation(result.design.pins.all, design.pins.all)
   claim every pin in design.pins.all { is_met(result.design, pin) == is_met(design, pin) }

@@ -19,12 +19,7 @@ pub fn shrink() { @is_expanded = false }
 pub view Stage() {
   live style = studio.design.style
 
-  <section
-    id="stage"
-    class="stage"
-    class.expanded={@is_expanded}
-    aria-label="Stage"
-  >
+  <section id="stage" class="stage" class.expanded={@is_expanded} aria-label="Stage">
     <svg viewBox="-500 -500 1000 1000" role="img" aria-label="{studio.design.hoops} hoops">
       <Tracks layout={@style.layout} hoops={studio.design.hoops}/>
       <Hoops hoops={hoops_at(studio.motions, playback.tick, @style)} style={@style}/>

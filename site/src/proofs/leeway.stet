@@ -11,7 +11,7 @@ proof fn room_foretells_a_hoop(rest: Design, changed: Design, pin: Pin, hoop: Si
   chosen = plan_motions(changed)[hoop]
   the_last_is_met_if_it_can_be(targets, longer, chosen, chosen, rest.limits)
   prove every other: Motion {
-    if favors_older_pins(rest, hoop, other) and is_in_place(rest, hoop, other, pin) {
+    if favors_earlier_pins(rest, hoop, other) and is_in_place(rest, hoop, other, pin) {
       is_in_place(changed, hoop, chosen, pin)
     }
   } by {
