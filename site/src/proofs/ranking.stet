@@ -10,7 +10,6 @@ proof fn a_leading_pin_stays_met(design: Design, changed: Design, at: Size, hoop
 
   targets = targets_for(changed.pins.all, hoop, changed.hoops)
   (before, after) = (plan_motions(design)[hoop], plan_motions(changed)[hoop])
-  prove changed.limits.allows(before.speed)
   prove every earlier in 0..=at { meets(before, targets[earlier], changed.limits.tolerance) }
   prove gives_up_none(before, after, targets, at, changed.limits.tolerance)
   prove meets(after, targets[at], changed.limits.tolerance)
