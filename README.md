@@ -8,10 +8,17 @@ It's HTML and SVG, written in Stet. Stet's pages are experimental, and this one 
     stet test           # needs Node 22.15 or later, and Chromium
     stet prove
 
+## Open questions for the owner
+
+1. **Should the sheet look between beats?** It reads only the 120 whole beats, so it can leave out a moment of perfect order. With 12 hoops, up to 48 turns, a tolerance of 0°, a line on beat 0 and a spiral on beat 1, the hoops make a perfect cross at beat 7.5, and the sheet has a 73% one from beat 7. Looking between beats would need frames and a playhead that can stop there.
+2. **Should hoops give up on a missed pin?** Each hoop that can reach it still does, and the others take the closest speed, so the miss is small. But that can blur the met figures, within the tolerance, and keep out a later pin: in Music box a bar fits, but not once a second line has been pinned and missed. Ignoring a missed pin would avoid both, and show a larger miss.
+3. **Should there be more remedies?** Turning or mirroring is never offered, nor a limit that would mend this pin and not every pin. So the page can advise removing pins where less would do, as when Music box's five-armed star has been turned by 60°.
+4. **Should earlier loops be removable?** None is ever dropped, so the list under Start from only grows. A cap would drop them unasked, and a Delete would be one more control.
+
 ## Using it
 
 - **Pick a formation,** and it's pinned to the beat that suits it best. A green dot marks those that fit somewhere.
-- **Drag a pin,** or use its arrow keys (Shift moves ten beats) and Delete. Green on the timeline shows where it fits. A pin can also be turned or mirrored.
+- **Drag a pin,** type its beat, or use its arrow keys (Shift moves ten beats) and Delete. Green on the timeline shows where it fits. A pin can also be turned or mirrored.
 - **A missed pin turns amber.** Press it to see where each hoop should have been, and to be offered another beat, a looser tolerance or more speeds, where that would mend it.
 - **Motion** sets the allowed speeds, the tolerance, the number of hoops and the loop's length. Rings, Petals and Rows are three drawings of the same motion.
 - **Download** the contact sheet or the animated loop as SVG, or copy a link to it. The design is saved in the browser. K plays and pauses, Ctrl+Z undoes, and Escape brings back the controls when only the stage shows.
@@ -31,7 +38,7 @@ The brief left these open, and this is what was decided.
 - A formation gives each hoop one place. A hoop meets a pin if it's within the tolerance of that place, which is 5° at first. Set it to 0° for exact figures.
 - "Slowest" ignores direction, and clockwise wins a tie.
 - A hoop's start is centered on the pins that it meets: it makes the worst error among them as small as it can be. If two starts do, it's the one that's truer to the highest ranked of those pins.
-- A hoop that can't meet every pin goes by their rank. A pin goes last when it's changed, so it takes any miss that it causes, and after each change the met pins move ahead of the missed. So nothing that's done to one pin turns another amber, and nor does a looser tolerance or a wider range of speeds. Tighter limits or another number of hoops can, and going back by the slider may then leave a different pin missed. Undo puts the ranks back too.
+- A hoop that can't meet every pin goes by their rank. A pin goes last when it's changed, so it takes any miss that it causes, and after each change the met pins move ahead of the missed. So nothing that's done to one pin turns another amber, and nor does a looser tolerance or a wider range of speeds, where a whole slide is one change. Tighter limits or another number of hoops can, and going back by the slider may then leave a different pin missed. Undo puts the ranks back too.
 - After a miss, a hoop takes the closest of the speeds that meet the rest. "Closest" adds up the degrees from every pin, met or missed, with each speed judged from its centered start. A tie goes to the slower, and then to clockwise. Another start may give a smaller sum, but it would blur the figures that work for one that still wouldn't.
 - A green beat promises that the selected pin would be met there.
 - An offered beat mends its pin and spoils none that's met, and an offered tolerance or range of speeds mends every pin. Turning or mirroring a pin is never offered.
@@ -44,7 +51,7 @@ The brief left these open, and this is what was decided.
 - **The pin that was changed last takes the miss** (plan.stet). A hoop misses a pin only if it couldn't meet it without giving up one that outranks it, and it then takes the closest speed, as defined above. After a pin is added or changed, each hoop meets just those others that it would meet without it.
 - **A met pin stays met** (ranking.stet), when another is added, changed or removed, or the limits are loosened. Ranking the pins alters none of them, and the same ones are met afterward.
 - **The misses are exact** (plan.stet). A pin's list has just the hoops that are out of place, each once, with where it is, where it should be and how far apart those are.
-- **Pins stay as they were set** (pins.stet). Adding, changing or removing a pin alters no other, nor their order, and a changed pin goes last. A pin is refused just when its beat is taken or the timeline is full. The search only reads the pins, which the compiler enforces.
+- **Pins stay as they were set** (pins.stet). Adding, changing or removing a pin alters no other, nor their order, and a changed pin goes last. The ranking above comes after that. A pin is refused just when its beat is taken or the timeline is full. The search only reads the pins, which the compiler enforces.
 - **Green is kept** (leeway.stet). A beat is green just if the timeline would take the pin there and every hoop would then meet it. A formation has a dot just if a new pin of it, mirrored or not but unturned, would be met on some beat, and picking it then gives such a pin.
 - **Remedies mend** (remedies.stet). Each keeps the promise above, and is found whenever one of its kind would. It's the nearest such beat, the least such tolerance, or the least rise in the top speed.
 - **The sheet has the best moments** (frames.stet). It has up to 12, in time order, each with at least 50% order and a figure of its own. A beat is left off only if it has under 50% order, or its figure is there at a moment as good, or the sheet is full of moments as good. The more orderly moment is the better, and a pinned beat wins a tie.
