@@ -1,4 +1,4 @@
-import test_tabs { css, open_tab }
+import test_tabs { BrowserTab, css, open_tab }
 import ./design { Design }
 import ./examples { Example }
 import ./helpers { hoop_angles, open_design, open_paused, start_from, text_of }
@@ -8,13 +8,16 @@ import ./plan { plan_motions }
 
 with test_tabs
 
+fn frames_on(tab: BrowserTab) -> List<Text> {
+  (figures, times, orders) =
+    (tab.texts(css(".figure")), tab.texts(css(".when")), tab.texts(css(".order")))
+  List.filled_by(figures.size, i => "{times[i]}: {figures[i]}, {orders[i]}")
+}
+
 // The music box has its line on beat 80, and n straight arms at each nth of a loop from there. A
 // beat to either side, the arms bend by 3° a hoop, which costs n thirtieths of the order.
 test "the music box's sheet has each star and each spiral" {
-  tab = open_paused()
-  (figures, times, orders) =
-    (tab.texts(css(".figure")), tab.texts(css(".when")), tab.texts(css(".order")))
-  expect List.filled_by(figures.size, i => "{times[i]}: {figures[i]}, {orders[i]}") == [
+  expect frames_on(open_paused()) == [
     "Beat 0 · 0.0 s: 3 straight arms, 100% order",
     "Beat 1 · 0.5 s: 3 spiral arms, 90% order",
     "Beat 7 · 3.5 s: 5 spiral arms, 83% order",
@@ -41,6 +44,16 @@ test "with nothing pinned, the hoops stay in one line" {
   tab = open_paused()
   start_from(tab, "Empty timeline")
   expect text_of(tab, ".figure") == "1 straight arm"
+}
+
+test "a bar with one stray hoop has two arms" {
+  pins = Pins.from([
+    Pin { id: 0, formation: :cross, beat: 0 },
+    Pin { id: 1, formation: :serpent, beat: 89 },
+  ])
+  tab = open_design(Design { ..Example.empty.design(), pins })
+  expect frames_on(tab).filter(it => it.starts_with("Beat 90 "))
+    == ["Beat 90 · 45.0 s: 2 straight arms, 88% order"]
 }
 
 test "a loop with no orderly beat says so, and offers no sheet" {
