@@ -1,4 +1,4 @@
-import ./formations { Formation }
+import ./formations { Formation, HoopCount }
 
 fn summary(angles: [Angle]) -> Text {
   reading = read_angles(0, angles)
@@ -29,6 +29,33 @@ test "a wave and a heart are curved, and orderly" {
 
 test "an empty arm isn't counted" {
   expect summary([10, 130, 130, 10, 130, 10, 10]) == "2 straight arms, 100"
+}
+
+type Arm = Int where 0 <= it < 6
+
+test "a figure has just the arms that hold a tenth of its hoops" (
+  picks: [Arm; 48],
+  hoops: HoopCount,
+  turn: Angle,
+) {
+  room = each(1..=6)
+  arms = picks[..hoops].map(pick => pick % room)
+  held = List.filled_by(room, arm => arms.count(it => it == arm))
+  reading = read_angles(0, arms.map(arm => wrap(turn + arm * 360 / room)))
+  expect reading.figure.arms == held.count(it => F64(it) >= F64(hoops) / 10.0)
+  expect reading.order == 100
+}
+
+test "one hoop, wherever it strays, adds no arm to a star" (stray: Arm, angle: Angle) {
+  arms = each(1..=6)
+  var angles = List.filled_by(30, hoop => wrap(hoop * 360 / arms))
+  angles[stray * 5] = angle
+  expect read_angles(0, angles).figure.arms == arms
+}
+
+test "three hoops of 30 are an arm, and three of 31 aren't" {
+  expect summary(List.filled_by(30, i => if i < 3 { 180 } else { 0 })) == "2 straight arms, 100"
+  expect summary(List.filled_by(31, i => if i < 3 { 180 } else { 0 })) == "1 straight arm, 100"
 }
 
 test "scattered hoops have little order" {
