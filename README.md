@@ -42,7 +42,8 @@ The brief left these open, and this is what was decided.
 - After a miss, a hoop takes the closest of the speeds that meet the rest. "Closest" adds up the degrees from every pin, met or missed, with each speed judged from its centered start. A tie goes to the slower, and then to clockwise. Another start may give a smaller sum, but it would blur the figures that work for one that still wouldn't.
 - A green beat promises that the selected pin would be met there.
 - An offered beat mends its pin and spoils none that's met, and an offered tolerance or range of speeds mends every pin. Turning or mirroring a pin is never offered.
-- A beat's order measures how smoothly the hoops line up in one to six arms. The sheet looks only at whole beats, shows each figure once, and has up to 12 frames with at least 50% order. If no beat has that much, the page says so, and has no sheet to download. A tie goes to a pinned beat, and then to the earlier.
+- A beat's order measures how smoothly the hoops line up in one to six arms. Its figure counts only the arms that hold at least a tenth of the hoops.
+- The sheet looks only at whole beats, shows each figure once, and has up to 12 frames with at least 50% order. If no beat has that much, the page says so, and has no sheet to download. A tie goes to a pinned beat, and then to the earlier.
 
 ## What's proved
 

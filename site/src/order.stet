@@ -70,15 +70,15 @@ fn smoothness(bends: [Int]) -> Int {
   max(0, 100 - (100 * bends.sum(it => it.abs())).ceil_div(random_gap * bends.size))
 }
 
-// A fold has room for that many arms, but some of them may have no hoops.
+// A fold has room for that many arms, but one only counts if it holds a tenth of the hoops.
 fn count_arms(angles: [Angle], bends: [Int], fold: Int) -> Int {
-  var is_used = List.filled(fold, false), arm = 0
-  is_used[arm] = true
+  var held = List.filled(fold, 0), arm = 0
+  held[arm] += 1
   for i, bend in bends {
     arms_crossed = ((angles[i + 1] - angles[i]) * fold - bend) / 360
     arm = (arm + arms_crossed).floor_mod(fold)
-    is_used[arm] = true
+    held[arm] += 1
   }
 
-  is_used.count(it => it)
+  held.count(hoops => hoops * 10 >= angles.size)
 }
