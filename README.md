@@ -8,13 +8,6 @@ It's HTML and SVG, written in Stet. Stet's pages are experimental, and this one 
     stet test           # needs Node 22.15 or later, and Chromium
     stet prove
 
-## Open questions for the owner
-
-1. **Should the sheet look between beats?** It reads only the 120 whole beats, so it can leave out a moment of perfect order. With 12 hoops, up to 48 turns, a tolerance of 0°, a line on beat 0 and a spiral on beat 1, the hoops make a perfect cross at beat 7.5, and the sheet has a 73% one from beat 7. Looking between beats would need frames and a playhead that can stop there.
-2. **Should hoops give up on a missed pin?** Each hoop that can reach it still does, and the others take the closest speed, so the miss is small. But that can blur the met figures, within the tolerance, and keep out a later pin: in Music box a bar fits, but not once a second line has been pinned and missed. Ignoring a missed pin would avoid both, and show a larger miss.
-3. **Should there be more remedies?** Turning or mirroring is never offered, nor a limit that would mend this pin and not every pin. So the page can advise removing pins where less would do, as when Music box's five-armed star has been turned by 60°.
-4. **Should earlier loops be removable?** None is ever dropped, so the list under Start from only grows. A cap would drop them unasked, and a Delete would be one more control.
-
 ## Using it
 
 - **Pick a formation,** and it's pinned to the beat that suits it best. A green dot marks those that fit somewhere.
@@ -38,12 +31,18 @@ The brief left these open, and this is what was decided.
 - A formation gives each hoop one place. A hoop meets a pin if it's within the tolerance of that place, which is 5° at first. Set it to 0° for exact figures.
 - "Slowest" ignores direction, and clockwise wins a tie.
 - A hoop's start is centered on the pins that it meets: it makes the worst error among them as small as it can be. If two starts do, it's the one that's truer to the highest ranked of those pins.
-- A hoop that can't meet every pin goes by their rank. A pin goes last when it's changed, so it takes any miss that it causes, and after each change the met pins move ahead of the missed. So nothing that's done to one pin turns another amber, and nor does a looser tolerance or a wider range of speeds, where a whole slide is one change. Tighter limits or another number of hoops can, and going back by the slider may then leave a different pin missed. Undo puts the ranks back too.
+- A hoop that can't meet every pin goes by their rank. Hoops never give up on a missed pin: each that can still meet it does, even if that blurs the met figures within the tolerance.
+- A pin that's added or changed is met exactly when it fits with the other pins that were met just before. It then ranks behind those and ahead of the amber ones, which more hoops may now miss. If it doesn't fit, it goes last. After each change, the met pins move ahead of the missed.
+- So nothing that's done to one pin turns another amber, and nor does a looser tolerance or a wider range of speeds, where a whole slide is one change. Tighter limits or another number of hoops can, and going back by the slider may then leave a different pin missed. Undo puts the ranks back too.
 - After a miss, a hoop takes the closest of the speeds that meet the rest. "Closest" adds up the degrees from every pin, met or missed, with each speed judged from its centered start. A tie goes to the slower, and then to clockwise. Another start may give a smaller sum, but it would blur the figures that work for one that still wouldn't.
-- A green beat promises that the selected pin would be met there.
-- An offered beat mends its pin and spoils none that's met, and an offered tolerance or range of speeds mends every pin. Turning or mirroring a pin is never offered.
-- A beat's order measures how smoothly the hoops line up in one to six arms. Its figure counts only the arms that hold at least a tenth of the hoops.
-- The sheet looks only at whole beats, shows each figure once, and has up to 12 frames with at least 50% order. If no beat has that much, the page says so, and has no sheet to download. A tie goes to a pinned beat, and then to the earlier.
+- A green beat promises that the selected pin would be met there, and a dot that a new pin would be. Those, where a new pin lands and the offered beat all go by the met pins alone, though an amber pin still takes up its beat.
+- An offered beat mends its pin and spoils none that's met, and an offered tolerance or range of speeds mends every pin.
+- If turning a missed pin by steps of 30°, mirroring it, or both would get it met on its own beat, one such change is offered. It leaves the mirror as it is if it can, then turns as little as it can, and then turns right. The page advises removing pins only when it has nothing to offer.
+- A moment's order measures how smoothly the hoops line up in one to six arms. Its figure counts only the arms that hold at least a tenth of the hoops.
+- The sheet looks between beats. Of the nine tenths between two neighbors, including 119 and 0, the most orderly, or the earliest of equals, competes with the whole beats if it's more orderly than both. The two gaps beside a met pin are skipped. Pins stay on whole beats.
+- From those moments the sheet takes up to 12 with at least 75% order, and shows each figure once. A tie goes to a beat that has a pin, met or missed, and then to the earlier.
+- Then each met pin whose beat has no frame gets one, whatever its order or figure, so the sheet is never empty. A frame on a met pin's beat is marked as pinned, with the formation's name. A missed pin gets neither a frame of its own nor a mark.
+- Earlier loops can't be removed from the list under Start from.
 
 ## What's proved
 
