@@ -22,7 +22,8 @@ pub data Design {
 
 pub Design is Json
 
-// The design with this pin added or changed. It's none if the timeline refuses the pin.
+// The design with this pin added or changed, and last. It's none if the timeline refuses the pin.
+// The page uses Ranked.with_pin, which may rank it higher.
 pub fn Design.with_pin(self, pin: Pin) -> Design? {
   claim (result is not none) == @pins.accepts(pin)
   claim if result is some(it) {

@@ -51,7 +51,7 @@ pub fn follow(event: PointerEvent) {
 
   // Over a beat that's taken, the pin stays where it last was.
   moved = Pin { ..held.pin, beat: held.beat_at(event.client_x) }
-  if studio.settled.with_pin(moved) is some(design) {
+  if studio.ranked.with_pin(moved) is some(design) {
     studio.preview(design)
     pinning.select(moved)
   }

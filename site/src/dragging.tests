@@ -1,5 +1,8 @@
 import test_tabs { BrowserTab, css }
-import ./helpers { green_beats, open_paused, pin_labels, start_from, text_of, type_beat }
+import ./helpers {
+  green_beats, open_paused, open_with_missed_wave, pin_labels, pin_on, start_from, text_of,
+  type_beat,
+}
 
 with test_tabs
 
@@ -63,6 +66,18 @@ test "the beat that a pin came from stays green, since it keeps its rank if it's
   point_at_beat(tab, 57)
   tab.pointer_up()
   expect pin_labels(tab) == ["Heart on beat 117, missed", "Line on beat 57"]
+}
+
+test "a pin that's dragged to a green beat is met there, ahead of a missed one" {
+  tab = open_with_missed_wave()
+  pin_on(tab, "Cross", 60)
+  expect green_beats(tab).has(45)
+  point_at_beat(tab, 60)
+  tab.pointer_down()
+  point_at_beat(tab, 45)
+  expect text_of(tab, ".miss-count") == "27"
+  tab.pointer_up()
+  expect pin_labels(tab) == ["Line on beat 0", "Wave on beat 30, missed", "Cross on beat 45"]
 }
 
 test "Escape puts a dragged pin back, and other keys leave it alone" {

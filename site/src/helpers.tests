@@ -64,3 +64,17 @@ pub fn type_beat(tab: BrowserTab, typed: Str) {
   tab.type("Beat", typed)
   tab.press("enter")
 }
+
+pub fn pin_on(tab: BrowserTab, formation: Str, beat: Int) {
+  tab.click("Pin {formation}")
+  type_beat(tab, "{beat}")
+}
+
+// The wave is missed, and takes the speeds that a cross would need.
+pub fn open_with_missed_wave() -> BrowserTab {
+  tab = open_paused()
+  start_from(tab, "Empty timeline")
+  pin_on(tab, "Line", 0)
+  pin_on(tab, "Wave", 30)
+  tab
+}

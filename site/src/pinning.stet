@@ -1,10 +1,10 @@
 // The selected pin, and what the designer does with pins.
 import ./formations { Formation }
-import ./leeway { Leeway, green_beats }
 import ./motion { Beat, beats_per_loop }
 import ./pins { Pin }
-import ./plan { plan_motions }
+import ./placing { best_placing, green_beats }
 import ./playback
+import ./ranking { Ranked }
 import ./studio
 
 // This lets a view notice when the pin that's already selected is pressed again.
@@ -18,14 +18,14 @@ pub live selected: Pin? = if @selected_id is some(id) {
   none
 }
 
-live is_dragged = studio.design.pins != studio.settled.pins
+live is_sliding = studio.design != studio.settled and studio.design.pins == studio.settled.pins
 
-// A pin that's dragged back to its beat hasn't changed, so the marks go by the design before the
-// drag.
+// The marks follow a slider as it moves. While a pin is dragged they go by the design before the
+// drag, since a pin that's dragged back to its beat hasn't changed.
 pub live fitting_beats = match @selected_id {
   none => List<Beat>()
-  some(id) if @is_dragged => green_beats(studio.settled, plan_motions(studio.settled), id)
-  some(id) => green_beats(studio.design, studio.motions, id)
+  some(id) if @is_sliding => green_beats(Ranked(studio.design), id)
+  some(id) => green_beats(studio.ranked, id)
 }
 
 // The stage stops on the pin, to show how the hoops meet it.
@@ -37,11 +37,11 @@ pub fn select(pin: Pin) {
 
 pub fn deselect() { @selected_id = none }
 
-pub fn add(formation: Formation) { _ = put(Leeway(studio.design).best_placing(formation)) }
+pub fn add(formation: Formation) { _ = put(best_placing(studio.ranked, formation)) }
 
 // Returns false if the timeline refuses the pin.
 pub fn put(pin: Pin) -> Bool {
-  design = studio.design.with_pin(pin) else return false
+  design = studio.ranked.with_pin(pin) else return false
   studio.apply(design)
   select(pin)
   true

@@ -1,7 +1,8 @@
 import test_tabs { css }
 import ./design { Design }
 import ./helpers {
-  hoop_angles, number_in, open_design, open_paused, pin_labels, text_of, type_beat,
+  hoop_angles, number_in, open_design, open_paused, open_with_missed_wave, pin_labels, pin_on,
+  text_of, type_beat,
 }
 import ./pins { Pins }
 
@@ -67,6 +68,32 @@ test "removing a missed pin leaves the met ones met" {
   expect pin_labels(tab)[2..] == ["Bar on beat 3, missed", "Bar on beat 11"]
   tab.press_in("Bar on beat 12, missed", "delete")
   expect pin_labels(tab) == ["Line on beat 13", "Bar on beat 3, missed", "Bar on beat 11"]
+}
+
+test "a missed pin doesn't keep out one that fits with the met ones" {
+  tab = open_with_missed_wave()
+  expect text_of(tab, ".miss-count") == "21"
+  expect tab.texts(css(".formation:has(.fit-dot)")).has("Cross")
+  tab.click("Pin Cross")
+  expect text_of(tab, ".verdict") == "Met by all 30 hoops" and tab.count(css(".fits rect")) == 93
+
+  type_beat(tab, "45")
+  expect pin_labels(tab) == ["Line on beat 0", "Wave on beat 30, missed", "Cross on beat 45"]
+  expect text_of(tab, ".miss-count") == "27"
+  tab.reload()
+  expect text_of(tab, ".miss-count") == "27"
+}
+
+test "a pin that doesn't fit with the met ones goes behind the missed" {
+  tab = open_with_missed_wave()
+  pin_on(tab, "Cross", 45)
+  type_beat(tab, "60")
+  expect pin_labels(tab)
+    == ["Line on beat 0", "Wave on beat 30, missed", "Cross on beat 60, missed"]
+  expect text_of(tab, ".miss-count") == "21|17"
+
+  tab.click("Move to beat 59")
+  expect pin_labels(tab) == ["Line on beat 0", "Wave on beat 30, missed", "Cross on beat 59"]
 }
 
 test "a beat that's taken, or isn't one, is refused in words" {

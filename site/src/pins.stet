@@ -18,7 +18,7 @@ pub fn Pin.place(self, hoop: Size, hoops: HoopCount) -> Angle {
   wrap(@turn + if @is_mirrored { -angle } else { angle })
 }
 
-// Where they conflict, the earlier wins. A pin goes last when it's changed, or when it's missed.
+// Where they conflict, the earlier wins. ranking.stet decides their order.
 pub type Pins { pub readonly all: List<Pin> }
   claim @all.size <= max_pins
   // allow(slow-guard): the claim above is tested first, and allows only a few pins.
@@ -88,6 +88,12 @@ pub fn Pins.remove(edit self, id: Int) {
   claim @all == (old @all).filter(pin => pin.id != id)
 
   @all.retain(pin => pin.id != id)
+}
+
+pub fn Pins.remove_all(edit self, pins: [Pin]) {
+  claim @all == (old @all).filter(pin => not pins.has(pin))
+
+  @all.retain(pin => not pins.has(pin))
 }
 
 // Moves these pins behind the rest. Each group keeps its own order.

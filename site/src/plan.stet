@@ -74,7 +74,7 @@ pub spec fn meets_all_pins(design: Design) -> Bool {
   every pin in design.pins.all { is_met(design, pin) }
 }
 
-// After a pin is added or changed, each hoop meets just those others that it would meet without it.
+// After a pin is put last, each hoop meets just those others that it would meet without it.
 pub proof fn the_changed_pin_takes_the_miss(design: Design, pin: Pin, changed: Design, hoop: Size) {
   require hoop < design.hoops
   require not design.pins.all.has(pin) and design.with_pin(pin) == changed

@@ -1,5 +1,6 @@
 // Keeps the pins that are met ahead of those that are missed, so that a miss can't spread to them.
 import ./design { Design }
+import ./leeway { Leeway, all_have_room }
 import ./limits { Limits }
 import ./motion { Motion, Speed }
 import ./pins { Pin }
@@ -11,7 +12,10 @@ part proofs/ranking
 
 // Hoops favor the earlier pins. A missed pin that was ahead of a met one could take its hoops, as
 // soon as a change gave it room.
-pub type Ranked { pub readonly design: Design }
+pub type Ranked { pub readonly design: Design, pub readonly missed: List<Pin> }
+  claim every pin: Pin {
+    @missed.has(pin) == (@design.pins.all.has(pin) and not is_met(@design, pin))
+  }
   claim every later, pin in @design.pins.all {
     every earlier in 0..later {
       if is_met(@design, pin) { is_met(@design, @design.pins.all[earlier]) }
@@ -32,7 +36,62 @@ pub fn Ranked.new(design: Design) -> Ranked {
   prove every pin in design.pins.all { missed.has(pin) != is_met(design, pin) }
   proof the_last_overtake_none(design.pins.all, missed, ranked.pins.all)
   proof the_same_pins_are_met(design, ranked)
-  Ranked { design: ranked }
+  Ranked { design: ranked, missed }
+}
+
+// One motion would take the hoop to this pin, and to each of the others that's met.
+spec fn suits(design: Design, hoop: Size, motion: Motion, pin: Pin) -> Bool {
+  design.limits.allows(motion.speed)
+    and is_in_place(design, hoop, motion, pin)
+    and every other in design.pins.all {
+      if other.id != pin.id and is_met(design, other) { is_in_place(design, hoop, motion, other) }
+    }
+}
+
+pub spec fn fits_with_the_met(design: Design, pin: Pin) -> Bool {
+  every hoop in 0..design.hoops {
+    any motion: Motion { suits(design, hoop, motion, pin) }
+  }
+}
+
+// The room for the pin that has this id, or will have. Only the other met pins take up any.
+pub fn Ranked.leeway_for(self, id: Int) -> Leeway {
+  claim every pin: Pin {
+    if pin.id == id {
+      all_have_room(result.design, pin) == fits_with_the_met(@design, pin)
+    }
+  }
+
+  var met = @design.without_pin(id)
+  met.pins.remove_all(@missed)
+  Leeway(met)
+}
+
+// The design with this pin added or changed. It's none if the timeline refuses the pin.
+pub fn Ranked.with_pin(self, pin: Pin) -> Design? {
+  spec others = @design.pins.all.filter(it => it.id != pin.id)
+  claim (result is not none) == @design.pins.accepts(pin)
+  claim if result is some(changed) { changed == Design { ..@design, pins: changed.pins } }
+  claim if @design.pins.all.has(pin) { result == @design }
+
+  // A pin that fits goes between the met pins and the missed, and one that doesn't goes last.
+  claim if result is some(changed) and not @design.pins.all.has(pin) {
+    changed.pins.all
+      == if fits_with_the_met(@design, pin) {
+        others.filter(it => not @missed.has(it)) + [pin] + others.filter(it => @missed.has(it))
+      } else {
+        others + [pin]
+      }
+  }
+
+  claim if result is some(changed) and not @design.pins.all.has(pin) {
+    is_met(changed, pin) == fits_with_the_met(@design, pin)
+  }
+
+  if @design.pins.all.has(pin) { return @design }
+  var changed = try @design.with_pin(pin)
+  if @leeway_for(pin.id).fits(pin) { changed.pins.put_last(@missed) }
+  changed
 }
 
 // Each pin that's met, and is left as it was, is still met afterward.
@@ -43,9 +102,9 @@ pub spec fn spoils_none(design: Design, changed: Design) -> Bool {
 }
 
 pub proof fn putting_a_pin_spoils_none(ranked: Ranked, pin: Pin) {
-  claim if ranked.design.with_pin(pin) is some(changed) { spoils_none(ranked.design, changed) }
+  claim if ranked.with_pin(pin) is some(changed) { spoils_none(ranked.design, changed) }
 
-  if ranked.design.with_pin(pin) is some(changed) { leading_pins_stay_met(ranked.design, changed) }
+  if ranked.with_pin(pin) is some(changed) { leading_pins_stay_met(ranked.design, changed) }
 }
 
 pub proof fn removing_a_pin_spoils_none(ranked: Ranked, id: Int) {

@@ -83,3 +83,61 @@ test "ranking a crowded design changes its order, and not its motions" {
 test "the met pins go first, and each group keeps its order" {
   expect Ranked(crowded[0]).design.pins.all.map(pin => pin.id) == [0, 3, 1, 2]
 }
+
+// This tries every start at every speed.
+fn can_be_met_together(design: Design, pins: [Pin]) -> Bool {
+  List.filled_by(design.hoops, hoop => hoop).all(hoop => {
+    targets = targets_for(pins, hoop, design.hoops)
+    for speed in -60..=60 {
+      if not design.limits.allows(speed) { continue }
+      for start in 0..360 {
+        if targets.all(it => meets(Motion { speed, start }, it, design.limits.tolerance)) {
+          return true
+        }
+      }
+    }
+
+    false
+  })
+}
+
+fn met_pins(design: Design) -> List<Pin> {
+  motions = plan_motions(design)
+  design.pins.all.filter(pin => find_misses(design, motions, pin).is_empty())
+}
+
+// With so few ids, a step often changes a pin that's there already.
+type PinId = Int where 0 <= it < 5
+
+test "through any run of changes, a pin is met just if it fits with the met ones" (
+  steps: [(PinId, Formation, Beat); 8],
+) {
+  set_time_limit(120s)
+  var design = Design { hoops: 12, limits: Limits { fastest: 12, direction: :either } }
+  for (id, formation, beat) in steps {
+    pin = Pin { id, formation, beat }
+    if design.pins.all.has(pin) { continue }
+    ranked = Ranked(design)
+    met = met_pins(design).filter(it => it.id != id)
+    missed = ranked.design.pins.all.filter(it => it.id != id and not met.has(it))
+    design = ranked.with_pin(pin) else continue
+
+    fits = can_be_met_together(design, met + [pin])
+    met_now = met_pins(design)
+    expect met_now.has(pin) == fits and met.all(it => met_now.has(it))
+    expect design.pins.all == if fits { met + [pin] + missed } else { met + missed + [pin] }
+  }
+}
+
+// The figures are what the page played when a new pin always went last.
+test "an old link's pins keep their ranks, though the last would now go ahead of a missed one" {
+  pins = Pins.from([
+    Pin { id: 0, formation: :line, beat: 0 },
+    Pin { id: 1, formation: :wave, beat: 30 },
+    Pin { id: 2, formation: :cross, beat: 45 },
+  ])
+  ranked = Ranked(Design { pins, limits: Limits { direction: :either } })
+  expect ranked.missed == pins.all[1..]
+  expect plan_motions(ranked.design)[..11].map(it => (Int(it.speed), Int(it.start)))
+    == [(8, 4), (4, 0), (2, 0), (8, 0), (-2, 0), (4, 0), (2, 0), (8, 0), (8, 4), (4, 0), (8, 356)]
+}

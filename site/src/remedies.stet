@@ -1,9 +1,9 @@
 // What the designer could change to mend a miss. The page only offers these.
 import ./design { Design }
-import ./leeway { beats_apart, fitting_moves, would_be_met }
 import ./limits { Limits, Pace, Tolerance, max_tolerance }
 import ./motion { Beat, Motion, top_speed }
 import ./pins { Pin }
+import ./placing { beats_apart, fitting_moves, would_be_met }
 import ./plan { is_met_by, meets_all_pins, plan_motions, targets_for }
 import ./ranking { Ranked, putting_a_pin_spoils_none, spoils_none }
 import ./search { is_solution, slowest_solution }
@@ -14,28 +14,28 @@ part proofs/remedies
 pub fn nearest_fit(ranked: Ranked, pin: Pin) -> Beat? {
   spec design = ranked.design
   claim never panics
-  claim if design.pins.all.has(pin) and result is some(beat) { move_would_mend(design, pin, beat) }
+  claim if design.pins.all.has(pin) and result is some(beat) { move_would_mend(ranked, pin, beat) }
   claim every beat: Beat {
-    if design.pins.all.has(pin) and move_would_mend(design, pin, beat) {
+    if design.pins.all.has(pin) and move_would_mend(ranked, pin, beat) {
       result is some(offered) and beats_apart(offered, pin.beat) <= beats_apart(beat, pin.beat)
     }
   }
 
   prove every beat: Beat {
-    if design.with_pin(Pin { ..pin, beat }) is some(changed) { spoils_none(design, changed) }
+    if ranked.with_pin(Pin { ..pin, beat }) is some(changed) { spoils_none(design, changed) }
   } by {
     putting_a_pin_spoils_none(ranked, Pin { ..pin, beat })
   }
 
-  fitting_moves(ranked.design, pin).min_by(beat => beats_apart(beat, pin.beat))
+  fitting_moves(ranked, pin).min_by(beat => beats_apart(beat, pin.beat))
 }
 
-spec fn move_would_mend(design: Design, pin: Pin, beat: Beat) -> Bool {
+spec fn move_would_mend(ranked: Ranked, pin: Pin, beat: Beat) -> Bool {
   moved = Pin { ..pin, beat }
   beat != pin.beat
-    and would_be_met(design, moved)
-    and design.with_pin(moved) is some(changed)
-    and spoils_none(design, changed)
+    and would_be_met(ranked, moved)
+    and ranked.with_pin(moved) is some(changed)
+    and spoils_none(ranked.design, changed)
 }
 
 // The least tolerance at which every pin is met.

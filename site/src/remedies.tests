@@ -40,8 +40,7 @@ test "a move isn't offered if it would turn a met pin amber" {
   ])
   design = Design { pins, hoops: 12 }
   expect missed_ids(design) == [1, 2]
-  moves = fitting_moves(design, bar)
-  expect design.with_pin(Pin { ..bar, beat: moves[0] }).map(missed_ids) == [3]
+  expect design.with_pin(Pin { ..bar, beat: 23 }).map(missed_ids) == [3]
   expect nearest_fit(Ranked(design), bar) is none
 }
 
@@ -81,7 +80,7 @@ test "an offered move mends its pin, and spoils none that was met" (mishap: Mish
   missed = missed_ids(design)
   for pin in design.pins.all.filter(it => missed.has(it.id)) {
     beat = nearest_fit(ranked, pin) else continue
-    moved = design.with_pin(Pin { ..pin, beat }) else panic("the offered beat is taken")
+    moved = ranked.with_pin(Pin { ..pin, beat }) else panic("the offered beat is taken")
     expect missed_ids(moved).all(id => id != pin.id and missed.has(id))
   }
 }

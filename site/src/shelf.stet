@@ -1,13 +1,13 @@
 // The formations to pick from.
 import ./formations { Formation }
-import ./leeway { Leeway }
 import ./picture { Emblem }
 import ./pinning
 import ./pins { Pin, max_pins }
+import ./placing { fitting_formations }
 import ./studio
 
 pub view Shelf() {
-  live leeway = Leeway(studio.settled)
+  live fitting = fitting_formations(studio.ranked)
   live is_full = studio.design.pins.all.size == max_pins
 
   <div class="shelf">
@@ -21,7 +21,7 @@ pub view Shelf() {
       >
         <span class="sample"><Emblem pin={sample} style={studio.design.style}/></span>
         {formation.label}
-        if @leeway.fits_somewhere(formation) { <span class="fit-dot"></span> }
+        if @fitting.has(formation) { <span class="fit-dot"></span> }
       </button>
     }
   </div>
