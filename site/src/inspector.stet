@@ -2,10 +2,8 @@
 import icons { Icon }
 import ./motion { Beat, beats_per_loop, wrap }
 import ./pinning
-import ./pins { Pin }
+import ./pins { Pin, turn_step }
 import ./verdict { Verdict }
-
-const turn_step = 30
 
 pub view Inspector() {
   <section class="inspector" aria-label="Selected pin" tabindex="-1">

@@ -5,6 +5,9 @@ import ./motion { Angle, Beat, beats_per_loop, wrap }
 
 pub const max_pins = 8
 
+// A pin is turned by this many degrees at a time.
+pub const turn_step = 30
+
 pub data Pin {
   key id: Int,
   formation: Formation,

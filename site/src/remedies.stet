@@ -1,8 +1,8 @@
 // What the designer could change to mend a miss. The page only offers these.
 import ./design { Design }
 import ./limits { Limits, Pace, Tolerance, max_tolerance }
-import ./motion { Beat, Motion, top_speed }
-import ./pins { Pin }
+import ./motion { Beat, Motion, gap, offset, top_speed, wrap }
+import ./pins { Pin, turn_step }
 import ./placing { beats_apart, fitting_moves, would_be_met }
 import ./plan { is_met_by, meets_all_pins, plan_motions, targets_for }
 import ./ranking { Ranked, putting_a_pin_spoils_none, spoils_none }
@@ -31,11 +31,62 @@ pub fn nearest_fit(ranked: Ranked, pin: Pin) -> Beat? {
 }
 
 spec fn move_would_mend(ranked: Ranked, pin: Pin, beat: Beat) -> Bool {
-  moved = Pin { ..pin, beat }
-  beat != pin.beat
-    and would_be_met(ranked, moved)
-    and ranked.with_pin(moved) is some(changed)
-    and spoils_none(ranked.design, changed)
+  change_would_mend(ranked, pin, Pin { ..pin, beat })
+}
+
+spec fn change_would_mend(ranked: Ranked, pin: Pin, changed: Pin) -> Bool {
+  changed != pin
+    and would_be_met(ranked, changed)
+    and ranked.with_pin(changed) is some(design)
+    and spoils_none(ranked.design, design)
+}
+
+// The pin turned, mirrored or both, so that every hoop would meet it on its own beat.
+pub fn least_turning(ranked: Ranked, pin: Pin) -> Pin? {
+  spec is_pinned = ranked.design.pins.all.has(pin)
+  claim never panics
+  claim if is_pinned and result is some(offered) {
+    is_turning(offered, pin) and change_would_mend(ranked, pin, offered)
+  }
+
+  claim every other: Pin {
+    if is_pinned and is_turning(other, pin) and change_would_mend(ranked, pin, other) {
+      result is some(offered) and is_as_slight(offered, other, pin)
+    }
+  }
+
+  leeway = ranked.leeway_for(pin.id)
+  turnings(pin)
+    .filter(it => it != pin and leeway.fits(it))
+    .min_by(
+      it => (
+        it.is_mirrored != pin.is_mirrored,
+        gap(pin.turn, it.turn),
+        offset(pin.turn, it.turn) < 0,
+      )
+    )
+}
+
+spec fn is_turning(turned: Pin, pin: Pin) -> Bool {
+  turned == Pin { ..pin, turn: turned.turn, is_mirrored: turned.is_mirrored }
+    and (turned.turn - pin.turn) % 30 == 0
+}
+
+// It's best to leave the mirror as it is, then to turn the least, and then to turn right.
+spec fn is_as_slight(offered: Pin, other: Pin, pin: Pin) -> Bool {
+  if offered.is_mirrored != other.is_mirrored { return offered.is_mirrored == pin.is_mirrored }
+  degrees = gap(pin.turn, offered.turn)
+  degrees < gap(pin.turn, other.turn)
+    or degrees == gap(pin.turn, other.turn)
+      and (offered.turn == other.turn or offered.turn == wrap(pin.turn + degrees))
+}
+
+fn turnings(pin: Pin) -> List<Pin> {
+  claim every it: Pin { result.has(it) == is_turning(it, pin) }
+
+  turns = List.filled_by(360 / turn_step, steps => wrap(pin.turn + steps * turn_step))
+  turns.map(turn => Pin { ..pin, turn, is_mirrored: false })
+    + turns.map(turn => Pin { ..pin, turn, is_mirrored: true })
 }
 
 // The least tolerance at which every pin is met.

@@ -1,5 +1,6 @@
 import ./examples { Example }
 import ./formations { Formation }
+import ./motion { Angle }
 import ./pins { Pins }
 import ./plan { find_misses }
 
@@ -83,6 +84,37 @@ test "an offered move mends its pin, and spoils none that was met" (mishap: Mish
     moved = ranked.with_pin(Pin { ..pin, beat }) else panic("the offered beat is taken")
     expect missed_ids(moved).all(id => id != pin.id and missed.has(id))
   }
+}
+
+// The hoops go at speed 1 either way, so by beat 30 they're 90° to the left or to the right.
+fn line_offered_for(turn: Angle) -> Pin? {
+  line = Pin { id: 1, formation: :line, beat: 30, turn }
+  pins = Pins.from([Pin { id: 0, formation: :line, beat: 0 }, line])
+  least_turning(Ranked(Design { pins, limits: Limits { fastest: 1, direction: :either } }), line)
+}
+
+test "the least turning is offered, by steps from the pin's own turn, and right wins a tie" {
+  expect line_offered_for(0)?.turn == 90 and line_offered_for(180)?.turn == 270
+  expect line_offered_for(330)?.turn == 270 and line_offered_for(5)?.turn == 95
+  expect line_offered_for(0)?.is_mirrored == false
+  expect line_offered_for(15) is none
+}
+
+test "the offered turning is the first that works, in the order of preference" (mishap: Mishap) {
+  set_time_limit(120s)
+  ranked = Ranked(mishap.design())
+  pin = ranked.missed.last() else return
+  var mending = List<Pin>()
+  for is_mirrored in [pin.is_mirrored, not pin.is_mirrored] {
+    for degrees in [0, 30, -30, 60, -60, 90, -90, 120, -120, 150, -150, 180] {
+      turned = Pin { ..pin, is_mirrored, turn: wrap(pin.turn + degrees) }
+      missed = missed_ids(ranked.with_pin(turned) else panic("its own beat is free"))
+      if not missed.has(pin.id) { mending.push(turned) }
+      expect missed.all(id => ranked.missed.any(it => it.id == id))
+    }
+  }
+
+  expect least_turning(ranked, pin) == mending.first()
 }
 
 test "an offered tolerance mends every pin, and one degree less wouldn't" (mishap: Mishap) {

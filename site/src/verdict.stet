@@ -4,7 +4,7 @@ import ./limits { Limits }
 import ./pinning
 import ./pins { Pin }
 import ./ranking { Ranked }
-import ./remedies { nearest_fit, speeds_needed, tolerance_needed }
+import ./remedies { least_turning, nearest_fit, speeds_needed, tolerance_needed }
 import ./studio
 
 pub view Verdict(pin: Pin) {
@@ -27,6 +27,7 @@ pub view Verdict(pin: Pin) {
 view Remedies(pin: Pin, ranked: Ranked) {
   live design = ranked.design
   live beat = nearest_fit(ranked, pin)
+  live turned = least_turning(ranked, pin)
   live tolerance = tolerance_needed(@design)
   live speeds = speeds_needed(@design)
 
@@ -36,6 +37,11 @@ view Remedies(pin: Pin, ranked: Ranked) {
     if @beat is some(beat) {
       <button class="small" on.click={_ = pinning.put(Pin { ..pin, beat })}>
         "Move to beat {beat}"
+      </button>
+    }
+    if @turned is some(turned) {
+      <button class="small" on.click={_ = pinning.put(turned)}>
+        {describe_turning(pin, turned)}
       </button>
     }
     if @tolerance is some(tolerance) {
@@ -48,8 +54,13 @@ view Remedies(pin: Pin, ranked: Ranked) {
         "Allow 0 to {speeds.fastest} turns, either way"
       </button>
     }
-    if @beat is none and @tolerance is none and @speeds is none {
+    if @beat is none and @turned is none and @tolerance is none and @speeds is none {
       <p>"To make room for it, remove some other pins."</p>
     }
   </div>
+}
+
+fn describe_turning(pin: Pin, turned: Pin) -> Text {
+  if turned.is_mirrored == pin.is_mirrored { return "Turn it to {turned.turn}°" }
+  if turned.turn == pin.turn { "Mirror it" } else { "Mirror it and turn it to {turned.turn}°" }
 }

@@ -21,6 +21,39 @@ test "a miss is counted, drawn and left alone until the designer mends it" {
   expect text_of(tab, ".tally") == "Every pin is met" and tab.count(css(".misses circle")) == 0
 }
 
+test "a pin that's turned too far is offered the way back, and one Undo takes that back" {
+  tab = open_paused()
+  tab.click("Five-armed star on beat 104")
+  for _ in 0..2 { tab.click("Turn right") }
+  expect text_of(tab, ".miss-count") == "30" and text_of(tab, ".remedies") == "Turn it to 0°"
+  tab.click("Turn it to 0°")
+  expect text_of(tab, ".tally") == "Every pin is met" and text_of(tab, ".turn output") == "0°"
+  tab.click("Undo")
+  expect text_of(tab, ".turn output") == "60°" and text_of(tab, ".miss-count") == "30"
+}
+
+test "a pin that only needs its mirror is offered that, beside the other remedies" {
+  tab = open_paused()
+  tab.click("Cross on beat 50")
+  tab.click("Mirror")
+  expect text_of(tab, ".miss-count") == "15"
+  expect text_of(tab, ".remedies > *") == "Move to beat 110|Mirror it"
+  tab.click("Mirror it")
+  expect text_of(tab, ".tally") == "Every pin is met" and text_of(tab, ".turn output") == "0°"
+}
+
+test "a pin that needs both is offered them as one change" {
+  tab = open_paused()
+  tab.click("Galaxy on beat 22")
+  tab.click("Mirror")
+  tab.click("Turn left")
+  tab.click("Mirror it and turn it to 0°")
+  expect text_of(tab, ".tally") == "Every pin is met"
+  tab.click("Undo")
+  expect text_of(tab, ".turn output") == "330°"
+    and tab.attribute("Mirror", "aria-pressed") == "true"
+}
+
 test "a miss that no one change would mend says so" {
   tab = open_paused()
   tab.click("Pin Heart")
