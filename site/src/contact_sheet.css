@@ -8,6 +8,7 @@
   --hoop-stroke: 9;
   display: grid;
   grid-template-columns: minmax(0, 1fr);
+  align-content: start;
   gap: 0.15rem;
   padding: 0.625rem;
   border: 1px solid var(--rule);
@@ -18,6 +19,7 @@
 
 .frame:hover { border-color: #8185bd; }
 .figure { margin-top: 0.4rem; font-weight: 600; }
+.pinned { color: var(--met); font-size: 0.78rem; }
 
 .details {
   display: flex;

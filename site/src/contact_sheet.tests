@@ -1,7 +1,7 @@
 import test_tabs { BrowserTab, css, open_tab }
 import ./design { Design }
 import ./examples { Example }
-import ./helpers { hoop_angles, open_design, open_paused, start_from, text_of }
+import ./helpers { hoop_angles, open_design, open_paused, pin_labels, start_from, text_of }
 import ./limits { Limits }
 import ./pins { Pin, Pins }
 import ./plan { plan_motions }
@@ -9,28 +9,45 @@ import ./plan { plan_motions }
 with test_tabs
 
 fn frames_on(tab: BrowserTab) -> List<Text> {
-  (figures, times, orders) =
-    (tab.texts(css(".figure")), tab.texts(css(".when")), tab.texts(css(".order")))
-  List.filled_by(figures.size, i => "{times[i]}: {figures[i]}, {orders[i]}")
+  List.filled_by(tab.count(css(".frame")), i => {
+    [when, figure, order, pinned] = ["when", "figure", "order", "pinned"].map(
+      part => text_of(tab, ".frame:nth-of-type({i + 1}) .{part}")
+    ) else panic("four")
+    "{when}: {figure}, {order}" + if pinned.is_empty() { "" } else { ", {pinned}" }
+  })
+}
+
+// The download's captions, in the same words as `frames_on` gives the page's.
+fn downloaded_frames(tab: BrowserTab) -> List<Text> {
+  tab.click("Download sheet")
+  sheet = tab.downloads().last() else panic("there's no file")
+  sheet.text().split_text("<g transform").list()[1..].map(cell => {
+    lines = cell.split_text("<text").list()[1..].map(it => "{it.cut('<').0.cut('>').1 else ""}")
+    (when, order) = lines[1].cut_text(" s · ")
+    (["{when} s: {lines[0]}", "{order else ""}"] + lines[2..]).join(", ")
+  })
 }
 
 // The music box has its line on beat 80, and n straight arms at each nth of a loop from there. A
 // beat to either side, the arms bend by 3° a hoop, which costs n thirtieths of the order.
-test "the music box's sheet has each star and each spiral" {
-  expect frames_on(open_paused()) == [
-    "Beat 0 · 0.0 s: 3 straight arms, 100% order",
+test "the music box's sheet has each star, each spiral and each pin" {
+  tab = open_paused()
+  expect frames_on(tab) == [
+    "Beat 0 · 0.0 s: 3 straight arms, 100% order, Pinned: Three-armed star",
     "Beat 1 · 0.5 s: 3 spiral arms, 90% order",
     "Beat 7 · 3.5 s: 5 spiral arms, 83% order",
     "Beat 19 · 9.5 s: 2 spiral arms, 93% order",
     "Beat 20 · 10.0 s: 2 straight arms, 100% order",
+    "Beat 22 · 11.0 s: 2 spiral arms, 86% order, Pinned: Galaxy",
     "Beat 49 · 24.5 s: 4 spiral arms, 86% order",
-    "Beat 50 · 25.0 s: 4 straight arms, 100% order",
+    "Beat 50 · 25.0 s: 4 straight arms, 100% order, Pinned: Cross",
     "Beat 59 · 29.5 s: 6 spiral arms, 80% order",
     "Beat 60 · 30.0 s: 6 straight arms, 100% order",
     "Beat 79 · 39.5 s: 1 spiral arm, 96% order",
-    "Beat 80 · 40.0 s: 1 straight arm, 100% order",
-    "Beat 104 · 52.0 s: 5 straight arms, 100% order",
+    "Beat 80 · 40.0 s: 1 straight arm, 100% order, Pinned: Line",
+    "Beat 104 · 52.0 s: 5 straight arms, 100% order, Pinned: Five-armed star",
   ]
+  expect downloaded_frames(tab) == frames_on(tab)
 }
 
 test "a frame shows its beat, and pressing it puts that on the stage" {
@@ -56,18 +73,27 @@ test "a bar with one stray hoop has two arms" {
     == ["Beat 90 · 45.0 s: 2 straight arms, 88% order"]
 }
 
-test "a loop with no orderly beat says so, and offers no sheet" {
+test "a loop with no orderly beat still has a sheet, of its met pin" {
   pins = Pins.from([
     Pin { id: 0, formation: :snowflake, beat: 0 },
     Pin { id: 1, formation: :galaxy, beat: 1 },
   ])
   tab = open_design(Design { pins, limits: Limits { tolerance: 12 } })
-  expect tab.count(css(".frame")) == 0 and tab.is_disabled("Download sheet")
-  expect tab.is_visible(
-    "No beat is orderly enough to show. A tighter tolerance sharpens the figures."
-  )
-  start_from(tab, "Valentine")
-  expect tab.is_enabled("Download sheet") and tab.count(css(".no-frames")) == 0
+  expect pin_labels(tab) == ["Snowflake on beat 0", "Galaxy on beat 1, missed"]
+  expect frames_on(tab) == ["Beat 0 · 0.0 s: 6 curved arms, 41% order, Pinned: Snowflake"]
+  expect downloaded_frames(tab) == frames_on(tab)
+}
+
+test "a pin loses its mark, and any frame of its own, once it's missed" {
+  tab = open_paused()
+  for label in ["Galaxy on beat 22", "Line on beat 80"] {
+    tab.click(label)
+    tab.click("Turn right")
+  }
+
+  expect text_of(tab, ".pinned") == "Pinned: Three-armed star|Pinned: Cross|Pinned: Five-armed star"
+  expect frames_on(tab).has("Beat 80 · 40.0 s: 1 straight arm, 100% order")
+  expect not frames_on(tab).any(it => it.starts_with("Beat 22 "))
 }
 
 test "the downloads hold what the page shows" {
@@ -79,7 +105,7 @@ test "the downloads hold what the page shows" {
   expect animation.text().split_text("<circle").list().size == 1 + 30
 
   cells = sheet.text().split_text("<g transform").list().map(cell => "{cell}")
-  expect cells.size == 1 + 12
+  expect cells.size == 1 + 13
   expect cells[2].contains(">3 spiral arms<") and cells[2].contains(">Beat 1 · 0.5 s · 90% order<")
   expect cells[2].contains("<circle cx='440' cy='0' r='40'")
 }

@@ -1,16 +1,22 @@
 // Chooses the moments for the contact sheet.
-import ./motion { Beat }
-import ./order { Reading }
+import ./design { Design }
+import ./formations { Formation }
+import ./motion { Beat, Motion }
+import ./order { Reading, read_loop }
+import ./plan { find_misses, is_met, plan_motions }
 
 const max_frames = 12
 
 // Below this, the eye sees no figure.
-const least_order = 50
+const least_order = 75
+
+// `pinned` is the formation of the met pin that's on the frame's beat, if there is one.
+pub data Frame { reading: Reading, pinned: Formation? }
 
 // A loop repeats its figures, so each is shown once, at its best. A pinned beat wins a tie.
 fn most_orderly(readings: [Reading], pinned: [Beat]) -> List<Reading> {
   claim result.size <= 12
-  claim every frame in result { readings.has(frame) and frame.order >= 50 }
+  claim every frame in result { readings.has(frame) and frame.order >= 75 }
   claim shows_each_figure_once(result)
   claim every reading in readings { is_accounted_for(reading, result, pinned) }
 
@@ -43,17 +49,25 @@ spec fn is_as_good(frame: Reading, other: Reading, pinned: [Beat]) -> Bool {
 
 // A moment is only left out for a better one, or because it's disorderly.
 spec fn is_accounted_for(reading: Reading, frames: [Reading], pinned: [Beat]) -> Bool {
-  reading.order < 50
+  reading.order < 75
     or frames.any(frame => frame.figure == reading.figure and is_as_good(frame, reading, pinned))
     or frames.size == 12 and frames.all(frame => is_as_good(frame, reading, pinned))
 }
 
-pub fn choose_frames(readings: [Reading], pinned: [Beat]) -> List<Reading> {
-  claim result.size <= 12
-  claim every frame in result { readings.has(frame) and frame.order >= 50 }
-  claim shows_each_figure_once(result)
-  claim every reading in readings { is_accounted_for(reading, result, pinned) }
-  claim every i in 1..result.size { result[i - 1].beat <= result[i].beat }
+// The most orderly moments, and each met pin whatever its order or figure.
+pub fn choose_frames(design: Design, motions: [Motion]) -> List<Frame> {
+  proved require motions == plan_motions(design)
+  claim every i in 1..result.size { result[i - 1].reading.beat < result[i].reading.beat }
+  claim every pin in design.pins.all {
+    is_met(design, pin)
+      == result.any(it => it.reading.beat == pin.beat and it.pinned == pin.formation)
+  }
 
-  most_orderly(readings, pinned).sorted_by(frame => frame.beat)
+  met = design.pins.all.filter(pin => find_misses(design, motions, pin).is_empty())
+  readings = read_loop(motions)
+  best = most_orderly(readings, design.pins.all.map(pin => pin.beat))
+  readings.filter_map(reading => {
+    pinned = met.first_where(pin => pin.beat == reading.beat)?.formation
+    if pinned is not none or best.has(reading) { Frame { reading, pinned } } else { none }
+  })
 }

@@ -5,11 +5,11 @@ fn reading(beat: Beat, order: Int, arms: Int) -> Reading {
 }
 
 fn beats(readings: [Reading], pinned: [Beat]) -> List<Int> {
-  choose_frames(readings, pinned).map(frame => Int(frame.beat))
+  most_orderly(readings, pinned).map(frame => Int(frame.beat)).sorted()
 }
 
-test "each figure is shown at its best, in time order" {
-  readings = [reading(0, 70, 1), reading(1, 50, 2), reading(2, 90, 1), reading(3, 49, 3)]
+test "each figure is shown at its best, if that's at least 75%" {
+  readings = [reading(0, 80, 1), reading(1, 75, 2), reading(2, 90, 1), reading(3, 74, 3)]
   expect beats(readings, [0]) == [1, 2]
 }
 
@@ -19,7 +19,7 @@ test "a tie goes to a pinned beat, and then to the earlier" {
 }
 
 test "of too many figures, the least orderly are left out" {
-  readings = List.filled_by(14, beat => reading(beat, 60 + beat, beat))
+  readings = List.filled_by(14, beat => reading(beat, 80 + beat, beat))
   expect beats(readings, []) == [2, 3, 4, 5, 6, 7, 8, 9, 10, 11, 12, 13]
 }
 

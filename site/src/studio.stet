@@ -26,7 +26,7 @@ var draft: Design? = none
 pub live design = @draft else @settled
 pub live motions = plan_motions(@design)
 pub live readings = read_loop(@motions)
-pub live frames = choose_frames(@readings, @design.pins.all.map(pin => pin.beat))
+pub live frames = choose_frames(@design, @motions)
 
 pub fn misses_of(pin: Pin) -> List<Miss> { find_misses(@design, @motions, pin) }
 

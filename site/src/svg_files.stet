@@ -1,13 +1,13 @@
 // The SVG files that the designer takes away: the contact sheet, and the loop itself.
 import markup
 import ./design { Design }
+import ./frames { Frame }
 import ./motion { Motion, Tick, ticks_per_beat, ticks_per_loop }
-import ./order { Reading }
 import ./scene { Circle, Hoop, Layout, hoops_at, outward, thread_points }
 
 const sheet_columns = 4
 const cell_width = 1140
-const cell_height = 1300
+const cell_height = 1360
 
 // A hoop moves in a straight line between these many points on each turn.
 const steps_per_turn = 72
@@ -17,7 +17,7 @@ const each_loop = "0s;hoops_loop.end"
 
 type Step = Int where 0 <= it <= steps_per_turn
 
-pub fn sheet_svg(design: Design, motions: [Motion], frames: [Reading]) -> Text {
+pub fn sheet_svg(design: Design, motions: [Motion], frames: [Frame]) -> Text {
   // With no frames, the picture would have no size.
   proved require not frames.is_empty()
 
@@ -31,8 +31,9 @@ pub fn sheet_svg(design: Design, motions: [Motion], frames: [Reading]) -> Text {
   document(0, width, frames.size.ceil_div(sheet_columns) * cell_height, cells)
 }
 
-fn sheet_cell(design: Design, motions: [Motion], frame: Reading) -> List<Html> {
-  hoops = hoops_at(motions, frame.beat * ticks_per_beat, design.style)
+fn sheet_cell(design: Design, motions: [Motion], frame: Frame) -> List<Html> {
+  reading = frame.reading
+  hoops = hoops_at(motions, reading.beat * ticks_per_beat, design.style)
   var parts = List<Html>()
   if design.style.has_thread {
     parts.push(thread(["<polyline points='{thread_points(hoops)}'/>"]))
@@ -40,9 +41,13 @@ fn sheet_cell(design: Design, motions: [Motion], frame: Reading) -> List<Html> {
 
   for hoop in hoops { parts.push(circle(hoop, design.style.layout, [])) }
   parts.push("""
-    <text y='590' font-size='60' fill='white'>{frame.figure.describe()}</text>
-    <text y='660' font-size='44' fill='#a0a3b8'>{design.describe_beat(frame.beat)} · {frame.order}% order</text>
+    <text y='590' font-size='60' fill='white'>{reading.figure.describe()}</text>
+    <text y='660' font-size='44' fill='#a0a3b8'>{design.describe_beat(reading.beat)} · {reading.order}% order</text>
     """)
+  if frame.pinned is some(formation) {
+    parts.push("<text y='724' font-size='48' fill='#64e8b0'>Pinned: {formation.label}</text>")
+  }
+
   parts
 }
 

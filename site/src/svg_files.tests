@@ -1,6 +1,5 @@
 import ./examples { Example }
 import ./frames { choose_frames }
-import ./order { read_loop }
 import ./plan { plan_motions }
 import ./scene { Style }
 
@@ -129,7 +128,7 @@ test "a hoop is still in step after an hour, though the player rounds the time o
 test "each cell of the sheet has the stage's hoops on its beat" {
   design = each(Example.all).design()
   motions = plan_motions(design)
-  frames = choose_frames(read_loop(motions), [])
+  frames = choose_frames(design, motions)
   cells =
     sheet_svg(design, motions, frames).split_text("<g transform").list().map(it => "{it}")[1..]
   expect cells.size == frames.size
@@ -140,6 +139,7 @@ test "each cell of the sheet has the stage's hoops on its beat" {
       radius: number(attribute_of(tag, "r")),
     })
 
-    expect drawn == hoops_at(motions, frame.beat * 1000, design.style).map(hoop => hoop.circle)
+    expect drawn
+      == hoops_at(motions, frame.reading.beat * 1000, design.style).map(hoop => hoop.circle)
   }
 }
