@@ -2,7 +2,6 @@
 import browser
 import icons { Icon }
 import ./frames { Frame }
-import ./motion { ticks_per_beat }
 import ./picture { Thumbnail }
 import ./playback
 import ./scene { hoops_at }
@@ -37,7 +36,7 @@ pub view ContactSheet() {
       </div>
     </header>
     <div class="frames">
-      for frame in studio.frames key frame.reading.beat { <FrameButton frame={frame}/> }
+      for frame in studio.frames key frame.reading.tick { <FrameButton frame={frame}/> }
     </div>
   </section>
 }
@@ -47,18 +46,15 @@ view FrameButton(frame: Frame) {
   live style = studio.design.style
 
   fn show_on_stage() {
-    playback.stop_at(@reading.beat)
+    playback.stop_at_tick(@reading.tick)
     Window.scroll_into_view("stage")
   }
 
   <button class="plain frame" on.click={show_on_stage()}>
-    <Thumbnail
-      hoops={hoops_at(studio.motions, @reading.beat * ticks_per_beat, @style)}
-      style={@style}
-    />
+    <Thumbnail hoops={hoops_at(studio.motions, @reading.tick, @style)} style={@style}/>
     <span class="figure">{@reading.figure.describe()}</span>
     <span class="details">
-      <span class="when">{studio.design.describe_beat(@reading.beat)}</span>
+      <span class="when">{studio.design.describe_moment(@reading.tick)}</span>
       <span class="order">"{@reading.order}% order"</span>
     </span>
     if frame.pinned is some(formation) { <span class="pinned">"Pinned: {formation.label}"</span> }

@@ -3,7 +3,7 @@ import codec
 import json { Json }
 import ./formations { HoopCount }
 import ./limits { Limits }
-import ./motion { Beat, beats_per_loop }
+import ./motion { Tick, ticks_per_beat, ticks_per_loop }
 import ./pins { Pin, Pins }
 import ./scene { Style }
 
@@ -43,8 +43,9 @@ pub fn Design.without_pin(self, id: Int) -> Design {
   changed
 }
 
-pub fn Design.describe_beat(self, beat: Beat) -> Text {
-  seconds = F64(beat * @seconds) / F64(beats_per_loop)
+pub fn Design.describe_moment(self, tick: Tick) -> Text {
+  beat = F64(tick) / F64(ticks_per_beat)
+  seconds = F64(tick * @seconds) / F64(ticks_per_loop)
   "Beat {beat} · {seconds.to_fixed(1)} s"
 }
 

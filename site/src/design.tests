@@ -19,3 +19,9 @@ test "a link holds no more than eight pins" {
   pins = List.filled_by(count, i => "\{\"id\": {i}, \"formation\": \"line\", \"beat\": {i}}")
   expect (read(`{"pins": {"all": [` + pins.join(",") + "]}}") is none) == (count == 9)
 }
+
+test "a moment is named by its beat, with a tenth only if it has one" {
+  expect Design {}.describe_moment(80_000) == "Beat 80 · 40.0 s"
+  expect Design {}.describe_moment(7_500) == "Beat 7.5 · 3.8 s"
+  expect Design { seconds: 120 }.describe_moment(119_900) == "Beat 119.9 · 119.9 s"
+}

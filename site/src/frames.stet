@@ -1,7 +1,7 @@
 // Chooses the moments for the contact sheet.
 import ./design { Design }
 import ./formations { Formation }
-import ./motion { Beat, Motion }
+import ./motion { Motion, Tick }
 import ./order { Reading, read_loop }
 import ./plan { find_misses, is_met, plan_motions }
 
@@ -14,13 +14,13 @@ const least_order = 75
 pub data Frame { reading: Reading, pinned: Formation? }
 
 // A loop repeats its figures, so each is shown once, at its best. A pinned beat wins a tie.
-fn most_orderly(readings: [Reading], pinned: [Beat]) -> List<Reading> {
+fn most_orderly(readings: [Reading], pinned: [Tick]) -> List<Reading> {
   claim result.size <= 12
   claim every frame in result { readings.has(frame) and frame.order >= 75 }
   claim shows_each_figure_once(result)
   claim every reading in readings { is_accounted_for(reading, result, pinned) }
 
-  ranked = readings.sorted_by(it => (100 - it.order, not pinned.has(it.beat)))
+  ranked = readings.sorted_by(it => (100 - it.order, not pinned.has(it.tick)))
   var frames = List<Reading>()
   for at, reading in ranked {
     invariant every done in ranked[..at] { is_accounted_for(done, frames, pinned) }
@@ -42,13 +42,13 @@ spec fn shows_each_figure_once(frames: [Reading]) -> Bool {
 }
 
 // The more orderly moment is the better, and a pinned beat wins a tie.
-spec fn is_as_good(frame: Reading, other: Reading, pinned: [Beat]) -> Bool {
+spec fn is_as_good(frame: Reading, other: Reading, pinned: [Tick]) -> Bool {
   frame.order > other.order
-    or frame.order == other.order and (pinned.has(frame.beat) or not pinned.has(other.beat))
+    or frame.order == other.order and (pinned.has(frame.tick) or not pinned.has(other.tick))
 }
 
 // A moment is only left out for a better one, or because it's disorderly.
-spec fn is_accounted_for(reading: Reading, frames: [Reading], pinned: [Beat]) -> Bool {
+spec fn is_accounted_for(reading: Reading, frames: [Reading], pinned: [Tick]) -> Bool {
   reading.order < 75
     or frames.any(frame => frame.figure == reading.figure and is_as_good(frame, reading, pinned))
     or frames.size == 12 and frames.all(frame => is_as_good(frame, reading, pinned))
@@ -57,17 +57,17 @@ spec fn is_accounted_for(reading: Reading, frames: [Reading], pinned: [Beat]) ->
 // The most orderly moments, and each met pin whatever its order or figure.
 pub fn choose_frames(design: Design, motions: [Motion]) -> List<Frame> {
   proved require motions == plan_motions(design)
-  claim every i in 1..result.size { result[i - 1].reading.beat < result[i].reading.beat }
+  claim every i in 1..result.size { result[i - 1].reading.tick < result[i].reading.tick }
   claim every pin in design.pins.all {
     is_met(design, pin)
-      == result.any(it => it.reading.beat == pin.beat and it.pinned == pin.formation)
+      == result.any(it => it.reading.tick == pin.tick() and it.pinned == pin.formation)
   }
 
   met = design.pins.all.filter(pin => find_misses(design, motions, pin).is_empty())
   readings = read_loop(motions)
-  best = most_orderly(readings, design.pins.all.map(pin => pin.beat))
+  best = most_orderly(readings, design.pins.all.map(pin => pin.tick()))
   readings.filter_map(reading => {
-    pinned = met.first_where(pin => pin.beat == reading.beat)?.formation
+    pinned = met.first_where(pin => pin.tick() == reading.tick)?.formation
     if pinned is not none or best.has(reading) { Frame { reading, pinned } } else { none }
   })
 }

@@ -1,11 +1,11 @@
 import ./order { Figure }
 
-fn reading(beat: Beat, order: Int, arms: Int) -> Reading {
-  Reading { beat, order, figure: Figure { arms, shape: :straight } }
+fn reading(beat: Int, order: Int, arms: Int) -> Reading {
+  Reading { tick: beat * 1000, order, figure: Figure { arms, shape: :straight } }
 }
 
-fn beats(readings: [Reading], pinned: [Beat]) -> List<Int> {
-  most_orderly(readings, pinned).map(frame => Int(frame.beat)).sorted()
+fn beats(readings: [Reading], pinned: [Int]) -> List<Int> {
+  most_orderly(readings, pinned.map(beat => beat * 1000)).map(frame => frame.tick / 1000).sorted()
 }
 
 test "each figure is shown at its best, if that's at least 75%" {

@@ -17,6 +17,9 @@ pub type Beat = Int where 0 <= it < beats_per_loop
 // A moment of playback, from the start of the loop to its very end.
 pub type Tick = Int where 0 <= it <= ticks_per_loop
 
+// An angle as it's played, in thousandths of a degree.
+pub type Phase = Int where 0 <= it < 360_000
+
 // Whole turns in one loop. A negative speed is counterclockwise.
 pub type Speed = Int where -top_speed <= it <= top_speed
 
@@ -49,8 +52,7 @@ pub fn travel(speed: Speed, beat: Beat) -> Angle { wrap(speed * beat * degrees_p
 
 pub fn Motion.angle_at(self, beat: Beat) -> Angle { wrap(@start + travel(@speed, beat)) }
 
-// The phase that's played, in thousandths of a degree.
-pub fn Motion.phase_at(self, tick: Tick) -> Int {
+pub fn Motion.phase_at(self, tick: Tick) -> Phase {
   (@start * 1000 + @speed * tick * degrees_per_beat).floor_mod(360_000)
 }
 

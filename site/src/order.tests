@@ -1,7 +1,10 @@
 import ./formations { Formation, HoopCount }
+import ./motion { Angle, wrap }
+
+fn read_degrees(angles: [Angle]) -> Reading { read_angles(0, angles.map(it => it * 1000)) }
 
 fn summary(angles: [Angle]) -> Text {
-  reading = read_angles(0, angles)
+  reading = read_degrees(angles)
   "{reading.figure.describe()}, {reading.order}"
 }
 
@@ -41,7 +44,7 @@ test "a figure has just the arms that hold a tenth of its hoops" (
   room = each(1..=6)
   arms = picks[..hoops].map(pick => pick % room)
   held = List.filled_by(room, arm => arms.count(it => it == arm))
-  reading = read_angles(0, arms.map(arm => wrap(turn + arm * 360 / room)))
+  reading = read_degrees(arms.map(arm => wrap(turn + arm * 360 / room)))
   expect reading.figure.arms == held.count(it => F64(it) >= F64(hoops) / 10.0)
   expect reading.order == 100
 }
@@ -50,7 +53,7 @@ test "one hoop, wherever it strays, adds no arm to a star" (stray: Arm, angle: A
   arms = each(1..=6)
   var angles = List.filled_by(30, hoop => wrap(hoop * 360 / arms))
   angles[stray * 5] = angle
-  expect read_angles(0, angles).figure.arms == arms
+  expect read_degrees(angles).figure.arms == arms
 }
 
 test "three hoops of 30 are an arm, and three of 31 aren't" {
@@ -59,7 +62,7 @@ test "three hoops of 30 are an arm, and three of 31 aren't" {
 }
 
 test "scattered hoops have little order" {
-  expect read_angles(0, List.filled_by(30, i => wrap(i * i * i * 37 + i * i * 11))).order < 30
+  expect read_degrees(List.filled_by(30, i => wrap(i * i * i * 37 + i * i * 11))).order < 30
 }
 
 test "a ragged line is one arm, and a pair of rays is two" {
@@ -71,7 +74,14 @@ test "turning the whole picture changes neither its order nor its figure" (
   angles: [Angle; 12],
   turn: Angle,
 ) {
-  reading = read_angles(0, angles)
+  reading = read_degrees(angles)
   expect 0 <= reading.order <= 100 and 1 <= reading.figure.arms <= 6
-  expect read_angles(0, angles.map(angle => wrap(angle + turn))) == reading
+  expect read_degrees(angles.map(angle => wrap(angle + turn))) == reading
+}
+
+test "a moment between beats is read as it's played, with no rounding" {
+  // A tenth of a beat on, each hoop is 0.9° past the last, which is just 1% of 90°.
+  motions = List.filled_by(12, hoop => Motion { speed: 3 * hoop, start: 0 })
+  expect read_moment(motions, 100).order == 99
+  expect read_moment(motions, 300).order == 97
 }

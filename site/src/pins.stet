@@ -1,7 +1,7 @@
 // The appointments on the timeline. Only the designer changes them, through the methods here.
 import json { Json }
 import ./formations { Formation, HoopCount }
-import ./motion { Angle, Beat, beats_per_loop, wrap }
+import ./motion { Angle, Beat, Tick, beats_per_loop, ticks_per_beat, wrap }
 
 pub const max_pins = 8
 
@@ -15,6 +15,8 @@ pub data Pin {
   turn: Angle = 0,
   is_mirrored: Bool = false,
 }
+
+pub fn Pin.tick(self) -> Tick { @beat * ticks_per_beat }
 
 pub fn Pin.place(self, hoop: Size, hoops: HoopCount) -> Angle {
   angle = @formation.place(hoop, hoops)

@@ -10,13 +10,20 @@ pub var is_playing = not Window.matches_media("(prefers-reduced-motion: reduce)"
 pub live beat: Beat = @tick / ticks_per_beat % beats_per_loop
 pub live is_on_beat = not @is_playing and @tick % ticks_per_beat == 0
 
+// The clock counts whole beats, unless the stage is on the very moment that it was sent to.
+var sent_to: Tick = 0
+pub live clock: Tick = if @tick == @sent_to { @tick } else { @beat * ticks_per_beat }
+
 pub fn toggle() { @is_playing = not @is_playing }
 
 pub fn rewind() { @tick = 0 }
 
-pub fn stop_at(wanted: Beat) {
+pub fn stop_at(wanted: Beat) { stop_at_tick(wanted * ticks_per_beat) }
+
+pub fn stop_at_tick(wanted: Tick) {
   @is_playing = false
-  @tick = wanted * ticks_per_beat
+  @tick = wanted
+  @sent_to = wanted
 }
 
 task play {

@@ -2,7 +2,7 @@
 import markup
 import ./design { Design }
 import ./frames { Frame }
-import ./motion { Motion, Tick, ticks_per_beat, ticks_per_loop }
+import ./motion { Motion, Tick, ticks_per_loop }
 import ./scene { Circle, Hoop, Layout, hoops_at, outward, thread_points }
 
 const sheet_columns = 4
@@ -33,7 +33,7 @@ pub fn sheet_svg(design: Design, motions: [Motion], frames: [Frame]) -> Text {
 
 fn sheet_cell(design: Design, motions: [Motion], frame: Frame) -> List<Html> {
   reading = frame.reading
-  hoops = hoops_at(motions, reading.beat * ticks_per_beat, design.style)
+  hoops = hoops_at(motions, reading.tick, design.style)
   var parts = List<Html>()
   if design.style.has_thread {
     parts.push(thread(["<polyline points='{thread_points(hoops)}'/>"]))
@@ -42,7 +42,7 @@ fn sheet_cell(design: Design, motions: [Motion], frame: Frame) -> List<Html> {
   for hoop in hoops { parts.push(circle(hoop, design.style.layout, [])) }
   parts.push("""
     <text y='590' font-size='60' fill='white'>{reading.figure.describe()}</text>
-    <text y='660' font-size='44' fill='#a0a3b8'>{design.describe_beat(reading.beat)} · {reading.order}% order</text>
+    <text y='660' font-size='44' fill='#a0a3b8'>{design.describe_moment(reading.tick)} · {reading.order}% order</text>
     """)
   if frame.pinned is some(formation) {
     parts.push("<text y='724' font-size='48' fill='#64e8b0'>Pinned: {formation.label}</text>")

@@ -125,7 +125,7 @@ test "a hoop is still in step after an hour, though the player rounds the time o
   expect played.at(3600.0) == 0.0 and played.at(3601.0) == played.at(1.0)
 }
 
-test "each cell of the sheet has the stage's hoops on its beat" {
+test "each cell of the sheet has the stage's hoops at its moment" {
   design = each(Example.all).design()
   motions = plan_motions(design)
   frames = choose_frames(design, motions)
@@ -139,7 +139,6 @@ test "each cell of the sheet has the stage's hoops on its beat" {
       radius: number(attribute_of(tag, "r")),
     })
 
-    expect drawn
-      == hoops_at(motions, frame.reading.beat * 1000, design.style).map(hoop => hoop.circle)
+    expect drawn == hoops_at(motions, frame.reading.tick, design.style).map(hoop => hoop.circle)
   }
 }

@@ -45,10 +45,10 @@ view OrderBars() {
     preserveAspectRatio="none"
     aria-hidden="true"
   >
-    for reading in studio.readings {
+    for beat, reading in studio.readings {
       <rect
         class.perfect={reading.order == 100}
-        x={F64(reading.beat) - 0.35}
+        x={F64(beat) - 0.35}
         y={100 - reading.order}
         width="0.7"
         height={reading.order}

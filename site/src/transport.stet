@@ -18,7 +18,7 @@ pub view Transport() {
         <Icon name={icons.play}/>"Play"
       }
     </button>
-    <span class="clock">{studio.design.describe_beat(playback.beat)}</span>
+    <span class="clock">{studio.design.describe_moment(playback.clock)}</span>
     <StylePicker/>
   </div>
 }
