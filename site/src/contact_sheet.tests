@@ -1,4 +1,4 @@
-import test_tabs { BrowserTab, css, open_tab }
+import test_tabs { BrowserTab, css, open_tab, wait }
 import ./design { Design }
 import ./examples { Example }
 import ./helpers { hoop_angles, open_design, open_paused, pin_labels, start_from, text_of }
@@ -55,6 +55,42 @@ test "a frame shows its beat, and pressing it puts that on the stage" {
   expect hoop_angles(tab, ".frame:nth-of-type(2)") == [123, 246, 9, 132, 255, 18]
   tab.click(css(".frame:nth-of-type(2)"))
   expect hoop_angles(tab) == [123, 246, 9, 132, 255, 18] and tab.is_visible("Play")
+}
+
+fn open_with_cross_between_beats() -> BrowserTab {
+  pins = Pins.from([
+    Pin { id: 0, formation: :line, beat: 0 },
+    Pin { id: 1, formation: :spiral, beat: 1 },
+  ])
+  limits = Limits { fastest: 48, direction: :either, tolerance: 0 }
+  open_design(Design { pins, hoops: 12, limits })
+}
+
+test "the sheet and its download have a perfect moment that falls between beats" {
+  tab = open_with_cross_between_beats()
+  expect frames_on(tab) == [
+    "Beat 0 · 0.0 s: 1 straight arm, 100% order, Pinned: Line",
+    "Beat 1 · 0.5 s: 1 spiral arm, 86% order, Pinned: Spiral",
+    "Beat 5 · 2.5 s: 6 straight arms, 100% order",
+    "Beat 6 · 3.0 s: 5 straight arms, 100% order",
+    "Beat 7.5 · 3.8 s: 4 straight arms, 100% order",
+    "Beat 10 · 5.0 s: 3 straight arms, 100% order",
+    "Beat 15 · 7.5 s: 2 straight arms, 100% order",
+  ]
+  expect downloaded_frames(tab) == frames_on(tab)
+}
+
+test "pressing a frame between beats stops the stage exactly there" {
+  tab = open_with_cross_between_beats()
+  tab.click("Play")
+  tab.click(css(".frame", showing: "Beat 7.5"))
+  wait(1s)
+  expect hoop_angles(tab) == [90, 180, 270, 0, 90, 180]
+  expect hoop_angles(tab, ".frame:nth-of-type(5)") == hoop_angles(tab)
+  expect text_of(tab, ".clock") == "Beat 7.5 · 3.8 s"
+  tab.click("Play")
+  wait(400ms)
+  expect text_of(tab, ".clock") == "Beat 8 · 4.0 s"
 }
 
 test "with nothing pinned, the hoops stay in one line" {

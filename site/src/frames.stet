@@ -1,8 +1,9 @@
 // Chooses the moments for the contact sheet.
 import ./design { Design }
 import ./formations { Formation }
+import ./moments { competing_moments }
 import ./motion { Motion, Tick }
-import ./order { Reading, read_loop }
+import ./order { Reading }
 import ./plan { find_misses, is_met, plan_motions }
 
 const max_frames = 12
@@ -64,7 +65,7 @@ pub fn choose_frames(design: Design, motions: [Motion]) -> List<Frame> {
   }
 
   met = design.pins.all.filter(pin => find_misses(design, motions, pin).is_empty())
-  readings = read_loop(motions)
+  readings = competing_moments(motions, met.map(pin => pin.beat))
   best = most_orderly(readings, design.pins.all.map(pin => pin.tick()))
   readings.filter_map(reading => {
     pinned = met.first_where(pin => pin.tick() == reading.tick)?.formation

@@ -1,0 +1,27 @@
+// The moments that compete for the contact sheet: every beat, and the peaks of order between them.
+import ./motion { Beat, Motion, beats_per_loop, ticks_per_beat }
+import ./order { Reading, read_loop, read_moment }
+
+const ticks_per_tenth = ticks_per_beat / 10
+
+// They're in time order. The two gaps beside each of the `met` beats are skipped.
+pub fn competing_moments(motions: [Motion], met: [Beat]) -> List<Reading> {
+  beats = read_loop(motions)
+  var moments = List<Reading>()
+  for beat in 0..beats_per_loop {
+    moments.push(beats[beat])
+    next = (beat + 1) % beats_per_loop
+    if met.has(beat) or met.has(next) { continue }
+    peak = best_tenth(motions, beat)
+    if peak.order > max(beats[beat].order, beats[next].order) { moments.push(peak) }
+  }
+
+  moments
+}
+
+// The most orderly of the nine tenths that follow a beat, or the earliest of equals.
+fn best_tenth(motions: [Motion], beat: Beat) -> Reading {
+  start = beat * ticks_per_beat
+  tenths = List.filled_by(9, i => read_moment(motions, start + (i + 1) * ticks_per_tenth))
+  tenths.min_by(it => -it.order) else panic("there are tenths")
+}
