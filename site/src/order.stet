@@ -33,20 +33,57 @@ pub fn read_moment(motions: [Motion], tick: Tick) -> Reading {
   read_angles(tick, motions.map(it => it.phase_at(tick)))
 }
 
-fn read_angles(tick: Tick, angles: [Phase]) -> Reading {
-  // The first of equals wins, which is the simplest figure.
-  folds = List.filled_by(most_arms, i => read_folded(tick, angles, i + 1))
-  best = folds.min_by(reading => -reading.order) else panic("there are folds")
+// This is far quicker than a whole reading, since it doesn't work out the figure.
+pub fn order_at(motions: [Motion], tick: Tick) -> Int {
+  claim result == read_moment(motions, tick).order
 
-  // Any ragged arm reads a little better as two, so that reading has to win clearly.
-  alternating = read_alternating(tick, angles)
-  if alternating.order > best.order + clear_lead { alternating } else { best }
+  best_look(motions.map(it => it.phase_at(tick))).order
 }
 
-fn read_folded(tick: Tick, angles: [Phase], fold: Int) -> Reading {
-  folded: List<Phase> = angles.map(angle => angle * fold % full_turn)
-  bends = bends_between(folded, 1)
-  shape: Shape = if folded.all(angle => bend(angle, folded[0]).abs() <= straight_slack * fold) {
+fn read_angles(tick: Tick, angles: [Phase]) -> Reading {
+  look = best_look(angles)
+  figure = match look.way {
+    :folded(fold) => folded_figure(angles, fold)
+    :alternating => alternating_figure(angles)
+  }
+
+  Reading { tick, order: look.order, figure }
+}
+
+type Fold = Int where 1 <= it <= most_arms
+
+// No fold finds two arms that bend different ways, as a heart's do. Taking every other hoop does.
+type Way = folded(Fold) | alternating
+data Look { way: Way, order: Int }
+
+fn best_look(angles: [Phase]) -> Look {
+  // The first of equals wins, which is the simplest figure.
+  var best = Look { way: :folded(1), order: smoothness(angles, 1, 1) }
+  for fold in 2..=most_arms {
+    order = smoothness(angles, fold, 1)
+    if order > best.order { best = Look { way: :folded(fold), order } }
+  }
+
+  // Any ragged arm reads a little better as two, so that reading has to win clearly.
+  order = smoothness(angles, 1, 2)
+  if order > best.order + clear_lead { Look { way: :alternating, order } } else { best }
+}
+
+// How close each hoop is to the one that's `stride` inside it, once they're folded.
+fn smoothness(angles: [Phase], fold: Fold, stride: Size) -> Int {
+  var total = 0
+  for i in stride..angles.size { total += bend(angles[i - stride], angles[i], fold).abs() }
+  max(0, 100 - (100 * total).ceil_div(random_gap * (angles.size - stride)))
+}
+
+// The shorter way round from one folded angle to another. It's negative if it's counterclockwise.
+fn bend(from: Phase, to: Phase, fold: Fold) -> Int {
+  ((to - from + full_turn) * fold + full_turn / 2) % full_turn - full_turn / 2
+}
+
+fn folded_figure(angles: [Phase], fold: Fold) -> Figure {
+  bends = List.filled_by(angles.size - 1, i => bend(angles[i], angles[i + 1], fold))
+  shape: Shape = if angles.all(it => bend(it, angles[0], fold).abs() <= straight_slack * fold) {
     :straight
   } else if bends_one_way(bends) {
     :spiral
@@ -54,34 +91,15 @@ fn read_folded(tick: Tick, angles: [Phase], fold: Int) -> Reading {
     :curved
   }
 
-  Reading {
-    tick,
-    order: smoothness(bends),
-    figure: Figure { arms: count_arms(angles, bends, fold), shape },
-  }
+  Figure { arms: count_arms(angles, bends, fold), shape }
 }
 
-// No fold finds two arms that bend different ways, as a heart's do.
-fn read_alternating(tick: Tick, angles: [Phase]) -> Reading {
-  strays = List.filled_by(angles.size, i => bend(angles[i], angles[i % 2]).abs())
-  shape: Shape = if strays.all(it => it <= straight_slack) { :straight } else { :curved }
-  Reading { tick, order: smoothness(bends_between(angles, 2)), figure: Figure { arms: 2, shape } }
-}
-
-// The shorter way round from one angle to another, which is negative if it's counterclockwise.
-fn bend(from: Phase, to: Phase) -> Int {
-  (to - from + full_turn / 2).floor_mod(full_turn) - full_turn / 2
-}
-
-fn bends_between(angles: [Phase], stride: Int) -> List<Int> {
-  List.filled_by(angles.size - stride, i => bend(angles[i], angles[i + stride]))
+fn alternating_figure(angles: [Phase]) -> Figure {
+  strays = List.filled_by(angles.size, i => bend(angles[i], angles[i % 2], 1).abs())
+  Figure { arms: 2, shape: if strays.all(it => it <= straight_slack) { :straight } else { :curved } }
 }
 
 fn bends_one_way(bends: [Int]) -> Bool { bends.sum().abs() * 5 >= bends.sum(it => it.abs()) * 4 }
-
-fn smoothness(bends: [Int]) -> Int {
-  max(0, 100 - (100 * bends.sum(it => it.abs())).ceil_div(random_gap * bends.size))
-}
 
 // A fold has room for that many arms, but one only counts if it holds a tenth of the hoops.
 fn count_arms(angles: [Phase], bends: [Int], fold: Int) -> Int {
