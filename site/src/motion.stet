@@ -17,8 +17,8 @@ pub type Beat = Int where 0 <= it < beats_per_loop
 // A moment of playback, from the start of the loop to its very end.
 pub type Tick = Int where 0 <= it <= ticks_per_loop
 
-// An angle as it's played, in thousandths of a degree.
-pub type Phase = Int where 0 <= it < 360_000
+// An angle as it's played, in thousandths of a degree. As an Int, it takes twice as long to read.
+pub type Phase = i32 where 0 <= it < 360_000
 
 // Whole turns in one loop. A negative speed is counterclockwise.
 pub type Speed = Int where -top_speed <= it <= top_speed
@@ -53,7 +53,7 @@ pub fn travel(speed: Speed, beat: Beat) -> Angle { wrap(speed * beat * degrees_p
 pub fn Motion.angle_at(self, beat: Beat) -> Angle { wrap(@start + travel(@speed, beat)) }
 
 pub fn Motion.phase_at(self, tick: Tick) -> Phase {
-  (@start * 1000 + @speed * tick * degrees_per_beat).floor_mod(360_000)
+  i32((@start * 1000 + @speed * tick * degrees_per_beat).floor_mod(360_000))
 }
 
 pub proof fn returns_to_its_start(motion: Motion) {

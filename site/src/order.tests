@@ -1,7 +1,7 @@
 import ./formations { Formation, HoopCount }
 import ./motion { Angle, wrap }
 
-fn read_degrees(angles: [Angle]) -> Reading { read_angles(0, angles.map(it => it * 1000)) }
+fn read_degrees(angles: [Angle]) -> Reading { read_angles(0, angles.map(it => i32(it * 1000))) }
 
 fn summary(angles: [Angle]) -> Text {
   reading = read_degrees(angles)
