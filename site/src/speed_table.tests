@@ -1,4 +1,4 @@
-import test_tabs { BrowserTab, css }
+import test_tabs { BoundingBox, BrowserTab, css }
 import ./helpers { number_in, open_paused, start_from, type_beat }
 
 with test_tabs
@@ -28,4 +28,26 @@ test "the table says which hoops miss, and by how much" {
   tab = open_paused()
   tab.press_in("Line on beat 80", "right")
   expect first_cells(tab, 4) == "None|None|None|Line on beat 81 by 12°|Line on beat 81 by 15°"
+}
+
+test "the table doesn't scroll sideways at 360 px" {
+  tab = open_paused()
+  tab.resize(360, 800)
+  expect not tab.overflows_horizontally(css(".data-table"))
+}
+
+// The chart's labels that come within a pixel of the next.
+fn crowded_labels(tab: BrowserTab) -> List<Int> {
+  boxes = tab.bounding_boxes(css(".speed-bars text"))
+  List.filled_by(boxes.size - 1, i => i).filter(i => {
+    BoundingBox { ..boxes[i], width: boxes[i].width + 1.0 }.overlaps(boxes[i + 1])
+  })
+}
+
+test "the chart's labels stand apart at 48 hoops" {
+  tab = open_paused()
+  start_from(tab, "Nautilus")
+  tab.click("Motion")
+  tab.click("Counterclockwise")
+  expect crowded_labels(tab) == []
 }
