@@ -1,5 +1,7 @@
 import test_tabs { BoundingBox, BrowserTab, css }
-import ./helpers { number_in, open_paused, start_from, type_beat }
+import ./examples { Example }
+import ./helpers { number_in, open_design, open_paused, start_from, type_beat }
+import ./limits { Limits }
 
 with test_tabs
 
@@ -50,4 +52,32 @@ test "the chart's labels stand apart at 48 hoops" {
   tab.click("Motion")
   tab.click("Counterclockwise")
   expect crowded_labels(tab) == []
+}
+
+test "the table and its longest misses fit a window of any width" {
+  tab = open_paused()
+  tab.press_in("Three-armed star on beat 0", "right")
+  tab.click("Pin Snowflake")
+  type_beat(tab, "3")
+  for width in [340, 360, 375, 414, 600, 900, 1280] {
+    tab.resize(width, 800)
+    expect not tab.overflows_horizontally(css("html, .data-table, th, td"))
+  }
+}
+
+// With one speed allowed, the labels are all level, which is when they're closest.
+test "the chart's labels stand apart and inside it, for any number of hoops" {
+  set_time_limit(120s)
+  pace = each(8, 60)
+  limits = Limits { slowest: pace, fastest: pace, direction: each(:clockwise, :counterclockwise) }
+  tab = open_design(Design { ..Example.empty.design(), limits })
+  tab.click("Motion")
+  for hoops in 12..=48 by 3 {
+    tab.type("Hoops", "{hoops}")
+    expect crowded_labels(tab) == []
+    chart = tab.bounding_box(css(".speed-bars"))
+    labels = tab.bounding_boxes(css(".speed-bars text"))
+    expect labels.size == hoops
+    expect labels.all(it => chart.y <= it.y and it.y + it.height <= chart.y + chart.height)
+  }
 }
