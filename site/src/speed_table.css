@@ -11,3 +11,9 @@
 .speed-bars circle { fill: var(--night); }
 .speed-bars text { fill: var(--muted-foreground); stroke: none; font-size: 10px; text-anchor: middle; }
 .missed { color: var(--missed); white-space: normal; }
+
+/* On a phone, the table's last column takes what width is left, and wraps. */
+@media (max-width: 26rem) {
+  .speeds :global(table) { min-width: 0; }
+  .speeds :global(tr > :last-child) { padding-inline: 0.75rem 0; }
+}

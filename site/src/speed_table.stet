@@ -75,6 +75,10 @@ pub view SpeedTable() {
   </section>
 }
 
+// A label needs this much of the chart's width for each of its characters, and for a gap.
+const character_width = 6
+const label_gap = 3
+
 // A clockwise speed points up from the axis, and a counterclockwise one points down.
 view SpeedBars() {
   live speeds = studio.motions.map(motion => Int(motion.speed))
@@ -82,6 +86,8 @@ view SpeedBars() {
   live lowest = min(0, @speeds.min() else 0)
   live unit = 280.0 / F64(@highest - @lowest)
   live axis = 30.0 + F64(@highest) * @unit
+  live is_crowded =
+    @speeds.any(speed => ("{speed}".size * character_width + label_gap) * @speeds.size > 640)
 
   <svg
     class="speed-bars"
@@ -97,9 +103,20 @@ view SpeedBars() {
       <g stroke="hsl({hue} 90% 68%)">
         <line x1={x} x2={x} y1={@axis} y2={y}/>
         <circle cx={x} cy={y} r="5"/>
-        <text x={x} y={if speed < 0 { y + 18.0 } else { y - 11.0 }}>
-          "{speed}"
-        </text>
+        if @is_crowded {
+          // The label is turned on its side, and carries on from the end of its bar.
+          <text
+            transform="translate({x} {y}) rotate(-90)"
+            x={if speed < 0 { -17 } else { 15 }}
+            y="3.5"
+          >
+            "{speed}"
+          </text>
+        } else {
+          <text x={x} y={if speed < 0 { y + 18.0 } else { y - 11.0 }}>
+            "{speed}"
+          </text>
+        }
       </g>
     }
   </svg>
