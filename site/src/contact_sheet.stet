@@ -9,7 +9,7 @@ import ./studio
 import ./svg_files { loop_svg, sheet_svg }
 
 fn download_sheet() {
-  svg = sheet_svg(studio.design, studio.motions, studio.frames)
+  svg = sheet_svg(studio.design, studio.motions, studio.sheet)
   Files.download(File([svg], "hoops-contact-sheet.svg"))
 }
 
@@ -36,7 +36,7 @@ pub view ContactSheet() {
       </div>
     </header>
     <div class="frames">
-      for frame in studio.frames key frame.reading.tick { <FrameButton frame={frame}/> }
+      for frame in studio.sheet.frames key frame.reading.tick { <FrameButton frame={frame}/> }
     </div>
   </section>
 }

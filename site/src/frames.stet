@@ -1,10 +1,13 @@
 // Chooses the moments for the contact sheet.
 import ./design { Design }
 import ./formations { Formation }
-import ./moments { competing_moments }
+import ./moments { competes, competing_moments }
 import ./motion { Motion, Tick }
-import ./order { Reading }
-import ./plan { find_misses, is_met, plan_motions }
+import ./order { Reading, read_moment }
+import ./pins { Pin }
+import ./plan {
+  find_misses, is_met, plan_motions, the_first_pin_is_met, unpinned_hoops_start_in_line,
+}
 
 const max_frames = 12
 
@@ -55,20 +58,106 @@ spec fn is_accounted_for(reading: Reading, frames: [Reading], pinned: [Tick]) ->
     or frames.size == 12 and frames.all(frame => is_as_good(frame, reading, pinned))
 }
 
-// The most orderly moments, and each met pin whatever its order or figure.
-pub fn choose_frames(design: Design, motions: [Motion]) -> List<Frame> {
+fn met_pins(design: Design, motions: [Motion]) -> List<Pin> {
   proved require motions == plan_motions(design)
-  claim every i in 1..result.size { result[i - 1].reading.tick < result[i].reading.tick }
-  claim every pin in design.pins.all {
-    is_met(design, pin)
-      == result.any(it => it.reading.tick == pin.tick() and it.pinned == pin.formation)
+  claim every pin: Pin {
+    result.has(pin) == (design.pins.all.has(pin) and is_met(design, pin))
   }
 
-  met = design.pins.all.filter(pin => find_misses(design, motions, pin).is_empty())
-  readings = competing_moments(motions, met.map(pin => pin.beat))
-  best = most_orderly(readings, design.pins.all.map(pin => pin.tick()))
-  readings.filter_map(reading => {
+  design.pins.all.filter(pin => find_misses(design, motions, pin).is_empty())
+}
+
+fn moments_of(motions: [Motion], met: [Pin]) -> List<Reading> {
+  claim every pin in met { result.any(it => it.tick == pin.beat * 1000) }
+
+  prove every pin in met { competes(motions, met.map(it => it.beat), pin.tick()) }
+  competing_moments(motions, met.map(pin => pin.beat))
+}
+
+// A missed pin's beat wins a tie too.
+fn best_of(moments: [Reading], design: Design) -> List<Reading> {
+  claim every reading in result { moments.has(reading) }
+  claim if moments.any(it => it.order >= 75) { not result.is_empty() }
+
+  most_orderly(moments, design.pins.all.map(pin => pin.tick()))
+}
+
+// The moments that are among the best or have a met pin, in the order given.
+fn frames_of(moments: [Reading], best: [Reading], met: [Pin]) -> List<Frame> {
+  proved require every i in 1..moments.size { moments[i - 1].tick < moments[i].tick }
+  proved require every reading in best { moments.has(reading) }
+  proved require every pin in met { moments.any(it => it.tick == pin.beat * 1000) }
+  proved require every pin in met {
+    every other in met { pin == other or pin.beat != other.beat }
+  }
+
+  claim every i in 1..result.size { result[i - 1].reading.tick < result[i].reading.tick }
+  claim every reading in best { result.any(frame => frame.reading == reading) }
+  claim every pin in met { result.any(frame => is_frame_of(frame, pin)) }
+  claim every frame in result { moments.has(frame.reading) and is_earned(frame, best, met) }
+  claim result.is_empty() == (best.is_empty() and met.is_empty())
+
+  var frames = List<Frame>()
+  for at, reading in moments {
+    invariant every frame in frames { at > 0 and frame.reading.tick <= moments[at - 1].tick }
+    invariant every frame in frames { moments.has(frame.reading) and is_earned(frame, best, met) }
+    invariant every done in moments[..at] {
+      if best.has(done) { frames.any(frame => frame.reading == done) }
+    }
+
+    invariant every done in moments[..at] {
+      every pin in met {
+        if done.tick == pin.beat * 1000 { frames.any(frame => is_frame_of(frame, pin)) }
+      }
+    }
+
     pinned = met.first_where(pin => pin.tick() == reading.tick)?.formation
-    if pinned is not none or best.has(reading) { Frame { reading, pinned } } else { none }
-  })
+    if pinned is not none or best.has(reading) { frames.push(Frame { reading, pinned }) }
+  }
+
+  frames
+}
+
+spec fn is_frame_of(frame: Frame, pin: Pin) -> Bool {
+  frame.reading.tick == pin.beat * 1000 and frame.pinned == pin.formation
+}
+
+// A frame is either marked with the name of a met pin on its beat, or is among the best.
+spec fn is_earned(frame: Frame, best: [Reading], met: [Pin]) -> Bool {
+  if frame.pinned is none {
+    best.has(frame.reading)
+  } else {
+    met.any(pin => is_frame_of(frame, pin))
+  }
+}
+
+pub type Sheet { pub readonly frames: List<Frame> }
+  claim not @frames.is_empty()
+
+// The most orderly moments, and each met pin whatever its order or figure.
+pub fn Sheet.new(design: Design) -> Sheet {
+  spec played = plan_motions(design)
+  claim every i in 1..result.frames.size {
+    result.frames[i - 1].reading.tick < result.frames[i].reading.tick
+  }
+
+  claim every frame in result.frames { frame.reading == read_moment(played, frame.reading.tick) }
+
+  // It has each met pin, by name, and the most orderly of the moments that compete, and no more.
+  spec pinned = met_pins(design, played)
+  spec chosen = best_of(moments_of(played, pinned), design)
+  claim every pin in pinned { result.frames.any(frame => is_frame_of(frame, pin)) }
+  claim every reading in chosen { result.frames.any(frame => frame.reading == reading) }
+  claim every frame in result.frames { is_earned(frame, chosen, pinned) }
+
+  motions = plan_motions(design)
+  met = met_pins(design, motions)
+  moments = moments_of(motions, met)
+  best = best_of(moments, design)
+
+  // So there's always something to show.
+  proof the_first_pin_is_met(design)
+  proof unpinned_hoops_start_in_line(design)
+  prove if design.pins.all.is_empty() { not best.is_empty() } else { met.has(design.pins.all[0]) }
+  Sheet { frames: frames_of(moments, best, met) }
 }

@@ -1,4 +1,8 @@
+import ./formations { HoopCount }
+import ./limits { Limits }
+import ./motion { Beat }
 import ./order { Figure }
+import ./pins { Pins }
 
 fn reading(beat: Int, order: Int, arms: Int) -> Reading {
   Reading { tick: beat * 1000, order, figure: Figure { arms, shape: :straight } }
@@ -26,4 +30,48 @@ test "of too many figures, the least orderly are left out" {
 test "a pinned beat also wins a tie for the last place on a full sheet" {
   readings = List.filled_by(13, beat => reading(beat, 80, beat))
   expect beats(readings, [12]) == [0, 1, 2, 3, 4, 5, 6, 7, 8, 9, 10, 12]
+}
+
+// This follows the README's rules a sentence at a time, and reads all 1,200 tenths in full.
+fn slow_sheet(design: Design) -> List<Frame> {
+  motions = plan_motions(design)
+  met = design.pins.all.filter(pin => find_misses(design, motions, pin).is_empty())
+  tenths = List.filled_by(1201, tenth => read_moment(motions, tenth * 100))
+  var rivals = List.filled_by(120, beat => tenths[beat * 10])
+  for beat in 0..120 {
+    if met.any(pin => pin.beat == beat or pin.beat == (beat + 1) % 120) { continue }
+    peak = tenths[beat * 10 + 1..beat * 10 + 10].sorted_by(it => (-it.order, it.tick))[0]
+    if peak.order > tenths[beat * 10].order and peak.order > tenths[beat * 10 + 10].order {
+      rivals.push(peak)
+    }
+  }
+
+  rivals.sort_by(it => (-it.order, design.pins.all.all(pin => pin.beat * 1000 != it.tick), it.tick))
+  var frames = List<Frame>()
+  for rival in rivals {
+    if frames.size == 12 or rival.order < 75 { break }
+    if frames.any(frame => frame.reading.figure == rival.figure) { continue }
+    frames.push(Frame { reading: rival, pinned: none })
+  }
+
+  for pin in met {
+    frames.retain(frame => frame.reading.tick != pin.beat * 1000)
+    frames.push(Frame { reading: tenths[pin.beat * 10], pinned: pin.formation })
+  }
+
+  frames.sorted_by(frame => frame.reading.tick)
+}
+
+type PinCount = Int where 0 <= it <= 4
+
+test "the sheet matches a slow model" (
+  picks: [(Formation, Beat); 4],
+  count: PinCount,
+  hoops: HoopCount,
+  limits: Limits,
+) {
+  set_time_limit(120s)
+  pins = List.filled_by(count, id => Pin { id, formation: picks[id].0, beat: picks[id].1 })
+  design = Design { pins: Pins.from(pins), hoops, limits }
+  expect Sheet(design).frames == slow_sheet(design)
 }

@@ -26,19 +26,26 @@ pub fn Figure.describe(self) -> Text { @arms.with_noun("{@shape.name} arm", "{@s
 pub data Reading { key tick: Tick, order: Int, figure: Figure }
 
 pub fn read_loop(motions: [Motion]) -> List<Reading> {
+  claim result.size == beats_per_loop
+  claim every beat, reading in result { reading == read_moment(motions, beat * ticks_per_beat) }
+  claim if every it in motions { it.start == 0 } { result[0].order >= 100 }
+
   List.filled_by(beats_per_loop, beat => read_moment(motions, beat * ticks_per_beat))
 }
 
 pub fn read_moment(motions: [Motion], tick: Tick) -> Reading {
-  read_angles(tick, motions.map(it => it.phase_at(tick)))
+  claim result.tick == tick and result.order == order_at(motions, tick)
+
+  // Hoops that are all in line are in perfect order.
+  claim if every it in motions { it.phase_at(tick) == 0 } { result.order >= 100 }
+
+  read_angles(tick, phases_at(motions, tick))
 }
 
 // This is far quicker than a whole reading, since it doesn't work out the figure.
-pub fn order_at(motions: [Motion], tick: Tick) -> Int {
-  claim result == read_moment(motions, tick).order
+pub fn order_at(motions: [Motion], tick: Tick) -> Int { best_look(phases_at(motions, tick)).order }
 
-  best_look(motions.map(it => it.phase_at(tick))).order
-}
+fn phases_at(motions: [Motion], tick: Tick) -> List<Phase> { motions.map(it => it.phase_at(tick)) }
 
 fn read_angles(tick: Tick, angles: [Phase]) -> Reading {
   look = best_look(angles)
@@ -96,7 +103,10 @@ fn folded_figure(angles: [Phase], fold: Fold) -> Figure {
 
 fn alternating_figure(angles: [Phase]) -> Figure {
   strays = List.filled_by(angles.size, i => bend(angles[i], angles[i % 2], 1).abs())
-  Figure { arms: 2, shape: if strays.all(it => it <= straight_slack) { :straight } else { :curved } }
+  Figure {
+    arms: 2,
+    shape: if strays.all(it => it <= straight_slack) { :straight } else { :curved },
+  }
 }
 
 fn bends_one_way(bends: [Int]) -> Bool { bends.sum().abs() * 5 >= bends.sum(it => it.abs()) * 4 }

@@ -79,12 +79,30 @@ fn placings_either_way(design: Design, pin: Pin) -> List<Pin> {
 pub fn fitting_formations(ranked: Ranked) -> List<Formation> {
   claim every formation: Formation { result.has(formation) == has_a_place(ranked, formation) }
 
+  leeway = ranked.leeway_for(ranked.design.pins.unused_id())
+  Formation.all.filter(formation => fits_somewhere(ranked, leeway, formation))
+}
+
+fn fits_somewhere(ranked: Ranked, leeway: Leeway, formation: Formation) -> Bool {
+  proved require leeway == ranked.leeway_for(ranked.design.pins.unused_id())
+  claim result == has_a_place(ranked, formation)
+
   design = ranked.design
-  if design.pins.all.size == max_pins { return [] }
-  leeway = ranked.leeway_for(design.pins.unused_id())
-  Formation.all.filter(formation => {
-    placings_either_way(design, new_pin(design, formation)).any(it => leeway.fits(it))
-  })
+  pin = new_pin(design, formation)
+  proof a_new_pin_needs_a_free_beat(design, pin)
+  design.pins.all.size < max_pins and placings_either_way(design, pin).any(it => leeway.fits(it))
+}
+
+proof fn a_new_pin_needs_a_free_beat(design: Design, pin: Pin) {
+  require every other in design.pins.all { other.id != pin.id }
+  claim every it: Pin {
+    if it.id == pin.id {
+      design.pins.accepts(it)
+        == (design.pins.all.size < max_pins and design.pins.on_beat(it.beat) is none)
+    }
+  } by {
+    filter_all(design.pins.all, other => other.id != it.id)
+  }
 }
 
 // A new pin goes where the fewest hoops miss it, and then as far from the others as it can.

@@ -2,10 +2,10 @@
 import ./choice { choose_motion }
 import ./design { Design }
 import ./formations { HoopCount }
-import ./motion { Angle, Motion, gap, is_preferred, wrap }
+import ./motion { Angle, Motion, gap, is_preferred, travel, wrap }
 import ./pins { Pin }
-import ./priority { comes_closest, favors_earlier, later_targets_spoil_nothing }
-import ./search { Target }
+import ./priority { comes_closest, favors_earlier, gives_up_none, later_targets_spoil_nothing }
+import ./search { Target, meets }
 
 pub fn targets_for(pins: [Pin], hoop: Size, hoops: HoopCount) -> List<Target> {
   claim result.size == pins.size
@@ -72,6 +72,27 @@ pub spec fn is_met(design: Design, pin: Pin) -> Bool {
 
 pub spec fn meets_all_pins(design: Design) -> Bool {
   every pin in design.pins.all { is_met(design, pin) }
+}
+
+// A lone target can be met at any speed, from the right start.
+pub proof fn the_first_pin_is_met(design: Design) {
+  claim if design.pins.all.first() is some(pin) { is_met(design, pin) }
+
+  if design.pins.all.first() is some(pin) {
+    prove every hoop in 0..design.hoops { is_met_by(design, hoop, pin) } by {
+      speed = design.limits.slowest_speed()
+      exact = Motion { speed, start: wrap(pin.place(hoop, design.hoops) - travel(speed, pin.beat)) }
+      targets = targets_for(design.pins.all, hoop, design.hoops)
+      prove meets(exact, targets[0], design.limits.tolerance)
+      prove gives_up_none(exact, plan_motions(design)[hoop], targets, 0, design.limits.tolerance)
+    }
+  }
+}
+
+pub proof fn unpinned_hoops_start_in_line(design: Design) {
+  claim if design.pins.all.is_empty() {
+    every motion in plan_motions(design) { motion.start == 0 }
+  }
 }
 
 // After a pin is put last, each hoop meets just those others that it would meet without it.

@@ -1,10 +1,12 @@
 // Keeps the pins that are met ahead of those that are missed, so that a miss can't spread to them.
 import ./design { Design }
-import ./leeway { Leeway, all_have_room }
+import ./leeway { Leeway, all_have_room, has_room }
 import ./limits { Limits }
 import ./motion { Motion, Speed }
 import ./pins { Pin }
-import ./plan { find_misses, is_in_place, is_met, is_met_by, plan_motions, targets_for }
+import ./plan {
+  favors_earlier_pins, find_misses, is_in_place, is_met, is_met_by, plan_motions, targets_for,
+}
 import ./priority { gives_up_none, later_targets_spoil_nothing }
 import ./search { meets }
 
@@ -64,6 +66,7 @@ pub fn Ranked.leeway_for(self, id: Int) -> Leeway {
 
   var met = @design.without_pin(id)
   met.pins.remove_all(@missed)
+  proof only_the_met_take_up_room(@design, met, id)
   Leeway(met)
 }
 
@@ -90,7 +93,23 @@ pub fn Ranked.with_pin(self, pin: Pin) -> Design? {
 
   if @design.pins.all.has(pin) { return @design }
   var changed = try @design.with_pin(pin)
-  if @leeway_for(pin.id).fits(pin) { changed.pins.put_last(@missed) }
+  prove changed.pins.all == others + [pin] and not @missed.has(pin)
+  if @leeway_for(pin.id).fits(pin) {
+    changed.pins.put_last(@missed)
+    prove changed.pins.all
+      == others.filter(it => not @missed.has(it)) + [pin] + others.filter(it => @missed.has(it))
+    proof a_pin_that_fits_is_met(
+      @design,
+      changed,
+      pin,
+      others.filter(it => not @missed.has(it)).size,
+    )
+  } else {
+    proof leading_pins_stay_met(@design, changed)
+    prove spoils_none(@design, changed)
+    proof a_met_pin_fitted(@design, changed, pin)
+  }
+
   changed
 }
 

@@ -55,16 +55,15 @@ pub fn least_turning(ranked: Ranked, pin: Pin) -> Pin? {
     }
   }
 
-  leeway = ranked.leeway_for(pin.id)
-  turnings(pin)
-    .filter(it => it != pin and leeway.fits(it))
-    .min_by(
-      it => (
-        it.is_mirrored != pin.is_mirrored,
-        gap(pin.turn, it.turn),
-        offset(pin.turn, it.turn) < 0,
-      )
-    )
+  prove every it: Pin {
+    if ranked.with_pin(it) is some(changed) { spoils_none(ranked.design, changed) }
+  } by {
+    putting_a_pin_spoils_none(ranked, it)
+  }
+
+  fitting_turnings(ranked, pin).min_by(
+    it => (it.is_mirrored != pin.is_mirrored, gap(pin.turn, it.turn), offset(pin.turn, it.turn) < 0)
+  )
 }
 
 spec fn is_turning(turned: Pin, pin: Pin) -> Bool {
@@ -79,6 +78,17 @@ spec fn is_as_slight(offered: Pin, other: Pin, pin: Pin) -> Bool {
   degrees < gap(pin.turn, other.turn)
     or degrees == gap(pin.turn, other.turn)
       and (offered.turn == other.turn or offered.turn == wrap(pin.turn + degrees))
+}
+
+fn fitting_turnings(ranked: Ranked, pin: Pin) -> List<Pin> {
+  claim if ranked.design.pins.all.has(pin) {
+    every it: Pin {
+      result.has(it) == (is_turning(it, pin) and it != pin and would_be_met(ranked, it))
+    }
+  }
+
+  leeway = ranked.leeway_for(pin.id)
+  turnings(pin).filter(it => it != pin and leeway.fits(it))
 }
 
 fn turnings(pin: Pin) -> List<Pin> {

@@ -3,7 +3,7 @@ import storage
 import extra/undo { History }
 import ./design { Design }
 import ./examples { Example }
-import ./frames { choose_frames }
+import ./frames { Sheet }
 import ./order { read_loop }
 import ./pins { Pin }
 import ./plan { Miss, find_misses, plan_motions }
@@ -26,7 +26,7 @@ var draft: Design? = none
 pub live design = @draft else @settled
 pub live motions = plan_motions(@design)
 pub live readings = read_loop(@motions)
-pub live frames = choose_frames(@design, @motions)
+pub live sheet = Sheet(@design)
 
 pub fn misses_of(pin: Pin) -> List<Miss> { find_misses(@design, @motions, pin) }
 

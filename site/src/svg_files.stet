@@ -1,7 +1,7 @@
 // The SVG files that the designer takes away: the contact sheet, and the loop itself.
 import markup
 import ./design { Design }
-import ./frames { Frame }
+import ./frames { Frame, Sheet }
 import ./motion { Motion, Tick, ticks_per_loop }
 import ./scene { Circle, Hoop, Layout, hoops_at, outward, thread_points }
 
@@ -17,10 +17,8 @@ const each_loop = "0s;hoops_loop.end"
 
 type Step = Int where 0 <= it <= steps_per_turn
 
-pub fn sheet_svg(design: Design, motions: [Motion], frames: [Frame]) -> Text {
-  // With no frames, the picture would have no size.
-  proved require not frames.is_empty()
-
+pub fn sheet_svg(design: Design, motions: [Motion], sheet: Sheet) -> Text {
+  frames = sheet.frames
   var cells = List<Html>()
   for i, frame in frames {
     (x, y) = (i % sheet_columns * cell_width + 570, i / sheet_columns * cell_height + 570)

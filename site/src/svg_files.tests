@@ -1,5 +1,4 @@
 import ./examples { Example }
-import ./frames { choose_frames }
 import ./plan { plan_motions }
 import ./scene { Style }
 
@@ -128,11 +127,10 @@ test "a hoop is still in step after an hour, though the player rounds the time o
 test "each cell of the sheet has the stage's hoops at its moment" {
   design = each(Example.all).design()
   motions = plan_motions(design)
-  frames = choose_frames(design, motions)
-  cells =
-    sheet_svg(design, motions, frames).split_text("<g transform").list().map(it => "{it}")[1..]
-  expect cells.size == frames.size
-  for i, frame in frames {
+  sheet = Sheet(design)
+  cells = sheet_svg(design, motions, sheet).split_text("<g transform").list().map(it => "{it}")[1..]
+  expect cells.size == sheet.frames.size
+  for i, frame in sheet.frames {
     drawn = cells[i].split_text("<circle").list()[1..].map(tag => Circle {
       x: number(attribute_of(tag, "cx")),
       y: number(attribute_of(tag, "cy")),

@@ -108,3 +108,93 @@ proof fn the_same_pins_are_met(design: Design, ranked: Design) {
     a_hoop_meets_the_same_pins(design, ranked, hoop)
   }
 }
+
+// If some motion meets all these pins, then a motion favors the earlier ones just if it meets them
+// all.
+proof fn favoring_means_meeting(design: Design, hoop: Size, known: Motion, motion: Motion) {
+  require design.limits.allows(known.speed)
+  require every pin in design.pins.all { is_in_place(design, hoop, known, pin) }
+  claim favors_earlier_pins(design, hoop, motion)
+    == (design.limits.allows(motion.speed)
+      and every pin in design.pins.all { is_in_place(design, hoop, motion, pin) })
+
+  targets = targets_for(design.pins.all, hoop, design.hoops)
+  if favors_earlier_pins(design, hoop, motion) {
+    later_targets_spoil_nothing(targets, targets, known, motion, design.limits, targets.size)
+  }
+}
+
+spec fn holds_the_other_met_pins(met: Design, design: Design, id: Int) -> Bool {
+  met == Design { ..design, pins: met.pins } and every pin: Pin {
+    met.pins.all.has(pin) == (design.pins.all.has(pin) and pin.id != id and is_met(design, pin))
+  }
+}
+
+proof fn a_hoop_has_room_if_a_motion_suits(design: Design, met: Design, pin: Pin, hoop: Size) {
+  require hoop < design.hoops and holds_the_other_met_pins(met, design, pin.id)
+  claim has_room(met, hoop, pin) == any motion: Motion { suits(design, hoop, motion, pin) }
+
+  prove every motion: Motion {
+    suits(design, hoop, motion, pin)
+      == (favors_earlier_pins(met, hoop, motion) and is_in_place(met, hoop, motion, pin))
+  } by {
+    favoring_means_meeting(met, hoop, plan_motions(design)[hoop], motion)
+  }
+}
+
+proof fn only_the_met_take_up_room(design: Design, met: Design, id: Int) {
+  require holds_the_other_met_pins(met, design, id)
+  claim every pin: Pin {
+    if pin.id == id { all_have_room(met, pin) == fits_with_the_met(design, pin) }
+  }
+
+  prove every pin: Pin {
+    every hoop in 0..design.hoops {
+      if pin.id == id {
+        has_room(met, hoop, pin) == any motion: Motion { suits(design, hoop, motion, pin) }
+      }
+    }
+  } by {
+    a_hoop_has_room_if_a_motion_suits(design, met, pin, hoop)
+  }
+}
+
+// A pin that's met, and spoils none, must have fitted: the motions that are played show it.
+proof fn a_met_pin_fitted(design: Design, changed: Design, pin: Pin) {
+  require changed == Design { ..design, pins: changed.pins }
+  claim if is_met(changed, pin) and every other in design.pins.all {
+    if other.id != pin.id and is_met(design, other) { is_met(changed, other) }
+  } {
+    fits_with_the_met(design, pin)
+  }
+
+  prove every hoop in 0..design.hoops {
+    if is_met(changed, pin) and every other in design.pins.all {
+      if other.id != pin.id and is_met(design, other) { is_met(changed, other) }
+    } {
+      suits(design, hoop, plan_motions(changed)[hoop], pin)
+    }
+  }
+}
+
+// A pin that fits, and has only the other met pins ahead of it, is met.
+proof fn a_pin_that_fits_is_met(design: Design, changed: Design, pin: Pin, at: Size) {
+  require changed == Design { ..design, pins: changed.pins }
+  require at < changed.pins.all.size and changed.pins.all[at] == pin
+  require every earlier in 0..at {
+    other = changed.pins.all[earlier]
+    design.pins.all.has(other) and other.id != pin.id and is_met(design, other)
+  }
+
+  claim if fits_with_the_met(design, pin) { is_met(changed, pin) }
+
+  prove every hoop in 0..design.hoops {
+    every motion: Motion {
+      if suits(design, hoop, motion, pin) { is_met_by(changed, hoop, pin) }
+    }
+  } by {
+    targets = targets_for(changed.pins.all, hoop, design.hoops)
+    prove every earlier in 0..=at { meets(motion, targets[earlier], design.limits.tolerance) }
+    prove gives_up_none(motion, plan_motions(changed)[hoop], targets, at, design.limits.tolerance)
+  }
+}
