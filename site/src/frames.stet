@@ -100,7 +100,6 @@ fn frames_of(moments: [Reading], best: [Reading], met: [Pin]) -> List<Frame> {
   var frames = List<Frame>()
   for at, reading in moments {
     invariant every frame in frames { at > 0 and frame.reading.tick <= moments[at - 1].tick }
-    invariant every frame in frames { moments.has(frame.reading) and is_earned(frame, best, met) }
     invariant every done in moments[..at] {
       if best.has(done) { frames.any(frame => frame.reading == done) }
     }

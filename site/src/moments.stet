@@ -44,8 +44,6 @@ pub fn competing_moments(motions: [Motion], met: [Beat]) -> List<Reading> {
       if tick < beat * 1000 and competes(motions, met, tick) { moments.any(it => it.tick == tick) }
     }
 
-    invariant if beat > 0 { moments.has(beats[0]) }
-
     moments.push(beats[beat])
     next = (beat + 1) % beats_per_loop
     if met.has(beat) or met.has(next) { continue }

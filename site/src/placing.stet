@@ -100,8 +100,6 @@ proof fn a_new_pin_needs_a_free_beat(design: Design, pin: Pin) {
       design.pins.accepts(it)
         == (design.pins.all.size < max_pins and design.pins.on_beat(it.beat) is none)
     }
-  } by {
-    filter_all(design.pins.all, other => other.id != it.id)
   }
 }
 

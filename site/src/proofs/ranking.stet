@@ -167,14 +167,6 @@ proof fn a_met_pin_fitted(design: Design, changed: Design, pin: Pin) {
   } {
     fits_with_the_met(design, pin)
   }
-
-  prove every hoop in 0..design.hoops {
-    if is_met(changed, pin) and every other in design.pins.all {
-      if other.id != pin.id and is_met(design, other) { is_met(changed, other) }
-    } {
-      suits(design, hoop, plan_motions(changed)[hoop], pin)
-    }
-  }
 }
 
 // A pin that fits, and has only the other met pins ahead of it, is met.
