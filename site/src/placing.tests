@@ -36,7 +36,14 @@ fn misses_if_pinned(ranked: Ranked, pin: Pin) -> Int? {
 }
 
 test "a formation that fits nowhere lands where the fewest hoops miss it" {
-  ranked = Ranked(Design { ..Example.music_box.design(), hoops: 12 })
+  var design = Design { ..Example.music_box.design(), hoops: 12 }
+
+  // It goes behind a pin that's missed already, which then changes how many hoops miss it.
+  if each(false, true) {
+    _ = design.pins.put(Pin { id: 5, formation: :line, beat: 83 })
+  }
+
+  ranked = Ranked(design)
   formation = each(Formation.wave, :heart)
   placed = best_placing(ranked, formation)
   var counts = List<Int>()

@@ -129,6 +129,19 @@ test "through any run of changes, a pin is met just if it fits with the met ones
   }
 }
 
+test "removing a pin doesn't reorder the missed ones, though the later would now fit" {
+  cross = Pin { id: 3, formation: :cross, beat: 45 }
+  pins = Pins.from([
+    Pin { id: 0, formation: :line, beat: 0 },
+    Pin { id: 1, formation: :line, beat: 60 },
+    Pin { id: 2, formation: :wave, beat: 30 },
+    cross,
+  ])
+  design = Design { pins, limits: Limits { direction: :either } }
+  after = Ranked(Ranked(design).design.without_pin(1))
+  expect after.missed.map(pin => pin.id) == [2, 3] and after.leeway_for(3).fits(cross)
+}
+
 // The figures are what the page played when a new pin always went last.
 test "an old link's pins keep their ranks, though the last would now go ahead of a missed one" {
   pins = Pins.from([
