@@ -1,6 +1,6 @@
 import test_tabs { BrowserTab }
 import ./formations { Formation }
-import ./helpers { open_design, pin_labels }
+import ./helpers { open_design, pin_labels, pin_on }
 import ./motion { Beat }
 import ./pins { Pins }
 
@@ -129,17 +129,17 @@ test "through any run of changes, a pin is met just if it fits with the met ones
   }
 }
 
-test "removing a pin doesn't reorder the missed ones, though the later would now fit" {
-  cross = Pin { id: 3, formation: :cross, beat: 45 }
-  pins = Pins.from([
-    Pin { id: 0, formation: :line, beat: 0 },
-    Pin { id: 1, formation: :line, beat: 60 },
-    Pin { id: 2, formation: :wave, beat: 30 },
-    cross,
-  ])
-  design = Design { pins, limits: Limits { direction: :either } }
-  after = Ranked(Ranked(design).design.without_pin(1))
-  expect after.missed.map(pin => pin.id) == [2, 3] and after.leeway_for(3).fits(cross)
+test "a missed pin that comes to fit stays behind another, until it's changed" with test_tabs {
+  tab = open_design(Design { limits: Limits { direction: :either } })
+  for (name, beat) in [("Line", 0), ("Line", 15), ("Wave", 30), ("Cross", 45)] {
+    pin_on(tab, name, beat)
+  }
+
+  tab.press_in("Line on beat 15", "delete")
+  tab.click("Cross on beat 45, missed")
+  tab.click("Turn right")
+  tab.click("Turn left")
+  expect pin_labels(tab) == ["Line on beat 0", "Wave on beat 30, missed", "Cross on beat 45"]
 }
 
 // The figures are what the page played when a new pin always went last.
