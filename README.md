@@ -8,12 +8,17 @@ It's HTML and SVG, written in Stet. Stet's pages are experimental, and this one 
     stet test           # needs Node 22.15 or later, and Chromium
     stet prove
 
+## Open question for the owner
+
+**Should a missed pin move up by itself, once it would fit?** Only a pin that's added or changed goes ahead of the amber ones, so that saved designs move as they did. Pin Line on beats 0 and 15, Wave on 30 and Cross on 45, and remove the second Line: the Cross would now fit, but stays amber behind the Wave until it's changed. Turning it and turning it back mends it, which the page doesn't offer. Removing a pin or loosening a limit could rank the amber pins afresh instead.
+
 ## Using it
 
 - **Pick a formation,** and it's pinned to the beat that suits it best. A green dot marks those that fit somewhere.
 - **Drag a pin,** type its beat, or use its arrow keys (Shift moves ten beats) and Delete. Green on the timeline shows where it fits. A pin can also be turned or mirrored.
-- **A missed pin turns amber.** Press it to see where each hoop should have been, and to be offered another beat, a looser tolerance or more speeds, where that would mend it.
+- **A missed pin turns amber.** Press it to see where each hoop should have been, and to be offered another beat, a turn or a mirroring, a looser tolerance or more speeds, where that would mend it.
 - **Motion** sets the allowed speeds, the tolerance, the number of hoops and the loop's length. Rings, Petals and Rows are three drawings of the same motion.
+- **The contact sheet** has every met pin and the most orderly moments. Press a frame to stop the stage there, even between beats.
 - **Download** the contact sheet or the animated loop as SVG, or copy a link to it. The design is saved in the browser. K plays and pauses, Ctrl+Z undoes, and Escape brings back the controls when only the stage shows.
 - **Start from** opens an example. A loop that an example or a link replaces is kept at the foot of that menu, for good.
 
@@ -38,8 +43,8 @@ The brief left these open, and this is what was decided.
 - A green beat promises that the selected pin would be met there, and a dot that a new pin would be. Those, where a new pin lands and the offered beat all go by the met pins alone, though an amber pin still takes up its beat.
 - An offered beat mends its pin and spoils none that's met, and an offered tolerance or range of speeds mends every pin.
 - If turning a missed pin by steps of 30°, mirroring it, or both would get it met on its own beat, one such change is offered. It leaves the mirror as it is if it can, then turns as little as it can, and then turns right. The page advises removing pins only when it has nothing to offer.
-- A moment's order measures how smoothly the hoops line up in one to six arms. Its figure counts only the arms that hold at least a tenth of the hoops.
-- The sheet looks between beats. Of the nine tenths between two neighbors, including 119 and 0, the most orderly, or the earliest of equals, competes with the whole beats if it's more orderly than both. The two gaps beside a met pin are skipped. Pins stay on whole beats.
+- A moment's order measures how smoothly the hoops line up in one to six arms. It's read from their exact phases, and compared in whole percents. Its figure counts only the arms that hold at least a tenth of the hoops.
+- The sheet looks between beats. Of the nine tenths between two neighbors, including 119 and 0, the most orderly, or the earliest of equals, competes with the whole beats if it's more orderly than both. The two gaps beside a met pin are skipped. Pins stay on whole beats, and so does the clock, until a frame between beats is pressed.
 - From those moments the sheet takes up to 12 with at least 75% order, and shows each figure once. A tie goes to a beat that has a pin, met or missed, and then to the earlier.
 - Then each met pin whose beat has no frame gets one, whatever its order or figure, so the sheet is never empty. A frame on a met pin's beat is marked as pinned, with the formation's name. A missed pin gets neither a frame of its own nor a mark.
 - Earlier loops can't be removed from the list under Start from.
@@ -48,22 +53,26 @@ The brief left these open, and this is what was decided.
 
 - **The loop closes** (motion.stet). A hoop's phase at the end of the loop is its starting phase, and it moves by the same amount at every tick, including where the loop starts over. On each beat it's where the search took it to be.
 - **Each hoop takes the slowest speed** (plan.stet). Its speed is in the allowed range. If any allowed speed, from any start, meets every pin, then the hoop meets every pin, no slower allowed speed does, and clockwise wins a tie. Its start is the centered one.
-- **The pin that was changed last takes the miss** (plan.stet). A hoop misses a pin only if it couldn't meet it without giving up one that outranks it, and it then takes the closest speed, as defined above. After a pin is added or changed, each hoop meets just those others that it would meet without it.
+- **Misses go by rank** (plan.stet). A hoop misses a pin only if it couldn't meet it without giving up one that outranks it, and it then takes the closest speed, as defined above. After a pin is put last, each hoop meets just those others that it would meet without it.
+- **A pin that fits is met** (ranking.stet). One that's added or changed is met exactly when every hoop has an allowed motion that meets both it and the other pins that were met. It then goes between those and the missed ones, and otherwise last, and the others keep their order.
 - **A met pin stays met** (ranking.stet), when another is added, changed or removed, or the limits are loosened. Ranking the pins alters none of them, and the same ones are met afterward.
 - **The misses are exact** (plan.stet). A pin's list has just the hoops that are out of place, each once, with where it is, where it should be and how far apart those are.
-- **Pins stay as they were set** (pins.stet). Adding, changing or removing a pin alters no other, nor their order, and a changed pin goes last. The ranking above comes after that. A pin is refused just when its beat is taken or the timeline is full. The search only reads the pins, which the compiler enforces.
-- **Green is kept** (leeway.stet). A beat is green just if the timeline would take the pin there and every hoop would then meet it. A formation has a dot just if a new pin of it, mirrored or not but unturned, would be met on some beat, and picking it then gives such a pin.
-- **Remedies mend** (remedies.stet). Each keeps the promise above, and is found whenever one of its kind would. It's the nearest such beat, the least such tolerance, or the least rise in the top speed.
-- **The sheet has the best moments** (frames.stet). It has up to 12, in time order, each with at least 50% order and a figure of its own. A beat is left off only if it has under 50% order, or its figure is there at a moment as good, or the sheet is full of moments as good. The more orderly moment is the better, and a pinned beat wins a tie.
+- **Pins stay as they were set** (pins.stet). Adding, changing or removing a pin alters no other, nor their order. The ranking above comes after that. A pin is refused just when its beat is taken or the timeline is full. The search only reads the pins, which the compiler enforces.
+- **Green is kept** (placing.stet). A beat is green just if the timeline would take the pin there and every hoop would then meet it. A formation has a dot just if a new pin of it, mirrored or not but unturned, would be met on some beat, and picking it then gives such a pin.
+- **Remedies mend** (remedies.stet). Each keeps the promise above, and is found whenever one of its kind would. It's the nearest such beat, the preferred turning or mirroring, the least such tolerance, or the least rise in the top speed.
+- **The sheet shows every met pin** (frames.stet), with its formation's name, and marks no other frame. It's never empty, it's in time order, and each frame's order and figure are read from the motions that are played, at that frame's moment.
+- **The right moments compete** (moments.stet). They're just the whole beats, and the tenths that the rule above admits.
+- **The sheet has the best of them** (frames.stet). It chooses up to 12, each with at least 75% order and a figure of its own, and adds only the met pins. A moment is passed over only if it has under 75% order, or its figure is there at a moment as good, or 12 as good were chosen. The more orderly moment is the better, and a beat with a pin wins a tie.
 - **A replaced loop is kept** (earlier_loops.stet). Keeping a loop puts it on the list, unless it's an untouched example, and takes no other off.
 - **The download keeps time** (svg_files.stet). Played evenly, the angles of its 72 steps give the stage's phase at every tick of the loop.
 
 ### Where the proofs stop
 
 - They're about the functions that work out these answers. That the page passes them the right design, and draws or applies what they return, is only tested.
-- They take a formation's places, and a beat's order and figure, as given.
+- They take a formation's places, and a moment's order and figure, as given.
+- That the sheet skips the gaps beside the met pins, and breaks ties by all the pins, rests on two lines that hand those beats to the proved functions. Those are only tested.
 - The download's proof stops at angles and the number of turns. Its coordinates, seconds and text are only tested.
-- They're about calls that return. The plan, the ranking, the green beats and the remedies are also proved not to panic.
+- They're about calls that return. The plan, the ranking of a design, the green beats and the remedies are also proved not to panic.
 
 ## What's checked at run time
 
@@ -71,17 +80,17 @@ A design from a link or from the browser's storage is checked as it's read, and 
 
 ## What's only tested
 
-- The formations' shapes, turning and mirroring, the measure of order and the figures' names.
+- The formations' shapes, turning and mirroring, the measure of order, the count of arms and the figures' names.
 - That ranking the pins changes no hoop's motion, and that the page ranks them before every change.
-- That the earlier beat wins a remaining tie on the sheet.
+- That the earlier moment wins a remaining tie on the sheet.
 - Which of the fitting beats a new pin lands on, and that one that fits nowhere lands where the fewest hoops miss it.
-- All that the page draws and does: playback, dragging, undo, saving, links and the downloads.
+- All that the page draws and does: playback, dragging, the frames' pictures, undo, saving, links and the downloads.
 - The animated SVG cuts each turn into 72 straight steps, so it's a close copy of the motion and not an exact one. A test reads the file back and plays it through a whole loop, at every speed and in every drawing, and it stays within 0.44 of the stage, in a picture 1,000 wide. That test's player is a model of a browser. A real one rounds the time of a turn, so the file restarts every hoop after each loop, and the error can't build up.
 
-As a check on the claims themselves, choice.tests compares a hoop's speed and start with a search of every start at every speed.
+As a check on the claims themselves, choice.tests compares a hoop's speed and start with a search of every start at every speed. ranking.tests does the same for whether a pin fits, and frames.tests compares the sheet with a slow model.
 
 ## The code
 
-It's in site/src. The rules are in motion, limits, search, priority, choice, formations, pins, plan, ranking, leeway, remedies, order, frames and earlier_loops, and their lemmas in site/src/proofs. The state is in studio, playback, pinning, dragging and opening, and the views start at app.stet.
+It's in site/src. The rules are in motion, limits, search, priority, choice, formations, pins, plan, leeway, ranking, placing, remedies, order, moments, frames and earlier_loops, and their lemmas in site/src/proofs. The state is in studio, playback, pinning, dragging and opening, and the views start at app.stet.
 
 The page uses Stet's look, icons, tabs, menus, toasts, tooltips, shortcuts, range slider, data table and undo. A pin's own keys aren't in widgets/shortcuts, since they act on whichever pin has the focus. Pins aren't dragged by extra/sortable, which puts rows in order and can't leave one on a beat.
