@@ -20,26 +20,3 @@ pub proof fn later_targets_spoil_nothing(
     later_targets_spoil_nothing(shorter, longer, before, after, limits, count - 1)
   }
 }
-
-// A target that's added last is met just if some motion that was already right meets it too.
-pub proof fn the_last_is_met_if_it_can_be(
-  targets: [Target],
-  longer: [Target],
-  chosen: Motion,
-  other: Motion,
-  limits: Limits,
-) {
-  require longer.size == targets.size + 1
-  require every at in 0..targets.size { targets[at] == longer[at] }
-  require favors_earlier(chosen, longer, limits)
-
-  spec added = longer[targets.size]
-  claim favors_earlier(chosen, targets, limits)
-  claim if favors_earlier(other, targets, limits) and meets(other, added, limits.tolerance) {
-    meets(chosen, added, limits.tolerance)
-  }
-
-  if favors_earlier(other, targets, limits) {
-    later_targets_spoil_nothing(targets, longer, other, chosen, limits, targets.size)
-  }
-}
