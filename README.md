@@ -8,16 +8,13 @@ It's HTML and SVG, written in Stet. Stet's pages are experimental, and this one 
     stet test           # needs Node 22.15 or later, and Chromium
     stet prove
 
-## Open question for the owner
-
-**Should a missed pin move up by itself, once it would fit?** Only a pin that's added or changed goes ahead of the amber ones, so that saved designs move as they did. Pin Line on beats 0 and 15, Wave on 30 and Cross on 45, and remove the second Line: the Cross would now fit, but stays amber behind the Wave until it's changed. Turning it and turning it back mends it, which the page doesn't offer. Removing a pin or loosening a limit could rank the amber pins afresh instead.
-
 ## Using it
 
 - **Pick a formation,** and it's pinned to the beat that suits it best. A green dot marks those that fit somewhere.
-- **Drag a pin,** type its beat, or use its arrow keys (Shift moves ten beats) and Delete. Green on the timeline shows where it fits. A pin can also be turned or mirrored.
-- **A missed pin turns amber.** Press it to see where each hoop should have been, and to be offered another beat, a turn or a mirroring, a looser tolerance or more speeds, where that would mend it.
-- **Motion** sets the allowed speeds, the tolerance, the number of hoops and the loop's length. Rings, Petals and Rows are three drawings of the same motion.
+- **Drag a pin,** type its beat, or use its arrow keys (Shift moves ten beats) and Delete. Green on the timeline shows where it fits. A pin can also be turned, mirrored or locked.
+- **A missed pin turns amber.** Press it to see where each hoop should have been, and to be offered another beat, a turn or a mirroring, a looser tolerance or more speeds, where that would mend it. "Meet it here" comes first, if the pin fits just as it is.
+- **Fit the pins** shows while any pin is missed. It looks for small moves, and another deal of the hoops among the arms, that meet every pin. The stage plays what it finds, for you to accept or cancel.
+- **Motion** sets the allowed speeds, the tolerance, the number of hoops and the loop's length. Rings, Petals and Rows are three drawings of the same motion. In Rows, a hoop is small and dim on the far side of its swing.
 - **The contact sheet** has every met pin and the most orderly moments. Press a frame to stop the stage there, even between beats.
 - **Download** the contact sheet or the animated loop as SVG, or copy a link to it. The design is saved in the browser. K plays and pauses, Ctrl+Z undoes, and Escape brings back the controls when only the stage shows.
 - **Start from** opens an example. A loop that an example or a link replaces is kept at the foot of that menu, for good.
@@ -42,12 +39,30 @@ The brief left these open, and this is what was decided.
 - After a miss, a hoop takes the closest of the speeds that meet the rest. "Closest" adds up the degrees from every pin, met or missed, with each speed judged from its centered start. A tie goes to the slower, and then to clockwise. Another start may give a smaller sum, but it would blur the figures that work for one that still wouldn't.
 - A green beat promises that the selected pin would be met there, and a dot that a new pin would be. Those, where a new pin lands and the offered beat all go by the met pins alone, though an amber pin still takes up its beat.
 - An offered beat mends its pin and spoils none that's met, and an offered tolerance or range of speeds mends every pin.
-- If turning a missed pin by steps of 30°, mirroring it, or both would get it met on its own beat, one such change is offered. It leaves the mirror as it is if it can, then turns as little as it can, and then turns right. The page advises removing pins only when it has nothing to offer.
+- If turning a missed pin by steps of 30°, mirroring it, or both would get it met on its own beat, one such change is offered. It leaves the mirror as it is if it can, then turns as little as it can, and then turns right.
+- A missed pin never moves up by itself. If it fits with the met pins just as it is, "Meet it here" ranks it right behind them.
+- No offer moves a locked pin to another beat, though one may still turn it, mirror it or deal its arms. You can move it yourself, and it stays locked. Locking changes no rank or motion.
 - A moment's order measures how smoothly the hoops line up in one to six arms. It's read from their exact phases, and compared in whole percents. Its figure counts only the arms that hold at least a tenth of the hoops.
 - The sheet looks between beats. Of the nine tenths between two neighbors, including 119 and 0, the most orderly, or the earliest of equals, competes with the whole beats if it's more orderly than both. The two gaps beside a met pin are skipped. Pins stay on whole beats, and so does the clock, until a frame between beats is pressed.
 - From those moments the sheet takes up to 12 with at least 75% order, and shows each figure once. A tie goes to a beat that has a pin, met or missed, and then to the earlier.
 - Then each met pin whose beat has no frame gets one, whatever its order or figure, so the sheet is never empty. A frame on a met pin's beat is marked as pinned, with the formation's name. A missed pin gets neither a frame of its own nor a mark.
 - Earlier loops can't be removed from the list under Start from.
+
+### Fitting the pins
+
+- A fit moves each unlocked pin by up to three beats either way, even across the loop's end. Pins never share a beat or pass each other.
+- Bar, Serpent and Galaxy have two arms, Pinwheel three, Cross four, Snowflake six, and the stars three and five. On these alone, a fit may deal a hoop to its matching place on another arm.
+- No arm is ever thin: in a pinned formation of N arms, any 2N neighboring hoops have a place on every arm.
+- At each timing, the present arms are kept if they meet every pin. Otherwise all are dealt afresh, from the outermost hoop inward. Of the combinations of arms that a hoop can meet, it takes the one whose arms have waited longest for a hoop, in total. The timing works if every hoop is dealt and no arm is thin.
+- **The tie rule:** compare the pins in timeline order, and take the arm that's the fewest arms on from the hoop's usual one. That's counted clockwise, before any mirroring, so the usual arm comes first.
+- The deal never goes back on a choice, so **another deal might work where this one fails.**
+- The offer is the working timing that moves the fewest beats in total. On a tie, the first pin in timeline order whose moves differ decides: its smaller move wins, and then its backward one. Timeline order is that of the beats before the fit.
+- If no timing works, it tries a top speed of 60, and then also each looser tolerance in turn, up to 10°. The slowest speed and the direction stay as they are. If that fails, the page says so, and suggests unlocking or removing pins.
+- Nothing is changed or saved until Accept, which keeps the ranks, and is one step to undo. Cancel, or any other change, drops the offer or stops the search.
+- Only the stage shows an offer. It starts playing, unless the device asks for reduced motion, and pressing a pin stops it on that pin's offered beat. The timeline, the sheet, the table, the downloads and the link are still those of your design.
+- A deal stays with its pin when that's moved, turned or mirrored, and everything goes by the places that it gives. A fresh deal that comes out as the usual arms counts as none. "Usual arms" takes a deal off, as a change to that pin.
+- Another number of hoops takes every deal off, and the page says so. A slide that ends on the number it began with keeps them.
+- Deals and locks are marked on their pins, and kept in saves and links. A link is refused if a deal doesn't match its formation and hoops, or has a thin arm.
 
 ## What's proved
 
