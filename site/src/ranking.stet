@@ -113,6 +113,25 @@ pub fn Ranked.with_pin(self, pin: Pin) -> Design? {
   changed
 }
 
+// The design with this missed pin right behind the met ones. It's none unless that would meet it.
+pub fn Ranked.with_pin_met(self, pin: Pin) -> Design? {
+  claim never panics
+  claim (result is not none) == (@missed.has(pin) and fits_with_the_met(@design, pin))
+  claim if result is some(changed) { is_met(changed, pin) and spoils_none(@design, changed) }
+  claim if result is some(changed) { changed == Design { ..@design, pins: changed.pins } }
+
+  spec others = @design.pins.all.filter(it => it.id != pin.id)
+  claim if result is some(changed) {
+    changed.pins.all
+      == others.filter(it => not @missed.has(it)) + [pin] + others.filter(it => @missed.has(it))
+  }
+
+  if not @missed.has(pin) or not @leeway_for(pin.id).fits(pin) { return none }
+  var changed = @design
+  changed.pins.put_last(@missed.filter(it => it != pin))
+  changed
+}
+
 // Each pin that's met, and is left as it was, is still met afterward.
 pub spec fn spoils_none(design: Design, changed: Design) -> Bool {
   every pin in design.pins.all {

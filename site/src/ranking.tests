@@ -1,6 +1,6 @@
 import test_tabs { BrowserTab }
 import ./formations { Formation }
-import ./helpers { open_design, pin_labels, pin_on }
+import ./helpers { open_design, pin_labels, pin_on, text_of }
 import ./motion { Beat }
 import ./pins { Pins }
 
@@ -129,17 +129,55 @@ test "through any run of changes, a pin is met just if it fits with the met ones
   }
 }
 
-test "a missed pin that comes to fit stays behind another, until it's changed" with test_tabs {
+fn open_with_cross_behind_wave() -> BrowserTab {
   tab = open_design(Design { limits: Limits { direction: :either } })
   for (name, beat) in [("Line", 0), ("Line", 15), ("Wave", 30), ("Cross", 45)] {
     pin_on(tab, name, beat)
   }
 
   tab.press_in("Line on beat 15", "delete")
+  tab
+}
+
+test "a missed pin that comes to fit stays behind another, until it's changed" with test_tabs {
+  tab = open_with_cross_behind_wave()
   tab.click("Cross on beat 45, missed")
   tab.click("Turn right")
   tab.click("Turn left")
   expect pin_labels(tab) == ["Line on beat 0", "Wave on beat 30, missed", "Cross on beat 45"]
+}
+
+test "case 8: Meet it here is offered first, for the missed pin that fits" with test_tabs {
+  tab = open_with_cross_behind_wave()
+  tab.click("Wave on beat 30, missed")
+  expect not tab.is_visible("Meet it here")
+  tab.click("Cross on beat 45, missed")
+  expect text_of(tab, ".verdict strong").starts_with("Missed by 6 of 30 hoops")
+  expect text_of(tab, ".remedies > :first-child") == "Meet it here"
+
+  tab.click("Meet it here")
+  expect pin_labels(tab) == ["Line on beat 0", "Wave on beat 30, missed", "Cross on beat 45"]
+  expect text_of(tab, ".miss-count") == "27"
+  tab.click("Undo")
+  expect pin_labels(tab)[2] == "Cross on beat 45, missed"
+}
+
+test "a missed pin can be met where it is just if it fits with the met ones" (
+  picks: [(Formation, Beat); 4],
+) {
+  set_time_limit(120s)
+  pins = List.filled_by(4, id => Pin { id, formation: picks[id].0, beat: picks[id].1 })
+  limits = Limits { fastest: 12, direction: :either }
+  ranked = Ranked(Design { pins: Pins.from(pins), hoops: 12, limits })
+  met = met_pins(ranked.design)
+  expect met.all(pin => ranked.with_pin_met(pin) is none)
+  for pin in ranked.missed {
+    offered = ranked.with_pin_met(pin)
+    expect (offered is not none) == can_be_met_together(ranked.design, met + [pin])
+    changed = offered else continue
+    expect changed.pins.all == met + [pin] + ranked.missed.filter(it => it != pin)
+    expect met_pins(changed)[..met.size + 1] == met + [pin]
+  }
 }
 
 // The figures are what the page played when a new pin always went last.

@@ -26,6 +26,7 @@ pub view Verdict(pin: Pin) {
 
 view Remedies(pin: Pin, ranked: Ranked) {
   live design = ranked.design
+  live moved_up = ranked.with_pin_met(pin)
   live beat = nearest_fit(ranked, pin)
   live turned = least_turning(ranked, pin)
   live tolerance = tolerance_needed(@design)
@@ -33,7 +34,15 @@ view Remedies(pin: Pin, ranked: Ranked) {
 
   fn allow(limits: Limits) { studio.apply(Design { ..@design, limits }) }
 
+  fn meet_here(changed: Design) {
+    studio.apply(changed)
+    pinning.select(pin)
+  }
+
   <div class="remedies">
+    if @moved_up is some(moved_up) {
+      <button class="small" on.click={meet_here(moved_up)}>"Meet it here"</button>
+    }
     if @beat is some(beat) {
       <button class="small" on.click={_ = pinning.put(Pin { ..pin, beat })}>
         "Move to beat {beat}"
@@ -54,7 +63,7 @@ view Remedies(pin: Pin, ranked: Ranked) {
         "Allow 0 to {speeds.fastest} turns, either way"
       </button>
     }
-    if @beat is none and @turned is none and @tolerance is none and @speeds is none {
+    if @moved_up is none and @beat is none and @turned is none and @tolerance is none and @speeds is none {
       <p>"To make room for it, remove some other pins."</p>
     }
   </div>
