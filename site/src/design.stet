@@ -43,6 +43,12 @@ pub fn Design.without_pin(self, id: Int) -> Design {
   changed
 }
 
+pub fn Design.with_lock(self, id: Int, is_locked: Bool) -> Design {
+  var changed = self
+  changed.pins.set_locked(id, is_locked)
+  changed
+}
+
 pub fn Design.describe_moment(self, tick: Tick) -> Text {
   beat = F64(tick) / F64(ticks_per_beat)
   seconds = F64(tick * @seconds) / F64(ticks_per_loop)

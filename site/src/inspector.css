@@ -7,7 +7,7 @@
   outline: none;
 }
 
-h2 { font-size: 1rem; }
+h2 { margin-inline-end: auto; font-size: 1rem; }
 
 header, .controls, .turn {
   display: flex;

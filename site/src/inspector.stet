@@ -10,6 +10,14 @@ pub view Inspector() {
     if pinning.selected is some(pin) {
       <header>
         <h2>{pin.formation.label}</h2>
+        <button
+          class="ghost small"
+          data-tip="No offer moves a locked pin"
+          aria-pressed={pin.is_locked}
+          on.click={pinning.toggle_lock(pin)}
+        >
+          <Icon name={if pin.is_locked { icons.lock } else { icons.lock_open }}/>"Lock"
+        </button>
         <button class="ghost small" on.click={pinning.remove(pin)}>
           <Icon name={icons.x}/>"Remove"
         </button>

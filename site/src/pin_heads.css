@@ -41,6 +41,21 @@
   text-align: center;
 }
 
+.mark {
+  position: absolute;
+  bottom: -0.35rem;
+  display: grid;
+  place-items: center;
+  width: 1.1rem;
+  height: 1.1rem;
+  border-radius: 50%;
+  background: #c9d2ff;
+  color: var(--night);
+}
+
+.mark svg { width: 0.7rem; height: 0.7rem; stroke-width: 3; }
+.mark.locked { left: -0.35rem; }
+
 .stems {
   display: block;
   width: 100%;

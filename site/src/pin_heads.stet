@@ -1,4 +1,5 @@
 // The pins above the timeline.
+import icons { Icon }
 import ./dragging
 import ./motion { beats_per_loop }
 import ./picture { Emblem }
@@ -48,13 +49,14 @@ pub view PinHeads() {
 
 view PinHead(pin: Pin, along: Int) {
   live misses = studio.misses_of(pin).size
+  live lock = if pin.is_locked { ", locked" } else { "" }
   live verdict = if @misses > 0 { ", missed" } else { "" }
 
   <button
     class="plain pin"
     class.missed={@misses > 0}
     style.left="{F64(along * 100) / F64(beats_per_loop)}%"
-    aria-label="{pin.formation.label} on beat {pin.beat}{@verdict}"
+    aria-label="{pin.formation.label} on beat {pin.beat}{@lock}{@verdict}"
     aria-pressed={pinning.selected == pin}
     on.click={pinning.select(pin)}
     on.pointerdown={dragging.grab(pin, event)}
@@ -64,6 +66,7 @@ view PinHead(pin: Pin, along: Int) {
     on.keydown={press_key(pin, event)}
   >
     <Emblem pin={pin} style={studio.design.style}/>
+    if pin.is_locked { <span class="mark locked"><Icon name={icons.lock}/></span> }
     if @misses > 0 { <span class="miss-count">"{@misses}"</span> }
   </button>
 }

@@ -53,4 +53,8 @@ pub fn nudge(pin: Pin, beats: Int) {
   while not put(Pin { ..pin, beat }) { beat = (beat + beats).floor_mod(beats_per_loop) }
 }
 
+pub fn toggle_lock(pin: Pin) {
+  studio.apply(studio.settled.with_lock(pin.id, not pin.is_locked))
+}
+
 pub fn remove(pin: Pin) { studio.apply(studio.design.without_pin(pin.id)) }

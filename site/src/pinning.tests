@@ -168,3 +168,21 @@ test "a full timeline says so" {
   expect tab.count(css(".fit-dot")) == 0
   expect tab.is_visible("The timeline holds 8 pins. Remove one to add another.")
 }
+
+test "a locked pin is marked, and is offered no move, though the designer can move it" {
+  tab = open_with_missed_wave()
+  tab.click("Remove")
+  pin_on(tab, "Cross", 60)
+  expect tab.is_visible("Move to beat 59") and tab.count(css(".mark.locked")) == 0
+  tab.click("Lock")
+  expect not tab.is_visible("Move to beat 59") and tab.count(css(".mark.locked")) == 1
+  expect pin_labels(tab)[1] == "Cross on beat 60, locked, missed"
+
+  tab.press_in("Cross on beat 60, locked, missed", "left")
+  tab.reload()
+  tab.click("Cross on beat 59, locked")
+  tab.click("Lock")
+  expect pin_labels(tab)[1] == "Cross on beat 59"
+  tab.click("Undo")
+  expect pin_labels(tab)[1] == "Cross on beat 59, locked"
+}

@@ -14,6 +14,8 @@ pub data Pin {
   beat: Beat,
   turn: Angle = 0,
   is_mirrored: Bool = false,
+  // No offer moves a locked pin, though the designer can.
+  is_locked: Bool = false,
 }
 
 pub fn Pin.tick(self) -> Tick { @beat * ticks_per_beat }
@@ -87,6 +89,16 @@ pub fn Pins.put(edit self, pin: Pin) -> Bool {
   if others.all.size == max_pins or others.all.any(other => other.beat == pin.beat) { return false }
   @all = others.all + [pin]
   true
+}
+
+// Unlike any other change to a pin, this leaves it where it is among the others.
+pub fn Pins.set_locked(edit self, id: Int, is_locked: Bool) {
+  claim @all.size == (old @all).size
+  claim every at, pin in old @all {
+    @all[at] == if pin.id == id { Pin { ..pin, is_locked } } else { pin }
+  }
+
+  @all = @all.map(pin => if pin.id == id { Pin { ..pin, is_locked } } else { pin })
 }
 
 pub fn Pins.remove(edit self, id: Int) {

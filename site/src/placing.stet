@@ -58,7 +58,7 @@ fn new_pin(design: Design, formation: Formation) -> Pin {
 
 // The page may move or mirror a new pin to make it fit, but doesn't turn it.
 spec fn is_placing(placing: Pin, pin: Pin) -> Bool {
-  placing.id == pin.id and placing.formation == pin.formation and placing.turn == pin.turn
+  placing == Pin { ..pin, beat: placing.beat, is_mirrored: placing.is_mirrored }
 }
 
 spec fn has_a_place(ranked: Ranked, formation: Formation) -> Bool {

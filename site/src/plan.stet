@@ -134,6 +134,10 @@ pub proof fn met_pins_stay_met(design: Design, pin: Pin, changed: Design, hoop: 
   }
 }
 
+pub proof fn locking_changes_no_motion(design: Design, id: Int, is_locked: Bool) {
+  claim plan_motions(design.with_lock(id, is_locked)) == plan_motions(design)
+}
+
 pub data Miss { key hoop: Size, wanted: Angle, reached: Angle }
 
 pub fn Miss.degrees(self) -> Int {

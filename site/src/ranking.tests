@@ -162,6 +162,17 @@ test "case 8: Meet it here is offered first, for the missed pin that fits" with 
   expect pin_labels(tab)[2] == "Cross on beat 45, missed"
 }
 
+// Any other change to the Cross would get it met, and one to the Wave would put it last.
+test "locking a pin changes no rank or motion" with test_tabs {
+  tab = open_with_cross_behind_wave()
+  before = text_of(tab, "tbody tr")
+  for label in pin_labels(tab) {
+    tab.click(label)
+    tab.click("Lock")
+    expect text_of(tab, ".miss-count") == "21|6" and text_of(tab, "tbody tr") == before
+  }
+}
+
 test "a missed pin can be met where it is just if it fits with the met ones" (
   picks: [(Formation, Beat); 4],
 ) {

@@ -10,17 +10,19 @@ import ./search { is_solution, slowest_solution }
 
 part proofs/remedies
 
-// The nearest beat on which every hoop would meet this pin.
+// The nearest beat on which every hoop would meet this pin. There's none for a locked pin.
 pub fn nearest_fit(ranked: Ranked, pin: Pin) -> Beat? {
   spec design = ranked.design
   claim never panics
+  claim if pin.is_locked { result is none }
   claim if design.pins.all.has(pin) and result is some(beat) { move_would_mend(ranked, pin, beat) }
   claim every beat: Beat {
-    if design.pins.all.has(pin) and move_would_mend(ranked, pin, beat) {
+    if design.pins.all.has(pin) and not pin.is_locked and move_would_mend(ranked, pin, beat) {
       result is some(offered) and beats_apart(offered, pin.beat) <= beats_apart(beat, pin.beat)
     }
   }
 
+  if pin.is_locked { return none }
   prove every beat: Beat {
     if ranked.with_pin(Pin { ..pin, beat }) is some(changed) { spoils_none(design, changed) }
   } by {
