@@ -1,6 +1,7 @@
 // All that the designer has chosen. The hoops' motions follow from it, and aren't stored.
 import codec
 import json { Json }
+import ./deals { Arm }
 import ./formations { HoopCount }
 import ./limits { Limits }
 import ./motion { Tick, ticks_per_beat, ticks_per_loop }
@@ -18,20 +19,22 @@ pub data Design {
   limits: Limits = Limits {},
   seconds: Seconds = 60,
   style: Style = Style {},
-}
+} where pins.all.all(pin => pin.suits(hoops))
 
 pub Design is Json
+
+pub spec fn Design.accepts(self, pin: Pin) -> Bool { @pins.accepts(pin) and pin.suits(@hoops) }
 
 // The design with this pin added or changed, and last. It's none if the timeline refuses the pin.
 // The page uses Ranked.with_pin, which may rank it higher.
 pub fn Design.with_pin(self, pin: Pin) -> Design? {
-  claim (result is not none) == @pins.accepts(pin)
+  claim (result is not none) == @accepts(pin)
   claim if result is some(it) {
     it.pins.all.has(pin) and it == Design { ..self, pins: it.pins }
   }
 
-  var changed = self
-  if changed.pins.put(pin) { changed } else { none }
+  var pins = @pins
+  if pin.suits(@hoops) and pins.put(pin) { Design { ..self, pins } } else { none }
 }
 
 pub fn Design.without_pin(self, id: Int) -> Design {
@@ -47,6 +50,26 @@ pub fn Design.with_lock(self, id: Int, is_locked: Bool) -> Design {
   var changed = self
   changed.pins.set_locked(id, is_locked)
   changed
+}
+
+// Another number of hoops takes every deal off.
+pub fn Design.with_hoops(self, hoops: HoopCount) -> Design {
+  claim result == Design { ..self, hoops, pins: result.pins }
+  claim result.pins.all
+    == if hoops == @hoops { @pins.all } else { @pins.all.map(pin => Pin { ..pin, deal: none }) }
+
+  var pins = @pins
+  if hoops != @hoops { pins.remove_deals() }
+  Design { ..self, hoops, pins }
+}
+
+// Whether it's dealt or not, in a formation of N arms any 2N neighbors have a place on every arm.
+pub proof fn no_arm_is_thin(design: Design, pin: Pin, from: Size, arm: Arm) {
+  spec neighbors = 2 * pin.formation.arms
+
+  require design.pins.all.has(pin) and arm < pin.formation.arms and from + neighbors <= design.hoops
+
+  claim any hoop in from..from + neighbors { pin.arm_of(hoop) == arm }
 }
 
 pub fn Design.describe_moment(self, tick: Tick) -> Text {

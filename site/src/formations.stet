@@ -1,4 +1,5 @@
 // The figures that can be pinned. Each gives every hoop a place of its own.
+import ./deals { Arm, ArmCount }
 import ./motion { Angle, wrap }
 
 pub const min_hoops = 12
@@ -7,22 +8,26 @@ pub const max_hoops = 48
 pub type HoopCount = Int where min_hoops <= it <= max_hoops
 
 // Each hoop is `step` degrees round from the one inside it, and the arms sway by up to `sway`.
-pub table Formation | label: Str         | step: Int | sway: F64 {
-  line              | "Line"             | 0         | 0.0
-  wave              | "Wave"             | 0         | 27.0
-  spiral            | "Spiral"           | 12        | 0.0
-  bar               | "Bar"              | 180       | 0.0
-  serpent           | "Serpent"          | 180       | 27.0
-  galaxy            | "Galaxy"           | 186       | 0.0
-  three_star        | "Three-armed star" | 120       | 0.0
-  cross             | "Cross"            | 90        | 0.0
-  five_star         | "Five-armed star"  | 72        | 0.0
-  snowflake         | "Snowflake"        | 60        | 0.0
-  pinwheel          | "Pinwheel"         | 123       | 0.0
-  heart             | "Heart"            | 0         | 0.0
+// `arms` counts those that are alike but for a turn, which a heart's two sides aren't.
+pub table Formation | label: Str         | step: Int | sway: F64 | arms: ArmCount {
+  line              | "Line"             | 0         | 0.0       | 1
+  wave              | "Wave"             | 0         | 27.0      | 1
+  spiral            | "Spiral"           | 12        | 0.0       | 1
+  bar               | "Bar"              | 180       | 0.0       | 2
+  serpent           | "Serpent"          | 180       | 27.0      | 2
+  galaxy            | "Galaxy"           | 186       | 0.0       | 2
+  three_star        | "Three-armed star" | 120       | 0.0       | 3
+  cross             | "Cross"            | 90        | 0.0       | 4
+  five_star         | "Five-armed star"  | 72        | 0.0       | 5
+  snowflake         | "Snowflake"        | 60        | 0.0       | 6
+  pinwheel          | "Pinwheel"         | 123       | 0.0       | 3
+  heart             | "Heart"            | 0         | 0.0       | 1
 }
 
-// Hoops are counted from 0, which is the innermost.
+// Hoops are counted from 0, which is the innermost. They usually go round the arms in turn.
+pub fn Formation.usual_arm(self, hoop: Size) -> Arm { (hoop + 1) % @arms }
+
+// The hoop's place on its usual arm.
 pub fn Formation.place(self, hoop: Size, hoops: HoopCount) -> Angle {
   outward = F64(hoop + 1) / F64(hoops)
   bend = match self {
@@ -31,6 +36,11 @@ pub fn Formation.place(self, hoop: Size, hoops: HoopCount) -> Angle {
   }
 
   wrap(@step * wrap(hoop + 1) + bend.round().to_int_clamped(-180, 180))
+}
+
+// The hoop's matching place on any arm.
+pub fn Formation.place_on(self, arm: Arm, hoop: Size, hoops: HoopCount) -> Angle {
+  wrap(@place(hoop, hoops) + (arm - @usual_arm(hoop)) * (360 / @arms))
 }
 
 // A heart's outline runs from its notch, at the center, to its tip, at the bottom.

@@ -9,7 +9,7 @@
 
 h2 { margin-inline-end: auto; font-size: 1rem; }
 
-header, .controls, .turn {
+header, .controls, .turn, .deal {
   display: flex;
   align-items: center;
   justify-content: space-between;

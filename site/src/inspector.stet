@@ -91,6 +91,14 @@ view PinControls(pin: Pin) {
       "Mirror"
     </button>
   </div>
+  if pin.deal is not none {
+    <div class="deal">
+      <p class="hint">"A fit dealt its hoops among its arms."</p>
+      <button class="small" on.click={_ = pinning.put(Pin { ..pin, deal: none })}>
+        "Usual arms"
+      </button>
+    </div>
+  }
   if not @complaint.is_empty() { <p class="danger" role="alert">{@complaint}</p> }
 }
 

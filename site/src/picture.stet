@@ -29,7 +29,8 @@ pub view Thumbnail(hoops: List<Hoop>, style: Style) {
 // What a pin asks for, whether or not the hoops get there.
 pub view Emblem(pin: Pin, style: Style) {
   live plain = Style { ..style, has_thread: false }
-  live angles = List.filled_by(emblem_hoops, hoop => F64(pin.place(hoop, emblem_hoops)))
+  live hoops = pin.deal?.arms.size else emblem_hoops
+  live angles = List.filled_by(@hoops, hoop => F64(pin.place(hoop, @hoops)))
 
   <span class="emblem"><Thumbnail hoops={arrange(@angles, @plain)} style={@plain}/></span>
 }

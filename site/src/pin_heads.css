@@ -55,6 +55,7 @@
 
 .mark svg { width: 0.7rem; height: 0.7rem; stroke-width: 3; }
 .mark.locked { left: -0.35rem; }
+.mark.dealt { right: -0.35rem; }
 
 .stems {
   display: block;

@@ -50,13 +50,14 @@ pub view PinHeads() {
 view PinHead(pin: Pin, along: Int) {
   live misses = studio.misses_of(pin).size
   live lock = if pin.is_locked { ", locked" } else { "" }
+  live deal = if pin.deal is none { "" } else { ", arms dealt" }
   live verdict = if @misses > 0 { ", missed" } else { "" }
 
   <button
     class="plain pin"
     class.missed={@misses > 0}
     style.left="{F64(along * 100) / F64(beats_per_loop)}%"
-    aria-label="{pin.formation.label} on beat {pin.beat}{@lock}{@verdict}"
+    aria-label="{pin.formation.label} on beat {pin.beat}{@lock}{@deal}{@verdict}"
     aria-pressed={pinning.selected == pin}
     on.click={pinning.select(pin)}
     on.pointerdown={dragging.grab(pin, event)}
@@ -67,6 +68,9 @@ view PinHead(pin: Pin, along: Int) {
   >
     <Emblem pin={pin} style={studio.design.style}/>
     if pin.is_locked { <span class="mark locked"><Icon name={icons.lock}/></span> }
+    if pin.deal is not none {
+      <span class="mark dealt"><Icon name={icons.shuffle}/></span>
+    }
     if @misses > 0 { <span class="miss-count">"{@misses}"</span> }
   </button>
 }

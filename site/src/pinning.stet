@@ -18,7 +18,8 @@ pub live selected: Pin? = if @selected_id is some(id) {
   none
 }
 
-live is_sliding = studio.design != studio.settled and studio.design.pins == studio.settled.pins
+live is_sliding =
+  studio.design.limits != studio.settled.limits or studio.design.hoops != studio.settled.hoops
 
 // The marks follow a slider as it moves. While a pin is dragged they go by the design before the
 // drag, since a pin that's dragged back to its beat hasn't changed.

@@ -1,5 +1,6 @@
 // The appointments on the timeline. Only the designer changes them, through the methods here.
 import json { Json }
+import ./deals { Arm, Deal }
 import ./formations { Formation, HoopCount }
 import ./motion { Angle, Beat, Tick, beats_per_loop, ticks_per_beat, wrap }
 
@@ -16,12 +17,23 @@ pub data Pin {
   is_mirrored: Bool = false,
   // No offer moves a locked pin, though the designer can.
   is_locked: Bool = false,
-}
+  // Without a deal, each hoop is on its usual arm.
+  deal: Deal? = none,
+} where deal is none or deal?.arm_count == formation.arms
 
 pub fn Pin.tick(self) -> Tick { @beat * ticks_per_beat }
 
+// A deal is made for one number of hoops.
+pub fn Pin.suits(self, hoops: HoopCount) -> Bool { @deal is none or @deal?.arms.size == hoops }
+
+pub fn Pin.arm_of(self, hoop: Size) -> Arm { @deal?.arms.get(hoop) else @formation.usual_arm(hoop) }
+
 pub fn Pin.place(self, hoop: Size, hoops: HoopCount) -> Angle {
-  angle = @formation.place(hoop, hoops)
+  @place_on(@arm_of(hoop), hoop, hoops)
+}
+
+pub fn Pin.place_on(self, arm: Arm, hoop: Size, hoops: HoopCount) -> Angle {
+  angle = @formation.place_on(arm, hoop, hoops)
   wrap(@turn + if @is_mirrored { -angle } else { angle })
 }
 
@@ -99,6 +111,12 @@ pub fn Pins.set_locked(edit self, id: Int, is_locked: Bool) {
   }
 
   @all = @all.map(pin => if pin.id == id { Pin { ..pin, is_locked } } else { pin })
+}
+
+pub fn Pins.remove_deals(edit self) {
+  claim @all == (old @all).map(pin => Pin { ..pin, deal: none })
+
+  @all = @all.map(pin => Pin { ..pin, deal: none })
 }
 
 pub fn Pins.remove(edit self, id: Int) {

@@ -73,7 +73,7 @@ pub fn Ranked.leeway_for(self, id: Int) -> Leeway {
 // The design with this pin added or changed. It's none if the timeline refuses the pin.
 pub fn Ranked.with_pin(self, pin: Pin) -> Design? {
   spec others = @design.pins.all.filter(it => it.id != pin.id)
-  claim (result is not none) == @design.pins.accepts(pin)
+  claim (result is not none) == @design.accepts(pin)
   claim if result is some(changed) { changed == Design { ..@design, pins: changed.pins } }
   claim if @design.pins.all.has(pin) { result == @design }
 

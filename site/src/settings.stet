@@ -1,5 +1,6 @@
 // The controls for the number of hoops, the loop's length and the limits on the search.
 import widgets/range_slider { Range }
+import widgets/toasts
 import ./design { Design, max_seconds, min_seconds }
 import ./formations { max_hoops, min_hoops }
 import ./limits { Direction, Limits, max_tolerance }
@@ -7,6 +8,15 @@ import ./motion { top_speed }
 import ./studio
 
 fn preview_limits(limits: Limits) { studio.preview(Design { ..studio.design, limits }) }
+
+fn keep_change() {
+  before = studio.settled
+  if studio.design.hoops != before.hoops and before.pins.all.any(pin => pin.deal is not none) {
+    toasts.show("A deal is made for one number of hoops, so every deal is off.")
+  }
+
+  studio.keep_draft()
+}
 
 // Each control previews as it moves. Its change bubbles up here, so a whole slide is one change.
 // A slide that ends where it began sends no change, so letting go counts too.
@@ -16,9 +26,9 @@ pub view Settings() {
 
   <div
     class="settings"
-    on.change={studio.keep_draft()}
-    on.pointerup={studio.keep_draft()}
-    on.pointercancel={studio.keep_draft()}
+    on.change={keep_change()}
+    on.pointerup={keep_change()}
+    on.pointercancel={keep_change()}
   >
     <Setting
       name="Speeds"
@@ -62,7 +72,7 @@ pub view Settings() {
         min={min_hoops}
         max={max_hoops}
         value={@design.hoops}
-        on.input={studio.preview(Design { ..@design, hoops: value })}
+        on.input={studio.preview(studio.settled.with_hoops(value))}
       />
     </Setting>
     <Setting
