@@ -162,7 +162,7 @@ spec fn only_adds_speeds(limits: Limits, wider: Limits) -> Bool {
     and (wider.direction == limits.direction or wider.direction == :either)
 }
 
-fn is_solvable(design: Design, limits: Limits) -> Bool {
+pub fn is_solvable(design: Design, limits: Limits) -> Bool {
   claim result == has_solutions(design, limits)
   claim result == would_mend(design, limits)
 
