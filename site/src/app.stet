@@ -2,6 +2,7 @@ import widgets/shortcuts { Command, Listener }
 import widgets/toasts
 import widgets/tooltips
 import ./contact_sheet { ContactSheet }
+import ./fit_bar { FitBar }
 import ./masthead { Masthead }
 import ./playback
 import ./sidebar { Sidebar }
@@ -38,6 +39,7 @@ view Page() {
       <div class="desk">
         <Stage/>
         <section class="time" aria-label="Timeline">
+          <FitBar/>
           <Transport/>
           <Timeline/>
         </section>

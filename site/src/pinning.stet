@@ -1,4 +1,5 @@
 // The selected pin, and what the designer does with pins.
+import ./fitting
 import ./formations { Formation }
 import ./motion { Beat, beats_per_loop }
 import ./pins { Pin }
@@ -29,11 +30,11 @@ pub live fitting_beats = match @selected_id {
   some(id) => green_beats(studio.ranked, id)
 }
 
-// The stage stops on the pin, to show how the hoops meet it.
+// The stage stops on the pin, to show how the hoops meet it. An offer may have it on another beat.
 pub fn select(pin: Pin) {
   @selected_id = pin.id
   @times_selected += 1
-  playback.stop_at(pin.beat)
+  playback.stop_at(fitting.offer?.after.pins.with_id(pin.id)?.beat else pin.beat)
 }
 
 pub fn deselect() { @selected_id = none }

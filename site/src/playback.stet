@@ -6,7 +6,7 @@ import ./studio
 const longest_frame_ms = 250.0
 
 pub var tick: Tick = 0
-pub var is_playing = not Window.matches_media("(prefers-reduced-motion: reduce)")
+pub var is_playing = is_motion_welcome()
 pub live beat: Beat = @tick / ticks_per_beat % beats_per_loop
 pub live is_on_beat = not @is_playing and @tick % ticks_per_beat == 0
 
@@ -14,7 +14,13 @@ pub live is_on_beat = not @is_playing and @tick % ticks_per_beat == 0
 var sent_to: Tick = 0
 pub live clock: Tick = if @tick == @sent_to { @tick } else { @beat * ticks_per_beat }
 
+fn is_motion_welcome() -> Bool { not Window.matches_media("(prefers-reduced-motion: reduce)") }
+
 pub fn toggle() { @is_playing = not @is_playing }
+
+pub fn play_if_welcome() {
+  if is_motion_welcome() { @is_playing = true }
+}
 
 pub fn rewind() { @tick = 0 }
 

@@ -27,10 +27,12 @@
 .caption strong { font-size: 1.15rem; font-weight: 500; }
 .tally { right: 1.25rem; color: var(--met); font-size: 0.82rem; }
 .tally.missed { color: var(--missed); }
+.fit { position: absolute; top: 2.6rem; right: 1.25rem; background: var(--missed); color: var(--night); }
 .expand { position: absolute; right: 0.75rem; bottom: 0.75rem; }
 
 @media (max-width: 56rem) {
   .caption { top: 0.5rem; left: 0.75rem; }
   .caption strong { font-size: 0.82rem; }
   .tally { top: 0.5rem; right: 0.75rem; }
+  .fit { inset: auto auto 0.75rem 0.75rem; }
 }

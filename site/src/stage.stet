@@ -1,13 +1,15 @@
 // The large picture, where the loop plays.
 import icons { Icon }
+import ./fitting
 import ./picture { Hoops }
 import ./pins { Pin }
+import ./plan { find_misses }
 import ./playback
 import ./scene { Layout, hoops_at, outward }
 import ./studio
 
 live pin_on_stage: Pin? = if playback.is_on_beat {
-  studio.design.pins.on_beat(playback.beat)
+  fitting.staged.pins.on_beat(playback.beat)
 } else {
   none
 }
@@ -22,7 +24,7 @@ pub view Stage() {
   <section id="stage" class="stage" class.expanded={@is_expanded} aria-label="Stage">
     <svg viewBox="-500 -500 1000 1000" role="img" aria-label="{studio.design.hoops} hoops">
       <Tracks layout={@style.layout} hoops={studio.design.hoops}/>
-      <Hoops hoops={hoops_at(studio.motions, playback.tick, @style)} style={@style}/>
+      <Hoops hoops={hoops_at(fitting.staged_motions, playback.tick, @style)} style={@style}/>
       if @pin_on_stage is some(pin) { <MissMarks pin={pin} layout={@style.layout}/> }
     </svg>
     <Caption/>
@@ -56,7 +58,7 @@ view Tracks(layout: Layout, hoops: Int) {
 // An outline stands where each missing hoop should be, and a line leads to where it is.
 view MissMarks(pin: Pin, layout: Layout) {
   <g class="misses">
-    for miss in studio.misses_of(pin) {
+    for miss in find_misses(fitting.staged, fitting.staged_motions, pin) {
       out = outward(miss.hoop, studio.design.hoops)
       wanted = layout.circle(out, F64(miss.wanted))
       reached = layout.circle(out, F64(miss.reached))
@@ -70,7 +72,7 @@ view Caption() {
   <p class="caption">
     if @pin_on_stage is some(pin) {
       <small>"Pinned here"</small> " " <strong>{pin.formation.label}</strong>
-    } else if studio.design.pins.next_after(playback.beat) is some(pin) {
+    } else if fitting.staged.pins.next_after(playback.beat) is some(pin) {
       <small>"Coming up"</small> " " <strong>{pin.formation.label}</strong>
     }
   </p>
@@ -80,11 +82,21 @@ view Tally() {
   live pins = studio.design.pins.all
   live missed = @pins.count(pin => not studio.misses_of(pin).is_empty())
 
-  <p class="tally" class.missed={@missed > 0} role="status">
-    if @missed > 0 {
+  fn fit_the_pins() {
+    shrink()
+    fitting.look()
+  }
+
+  <p class="tally" class.missed={@missed > 0 and fitting.offer is none} role="status">
+    if fitting.offer is not none {
+      "Showing the offer"
+    } else if @missed > 0 {
       "{@missed} of {@pins.size} pins missed"
     } else if not @pins.is_empty() {
       "Every pin is met"
     }
   </p>
+  if @missed > 0 and not fitting.is_looking and fitting.offer is none {
+    <button class="small fit" on.click={fit_the_pins()}>"Fit the pins"</button>
+  }
 }

@@ -63,13 +63,6 @@ view Remedies(pin: Pin, ranked: Ranked) {
         "Allow 0 to {speeds.fastest} turns, either way"
       </button>
     }
-    if @moved_up is none
-        and @beat is none
-        and @turned is none
-        and @tolerance is none
-        and @speeds is none {
-      <p>"To make room for it, remove some other pins."</p>
-    }
   </div>
 }
 

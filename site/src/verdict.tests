@@ -54,10 +54,10 @@ test "a pin that needs both is offered them as one change" {
     and tab.attribute("Mirror", "aria-pressed") == "true"
 }
 
-test "a miss that no one change would mend says so" {
+test "a miss that no one change would mend is left to Fit the pins" {
   tab = open_paused()
   tab.click("Pin Heart")
-  expect text_of(tab, ".remedies") == "To make room for it, remove some other pins."
+  expect text_of(tab, ".remedies") == "" and tab.is_visible("Fit the pins")
 }
 
 test "the caption names the pin that's on stage, or the next one" {

@@ -1,0 +1,167 @@
+import test_tabs { BrowserTab, becomes_true, css, open_tab, wait }
+import ./helpers { hoop_angles, open_paused, pin_labels, pin_on, start_from, text_of, type_beat }
+
+with test_tabs
+
+const crowded = [("Wave", 0), ("Three-armed star", 40), ("Spiral", 80)]
+
+fn open_with(pins: [(Str, Int)]) -> BrowserTab {
+  tab = open_paused()
+  start_from(tab, "Empty timeline")
+  for (name, beat) in pins { pin_on(tab, name, beat) }
+  tab
+}
+
+// The offer's list of changes. The stage is left paused.
+fn ask_for_fit(tab: BrowserTab) -> List<Text> {
+  tab.click("Fit the pins")
+  expect becomes_true(10s, () => tab.count(css(".fit-bar strong")) == 1)
+  if tab.is_visible("Pause") { tab.click("Pause") }
+  tab.texts(css(".fit-bar li"))
+}
+
+fn lock(tab: BrowserTab, label: Str) {
+  tab.click(label)
+  tab.click("Lock")
+}
+
+fn saved(tab: BrowserTab) -> Text { tab.stored(:local, "design") else panic("nothing is saved") }
+
+fn motions_in(tab: BrowserTab) -> List<Text> { tab.texts(css("tbody tr")) }
+
+test "case 1: swapping arms is enough, and lasts through a reload and a link" {
+  tab = open_with([("Wave", 0), ("Cross", 37), ("Five-armed star", 79)])
+  expect pin_labels(tab)[2] == "Five-armed star on beat 79, missed"
+  expect text_of(tab, ".miss-count") == "15"
+  expect ask_for_fit(tab)
+    == ["Cross on beat 37 has its arms dealt", "Five-armed star on beat 79 has its arms dealt"]
+  tab.click("Accept")
+  expect text_of(tab, ".tally") == "Every pin is met"
+  expect not tab.is_visible("Fit the pins") and tab.count(css(".fit-bar")) == 0
+
+  expect text_of(tab, ".frame:has(.pinned) :is(.figure, .when, .pinned)").ends_with(
+    "4 straight arms|Beat 37 · 18.5 s|Pinned: Cross|5 straight arms|Beat 79 · 39.5 s|Pinned: Five-armed star"
+  )
+
+  (labels, motions) = (pin_labels(tab), motions_in(tab))
+  tab.click("Copy link")
+  friend = open_tab("/#{tab.copied()?.cut('#').1 else ""}", browser: "friend")
+  tab.reload()
+  for it in [tab, friend] {
+    expect pin_labels(it) == labels and motions_in(it) == motions
+  }
+}
+
+test "case 2: the stage plays the offer, and Cancel leaves everything as it was" {
+  tab = open_with([("Line", 0), ("Three-armed star", 40), ("Cross", 80)])
+  (before, angles) = (saved(tab), hoop_angles(tab))
+  expect ask_for_fit(tab) == [
+    "Three-armed star on beat 40 has its arms dealt",
+    "Cross on beat 80 moves to 79",
+    "Cross on beat 80 has its arms dealt",
+  ]
+  expect saved(tab) == before and text_of(tab, ".tally") == "Showing the offer"
+
+  tab.click("Cross on beat 80, missed")
+  expect text_of(tab, ".clock").starts_with("Beat 79 ")
+  expect text_of(tab, ".caption") == "Pinned here Cross" and tab.count(css(".misses circle")) == 0
+  expect hoop_angles(tab).all(angle => (angle + 5) % 90 <= 10)
+
+  tab.click("Cancel")
+  tab.click("Cross on beat 80, missed")
+  expect text_of(tab, ".miss-count") == "28" and tab.count(css(".misses circle")) == 28
+  expect saved(tab) == before and hoop_angles(tab) == angles and tab.is_visible("Fit the pins")
+}
+
+test "case 3: Accept gives just what was played, and one Undo takes it all back" {
+  tab = open_with(crowded)
+  before = saved(tab)
+  expect ask_for_fit(tab) == [
+    "Three-armed star on beat 40 moves to 39",
+    "Three-armed star on beat 40 has its arms dealt",
+    "Spiral on beat 80 moves to 83",
+    "Top speed rises from 36 to 60 turns",
+    "Tolerance rises from 5° to 7°",
+  ]
+  tab.type("Playhead", "11")
+  offered = tab.attribute(css(".stage .thread"), "points")
+  tab.click("Accept")
+  expect tab.attribute(css(".stage .thread"), "points") == offered
+  expect pin_labels(tab)
+    == ["Wave on beat 0", "Three-armed star on beat 39, arms dealt", "Spiral on beat 83"]
+  tab.click("Motion")
+  expect text_of(tab, ".settings output") == "1 to 60 turns|7°|30|60 s"
+
+  tab.click("Undo")
+  expect saved(tab) == before and tab.attribute(css(".stage .thread"), "points") != offered
+  expect text_of(tab, ".settings output") == "1 to 36 turns|5°|30|60 s"
+  expect text_of(tab, ".miss-count") == "21|26" and tab.count(css(".fit-bar")) == 0
+}
+
+test "case 4: a locked star is dealt but not moved, and with the wave locked too nothing fits" {
+  tab = open_with(crowded)
+  lock(tab, "Three-armed star on beat 40, missed")
+  expect ask_for_fit(tab) == [
+    "Wave on beat 0 moves to 1",
+    "Three-armed star on beat 40 has its arms dealt",
+    "Spiral on beat 80 moves to 77",
+    "Top speed rises from 36 to 60 turns",
+    "Tolerance rises from 5° to 7°",
+  ]
+
+  lock(tab, "Wave on beat 0")
+  before = saved(tab)
+  expect ask_for_fit(tab) == [] and text_of(tab, ".fit-bar strong") == "Nothing fits"
+  expect text_of(tab, ".fit-bar p").ends_with("Try unlocking or removing some pins.")
+  expect saved(tab) == before and not tab.is_visible("Accept")
+  tab.click("Close")
+  expect tab.count(css(".fit-bar")) == 0
+}
+
+test "case 5: Usual arms takes a deal off, and so does another number of hoops" {
+  tab = open_with(crowded)
+  _ = ask_for_fit(tab)
+  tab.click("Accept")
+  tab.click("Three-armed star on beat 39, arms dealt")
+  tab.click("Usual arms")
+  expect pin_labels(tab)
+    == ["Wave on beat 0", "Three-armed star on beat 39, missed", "Spiral on beat 83"]
+  expect text_of(tab, ".miss-count") == "11"
+
+  tab.click("Undo")
+  tab.click("Motion")
+  tab.type("Hoops", "24")
+  expect text_of(tab, ".toast").contains("every deal is off")
+  expect pin_labels(tab)
+    == ["Wave on beat 0", "Three-armed star on beat 39", "Spiral on beat 83, missed"]
+  expect text_of(tab, ".miss-count") == "6"
+
+  tab.click("Undo")
+  expect text_of(tab, ".tally") == "Every pin is met" and tab.value("Hoops") == "30"
+}
+
+test "case 6: the later pin moves back, or else the earlier one crosses the loop's end" {
+  tab = open_with([("Line", 0), ("Cross", 60)])
+  expect ask_for_fit(tab) == ["Cross on beat 60 moves to 59"] and tab.is_visible("Move to beat 59")
+  lock(tab, "Cross on beat 60, missed")
+  expect ask_for_fit(tab) == ["Line on beat 0 moves to 119"]
+  expect not tab.is_visible("Move to beat 59")
+  lock(tab, "Line on beat 0")
+  expect ask_for_fit(tab) == [] and text_of(tab, ".fit-bar strong") == "Nothing fits"
+}
+
+fn open_with_early_line() -> BrowserTab {
+  tab = open_paused()
+  expect not tab.is_visible("Fit the pins")
+  tab.click("Line on beat 80")
+  type_beat(tab, "78")
+  tab
+}
+
+test "case 7: the music box's line goes back to its beat, and nothing else changes" {
+  tab = open_with_early_line()
+  before = saved(tab)
+  expect ask_for_fit(tab) == ["Line on beat 78 moves to 80"]
+  tab.click("Accept")
+  expect saved(tab) == before.replace(`"beat":78`, `"beat":80`)
+}
