@@ -1,3 +1,4 @@
+import codec
 import test_tabs { BrowserTab, becomes_true, css, open_tab, wait }
 import ./helpers { hoop_angles, open_paused, pin_labels, pin_on, start_from, text_of, type_beat }
 
@@ -150,8 +151,8 @@ test "case 6: the later pin moves back, or else the earlier one crosses the loop
   expect ask_for_fit(tab) == [] and text_of(tab, ".fit-bar strong") == "Nothing fits"
 }
 
-fn open_with_early_line() -> BrowserTab {
-  tab = open_paused()
+fn open_with_early_line(browser: Str = "mine") -> BrowserTab {
+  tab = open_tab("/", browser: browser)
   expect not tab.is_visible("Fit the pins")
   tab.click("Line on beat 80")
   type_beat(tab, "78")
@@ -164,4 +165,78 @@ test "case 7: the music box's line goes back to its beat, and nothing else chang
   expect ask_for_fit(tab) == ["Line on beat 78 moves to 80"]
   tab.click("Accept")
   expect saved(tab) == before.replace(`"beat":78`, `"beat":80`)
+}
+
+type Change = undo | restyle | nudge | lock | slide | example | other_tab
+
+fn make(tab: BrowserTab, change: Change) {
+  match change {
+    :undo => tab.click("Undo")
+    :restyle => tab.click("Rows")
+    :nudge => tab.press_in("Line on beat 78, missed", "left")
+    :lock => tab.click("Lock")
+    :slide => {
+      tab.click("Motion")
+      tab.type("Tolerance", "6")
+    }
+    :example => start_from(tab, "Valentine")
+    :other_tab => tab.store(:local, "design", saved(tab).replace(`"beat":78`, `"beat":77`))
+  }
+}
+
+test "any other change drops the offer, and takes none of it" {
+  set_time_limit(120s)
+  change = each(Change.all)
+  (tab, twin) = (open_with_early_line(), open_with_early_line(browser: "twin"))
+  _ = ask_for_fit(tab)
+  make(tab, change)
+  make(twin, change)
+  expect tab.count(css(".fit-bar")) == 0 and saved(tab) == saved(twin)
+  expect text_of(tab, ".tally") == text_of(twin, ".tally")
+}
+
+test "the offer outlasts what changes nothing, and doesn't come back once it's dropped" {
+  tab = open_with_early_line()
+  before = saved(tab)
+  _ = ask_for_fit(tab)
+  for control in [
+    "Rings",
+    "Galaxy on beat 22",
+    "Motion",
+    css(".setting:first-child .hint"),
+    "Copy link",
+  ] {
+    tab.click(control)
+  }
+
+  expect tab.is_visible("Accept") and saved(tab) == before
+  expect tab.copied()?.ends_with(codec.base64(before)) == true
+  tab.click("Petals")
+  tab.click("Undo")
+  expect saved(tab) == before and tab.count(css(".fit-bar")) == 0
+}
+
+test "Cancel or a change stops the search, and no offer follows" {
+  tab = open_with_early_line()
+  tab.click("Fit the pins")
+  expect tab.is_visible("Looking for a fit…")
+  tab.click(each("Cancel", "Rows"))
+  expect tab.count(css(".fit-bar")) == 0
+  wait(1s)
+  expect tab.count(css(".fit-bar")) == 0 and tab.is_visible("Play")
+}
+
+test "an offer starts the stage playing, unless the device asks for less motion" {
+  is_reduced = each(false, true)
+  tab = open_with_early_line()
+  tab.set_reduced_motion(is_reduced)
+  tab.click("Fit the pins")
+  expect becomes_true(10s, () => tab.is_visible("Accept"))
+  expect tab.is_visible("Play") == is_reduced
+}
+
+test "a beat that's still being typed counts in the fit" {
+  tab = open_with_early_line()
+  tab.type("Beat", "82")
+  expect ask_for_fit(tab) == ["Line on beat 82 moves to 80"]
 }
