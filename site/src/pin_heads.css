@@ -51,9 +51,9 @@
   border-radius: 50%;
   background: #c9d2ff;
   color: var(--night);
+  font-size: 0.62rem;
 }
 
-.mark svg { width: 0.7rem; height: 0.7rem; stroke-width: 3; }
 .mark.locked { left: -0.35rem; }
 .mark.dealt { right: -0.35rem; }
 
