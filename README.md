@@ -14,7 +14,7 @@ It's HTML and SVG, written in Stet. Stet's pages are experimental, and this one 
 - **Drag a pin,** type its beat, or use its arrow keys (Shift moves ten beats) and Delete. Green on the timeline shows where it fits. A pin can also be turned, mirrored or locked.
 - **A missed pin turns amber.** Press it to see where each hoop should have been, and to be offered another beat, a turn or a mirroring, a looser tolerance or more speeds, where that would mend it. "Meet it here" comes first, if the pin fits just as it is.
 - **Fit the pins** shows while any pin is missed. It looks for small moves, and another deal of the hoops among the arms, that meet every pin. The stage plays what it finds, for you to accept or cancel.
-- **Motion** sets the allowed speeds, the tolerance, the number of hoops and the loop's length. Rings, Petals and Rows are three drawings of the same motion. In Rows, a hoop is small and dim on the far side of its swing.
+- **Motion** sets the allowed speeds, the tolerance, the number of hoops and the loop's length. Rings, Petals and Rows are three drawings of the same motion. In Rows, a hoop shrinks and pales to white on the far side of its swing.
 - **The contact sheet** has every met pin and the most orderly moments. Press a frame to stop the stage there, even between beats.
 - **Download** the contact sheet or the animated loop as SVG, or copy a link to it. The design is saved in the browser. K plays and pauses, Ctrl+Z undoes, and Escape brings back the controls when only the stage shows.
 - **Start from** opens an example. A loop that an example or a link replaces is kept at the foot of that menu, for good.

@@ -13,7 +13,7 @@ pub view Hoops(hoops: List<Hoop>, style: Style) {
         cx={hoop.circle.x}
         cy={hoop.circle.y}
         r={hoop.circle.radius}
-        stroke="hsl({hoop.hue} 90% 68%)"
+        stroke="hsl({hoop.hue} 90% {hoop.circle.lightness}%)"
         fill="hsl({hoop.hue} 90% 60%)"
       />
     }
@@ -32,5 +32,8 @@ pub view Emblem(pin: Pin, style: Style) {
   live hoops = pin.deal?.arms.size else emblem_hoops
   live angles = List.filled_by(@hoops, hoop => F64(pin.place(hoop, @hoops)))
 
-  <span class="emblem"><Thumbnail hoops={arrange(@angles, @plain)} style={@plain}/></span>
+  // An emblem's outlines are so thick that the near side of a row would hide the far.
+  live palest_on_top = arrange(@angles, @plain).sorted_by(hoop => hoop.circle.lightness)
+
+  <span class="emblem"><Thumbnail hoops={@palest_on_top} style={@plain}/></span>
 }

@@ -20,7 +20,10 @@ pub fn Colors.hue(self, out: F64) -> Int {
 
 pub data Style { layout: Layout = :rings, colors: Colors = :aurora, has_thread: Bool = true }
 
-pub data Circle { x: F64, y: F64, radius: F64 }
+const near_lightness = 68.0
+
+// `lightness` is that of its outline, in percent.
+pub data Circle { x: F64, y: F64, radius: F64, lightness: F64 = near_lightness }
 
 pub data Hoop { circle: Circle, hue: Int }
 
@@ -33,10 +36,13 @@ pub fn Layout.circle(self, out: F64, degrees: F64) -> Circle {
     :rings => (440.0 * out * across, -440.0 * out * up, 8.0 + 32.0 * out)
     :petals => (310.0 * out * across, -310.0 * out * up, 170.0 * out)
     // A row is a ring seen edge on, so its hoop shrinks as it swings away.
-    :rows => (440.0 * across, 900.0 * out - 465.0, 32.0 + 10.0 * up)
+    :rows => (440.0 * across, 900.0 * out - 465.0, 26.0 + 16.0 * up)
   }
 
-  Circle { x: tidy(x), y: tidy(y), radius: tidy(radius) }
+  // On the far side of a row it also pales to white, or it would be lost behind the near hoops.
+  behind = if self == :rows { max(0.0, -up) } else { 0.0 }
+  lightness = near_lightness + (100.0 - near_lightness) * behind
+  Circle { x: tidy(x), y: tidy(y), radius: tidy(radius), lightness: tidy(lightness) }
 }
 
 // Adding zero turns -0 into 0.

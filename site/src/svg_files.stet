@@ -83,9 +83,16 @@ fn turn_of(design: Design, hoop: Int, motion: Motion) -> Turn {
   }
 }
 
-// Html takes no data in an <animate>. All of this is numbers and literals, so none needs escaping.
 fn Turn.animate(self, attribute: Literal, measure: fn(Circle) -> F64) -> Html {
-  values = @points.map(point => "{measure(point)}").join(";")
+  @animate_through(attribute, @points.map(point => "{measure(point)}").join(";"))
+}
+
+fn Turn.animate_outline(self, hue: Int) -> Html {
+  @animate_through("stroke", @points.map(point => "hsl({hue},90%,{point.lightness}%)").join(";"))
+}
+
+// Html takes no data in an <animate>. All of this is numbers and literals, so none needs escaping.
+fn Turn.animate_through(self, attribute: Literal, values: Str) -> Html {
   timing = "repeatCount='indefinite' begin='{each_loop}'"
   markup.any_html(
     "<animate attributeName='{attribute}' dur='{@seconds}s' values='{values}' {timing}/>"
@@ -108,7 +115,9 @@ pub fn loop_svg(design: Design, motions: [Motion]) -> Text {
   }
 
   for i, hoop in hoops_at(motions, 0, design.style) {
-    parts.push(circle(hoop, design.style.layout, circle_animations(turns[i])))
+    var animations = circle_animations(turns[i])
+    if design.style.layout == :rows { animations.push(turns[i].animate_outline(hoop.hue)) }
+    parts.push(circle(hoop, design.style.layout, animations))
   }
 
   document(-520, 1040, 1040, parts)
@@ -134,7 +143,7 @@ fn circle(hoop: Hoop, layout: Layout, animations: List<Html>) -> Html {
   (fill_opacity, stroke_width) = if layout == :petals { (0.045, 2.7) } else { (0.16, 4.5) }
   """
     <circle cx='{hoop.circle.x}' cy='{hoop.circle.y}' r='{hoop.circle.radius}'
-      stroke='hsl({hoop.hue},90%,68%)' stroke-width='{stroke_width}'
+      stroke='hsl({hoop.hue},90%,{hoop.circle.lightness}%)' stroke-width='{stroke_width}'
       fill='hsl({hoop.hue},90%,60%)' fill-opacity='{fill_opacity}'>{animations}</circle>
     """
 }

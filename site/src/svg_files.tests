@@ -17,6 +17,21 @@ test "a hoop's animation is one turn, from its start, in its own direction and t
   expect backward.contains("attributeName='cy' dur='7.5s' values='0;-38.35;")
 }
 
+test "in Rows, and only there, a hoop's animation pales on the far side" {
+  layout = each(Layout.all)
+  motions = List.filled(12, Motion { speed: 1, start: 90 })
+  svg = loop_svg(Design { hoops: 12, style: Style { layout } }, motions)
+  outlines = svg.split_text("<animate attributeName='stroke'")
+    .list()[1..]
+    .map(tag => attribute_of(tag, "values"))
+  expect outlines.size == if layout == :rows { 12 } else { 0 }
+  for outline in outlines {
+    colors = outline.split(';').list()
+    expect [0, 6, 18, 36, 54, 72].map(step => lightness_of(colors[step]))
+      == [68.0, 84.0, 100.0, 68.0, 68.0, 68.0]
+  }
+}
+
 test "a still hoop stays put" {
   still = loop_with_outermost(Motion { speed: 0, start: 90 })
   expect still.contains("attributeName='cx' dur='30s' values='440;440;")
@@ -33,6 +48,8 @@ fn attribute_of(tag: Str, name: Str) -> Text {
 fn number(text: Str) -> F64 {
   text.replace("s", "").to_float() else panic("{text} isn't a number")
 }
+
+fn lightness_of(color: Str) -> F64 { number((color.cut_last(',').1 else "").replace("%)", "")) }
 
 // Each of these elements has one animation of this attribute.
 fn read_tracks(svg: Str, element: Str, attribute: Str) -> List<Track> {
@@ -135,6 +152,7 @@ test "each cell of the sheet has the stage's hoops at its moment" {
       x: number(attribute_of(tag, "cx")),
       y: number(attribute_of(tag, "cy")),
       radius: number(attribute_of(tag, "r")),
+      lightness: lightness_of(attribute_of(tag, "stroke")),
     })
 
     expect drawn == hoops_at(motions, frame.reading.tick, design.style).map(hoop => hoop.circle)
