@@ -1,7 +1,7 @@
 // All that the designer has chosen. The hoops' motions follow from it, and aren't stored.
 import codec
 import json { Json }
-import ./deals { Arm }
+import ./deals { Arm, has_no_thin_arm }
 import ./formations { HoopCount }
 import ./limits { Limits }
 import ./motion { Tick, ticks_per_beat, ticks_per_loop }
@@ -69,7 +69,18 @@ pub proof fn no_arm_is_thin(design: Design, pin: Pin, from: Size, arm: Arm) {
 
   require design.pins.all.has(pin) and arm < pin.formation.arms and from + neighbors <= design.hoops
 
-  claim any hoop in from..from + neighbors { pin.arm_of(hoop) == arm }
+  claim any hoop in from..from + neighbors {
+    pin.place(hoop, design.hoops) == pin.place_on(arm, hoop, design.hoops)
+  }
+
+  if pin.deal is some(deal) {
+    prove deal.arms.size == design.hoops and has_no_thin_arm(deal.arm_count, deal.arms)
+    prove any hoop in from..from + neighbors { deal.arms[hoop] == arm }
+  } else {
+    hoop = from + (arm - from - 1).floor_mod(pin.formation.arms)
+    prove from <= hoop < from + neighbors and pin.arm_of(hoop) == arm
+    prove pin.place(hoop, design.hoops) == pin.place_on(arm, hoop, design.hoops)
+  }
 }
 
 pub fn Design.describe_moment(self, tick: Tick) -> Text {

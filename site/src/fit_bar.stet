@@ -16,13 +16,19 @@ pub view FitBar() {
           }
           some(:nothing_fits) => {
             <strong class="missed">"Nothing fits"</strong>
-            <p>"No small moves, swaps of arms or looser limits were enough. Try unlocking or removing some pins."</p>
+            <p>
+              "No small moves, swaps of arms or looser limits were enough. Try unlocking or removing some pins."
+            </p>
           }
-          some(:could_not_look) => <p>"The search couldn't start. Check your connection, and try again."</p>
+          some(:could_not_look) => <p>
+            "The search couldn't start. Check your connection, and try again."
+          </p>
         }
       </div>
       <div class="row">
-        if fitting.offer is not none { <button class="primary" on.click={fitting.accept()}>"Accept"</button> }
+        if fitting.offer is not none {
+          <button class="primary" on.click={fitting.accept()}>"Accept"</button>
+        }
         <button on.click={fitting.cancel()}>
           if fitting.is_looking or fitting.offer is not none { "Cancel" } else { "Close" }
         </button>
@@ -38,7 +44,9 @@ fn changes_of(fit: Fit) -> List<Text> {
     name = "{pin.formation.label} on beat {pin.beat}"
     if fitted.beat != pin.beat { changes.push("{name} moves to {fitted.beat}") }
     if fitted.deal != pin.deal {
-      changes.push(if fitted.deal is none { "{name} gets its usual arms" } else { "{name} has its arms dealt" })
+      changes.push(
+        if fitted.deal is none { "{name} gets its usual arms" } else { "{name} has its arms dealt" }
+      )
     }
   }
 

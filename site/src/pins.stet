@@ -29,6 +29,12 @@ pub fn Pin.suits(self, hoops: HoopCount) -> Bool { @deal is none or @deal?.arms.
 pub fn Pin.arm_of(self, hoop: Size) -> Arm { @deal?.arms.get(hoop) else @formation.usual_arm(hoop) }
 
 pub fn Pin.place(self, hoop: Size, hoops: HoopCount) -> Angle {
+  // A pin from before there were deals asks for just what it did then.
+  spec usual = @formation.place(hoop, hoops)
+  claim if @deal is none {
+    result == wrap(@turn + if @is_mirrored { -usual } else { usual })
+  }
+
   @place_on(@arm_of(hoop), hoop, hoops)
 }
 

@@ -1,7 +1,7 @@
 // Where a pin would be met: the green beats, the formations' dots, and where a new pin lands.
 import ./design { Design }
 import ./formations { Formation }
-import ./leeway { Leeway }
+import ./leeway { Leeway, all_have_room }
 import ./motion { Beat, beats_per_loop }
 import ./pins { Pin, max_pins }
 import ./plan { is_met }
@@ -51,6 +51,7 @@ pub fn green_beats(ranked: Ranked, id: Int) -> List<Beat> {
 }
 
 fn new_pin(design: Design, formation: Formation) -> Pin {
+  claim result.deal is none
   claim result.formation == formation and every pin in design.pins.all { pin.id != result.id }
 
   Pin { id: design.pins.unused_id(), formation, beat: 0 }
@@ -58,7 +59,8 @@ fn new_pin(design: Design, formation: Formation) -> Pin {
 
 // The page may move or mirror a new pin to make it fit, but doesn't turn it.
 spec fn is_placing(placing: Pin, pin: Pin) -> Bool {
-  placing == Pin { ..pin, beat: placing.beat, is_mirrored: placing.is_mirrored }
+  (placing.id, placing.formation, placing.turn) == (pin.id, pin.formation, pin.turn)
+    and (placing.is_locked, placing.deal) == (pin.is_locked, pin.deal)
 }
 
 spec fn has_a_place(ranked: Ranked, formation: Formation) -> Bool {
@@ -90,14 +92,20 @@ fn fits_somewhere(ranked: Ranked, leeway: Leeway, formation: Formation) -> Bool 
   design = ranked.design
   pin = new_pin(design, formation)
   proof a_new_pin_needs_a_free_beat(design, pin)
+  prove every it: Pin {
+    if is_placing(it, pin) {
+      would_be_met(ranked, it) == (design.accepts(it) and all_have_room(leeway.design, it))
+    }
+  }
+
   design.pins.all.size < max_pins and placings_either_way(design, pin).any(it => leeway.fits(it))
 }
 
 proof fn a_new_pin_needs_a_free_beat(design: Design, pin: Pin) {
-  require every other in design.pins.all { other.id != pin.id }
+  require pin.deal is none and every other in design.pins.all { other.id != pin.id }
   claim every it: Pin {
-    if it.id == pin.id {
-      design.pins.accepts(it)
+    if is_placing(it, pin) {
+      design.accepts(it)
         == (design.pins.all.size < max_pins and design.pins.on_beat(it.beat) is none)
     }
   }

@@ -127,8 +127,14 @@ pub fn Ranked.with_pin_met(self, pin: Pin) -> Design? {
   }
 
   if not @missed.has(pin) or not @leeway_for(pin.id).fits(pin) { return none }
-  var changed = @design
-  changed.pins.put_last(@missed.filter(it => it != pin))
+  var changed = try @design.without_pin(pin.id).with_pin(pin)
+  prove changed.pins.all == others + [pin]
+  spec before = changed.pins.all
+  behind = @missed.filter(it => it != pin)
+  changed.pins.put_last(behind)
+  proof the_pin_goes_between(others, pin, @missed, behind, before, changed.pins.all)
+  proof a_pin_that_fits_is_met(@design, changed, pin, others.filter(it => not @missed.has(it)).size)
+  proof leading_pins_stay_met(@design, changed)
   changed
 }
 

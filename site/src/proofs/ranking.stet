@@ -190,3 +190,23 @@ proof fn a_pin_that_fits_is_met(design: Design, changed: Design, pin: Pin, at: S
     prove gives_up_none(motion, plan_motions(changed)[hoop], targets, at, design.limits.tolerance)
   }
 }
+
+// A pin that's last, and isn't put last again with the other missed ones, ends up ahead of them.
+proof fn the_pin_goes_between(
+  others: [Pin],
+  pin: Pin,
+  missed: [Pin],
+  behind: [Pin],
+  before: [Pin],
+  after: [Pin],
+) {
+  require not others.has(pin) and behind == missed.filter(it => it != pin)
+  require before == others + [pin]
+  require after == before.filter(it => not behind.has(it)) + before.filter(it => behind.has(it))
+  claim after
+    == others.filter(it => not missed.has(it)) + [pin] + others.filter(it => missed.has(it))
+
+  prove not behind.has(pin) and every it in others { behind.has(it) == missed.has(it) }
+  prove before.filter(it => behind.has(it)) == others.filter(it => missed.has(it))
+  prove before.filter(it => not behind.has(it)) == others.filter(it => not missed.has(it)) + [pin]
+}
