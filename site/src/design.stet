@@ -78,7 +78,6 @@ pub proof fn no_arm_is_thin(design: Design, pin: Pin, from: Size, arm: Arm) {
     prove any hoop in from..from + neighbors { deal.arms[hoop] == arm }
   } else {
     hoop = from + (arm - from - 1).floor_mod(pin.formation.arms)
-    prove from <= hoop < from + neighbors and pin.arm_of(hoop) == arm
     prove pin.place(hoop, design.hoops) == pin.place_on(arm, hoop, design.hoops)
   }
 }

@@ -148,7 +148,16 @@ pub spec fn spoils_none(design: Design, changed: Design) -> Bool {
 pub proof fn putting_a_pin_spoils_none(ranked: Ranked, pin: Pin) {
   claim if ranked.with_pin(pin) is some(changed) { spoils_none(ranked.design, changed) }
 
-  if ranked.with_pin(pin) is some(changed) { leading_pins_stay_met(ranked.design, changed) }
+  if ranked.with_pin(pin) is some(changed) {
+    // Only met pins are ahead of one that was met, and was left alone.
+    prove every at, kept in changed.pins.all {
+      if ranked.design.pins.all.has(kept) and is_met(ranked.design, kept) {
+        every earlier in 0..=at { is_met(ranked.design, changed.pins.all[earlier]) }
+      }
+    }
+
+    leading_pins_stay_met(ranked.design, changed)
+  }
 }
 
 pub proof fn removing_a_pin_spoils_none(ranked: Ranked, id: Int) {

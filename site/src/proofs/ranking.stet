@@ -207,6 +207,4 @@ proof fn the_pin_goes_between(
     == others.filter(it => not missed.has(it)) + [pin] + others.filter(it => missed.has(it))
 
   prove not behind.has(pin) and every it in others { behind.has(it) == missed.has(it) }
-  prove before.filter(it => behind.has(it)) == others.filter(it => missed.has(it))
-  prove before.filter(it => not behind.has(it)) == others.filter(it => not missed.has(it)) + [pin]
 }
