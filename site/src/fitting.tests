@@ -1,6 +1,12 @@
 import codec
 import test_tabs { BrowserTab, becomes_true, css, open_tab, wait }
-import ./helpers { hoop_angles, open_paused, pin_labels, pin_on, start_from, text_of, type_beat }
+import ./deals { Deal }
+import ./design { Design }
+import ./helpers {
+  hoop_angles, open_design, open_paused, pin_labels, pin_on, start_from, text_of, type_beat,
+}
+import ./limits { Limits }
+import ./pins { Pin, Pins }
 
 with test_tabs
 
@@ -44,7 +50,11 @@ test "case 1: swapping arms is enough, and lasts through a reload and a link" {
     "4 straight arms|Beat 37 · 18.5 s|Pinned: Cross|5 straight arms|Beat 79 · 39.5 s|Pinned: Five-armed star"
   )
 
+  tab.click("Download sheet")
+  expect ["4 straight arms", "5 straight arms"].all(it => tab.downloads()[0].text().contains(it))
+
   (labels, motions) = (pin_labels(tab), motions_in(tab))
+  expect motions.count(row => row.ends_with("None")) == 30
   tab.click("Copy link")
   friend = open_tab("/#{tab.copied()?.cut('#').1 else ""}", browser: "friend")
   tab.reload()
@@ -165,6 +175,21 @@ test "case 7: the music box's line goes back to its beat, and nothing else chang
   expect ask_for_fit(tab) == ["Line on beat 78 moves to 80"]
   tab.click("Accept")
   expect saved(tab) == before.replace(`"beat":78`, `"beat":80`)
+}
+
+// Hoop n has only the speed n to take it from the line to the spiral, and so to the star's usual
+// arm.
+test "the offer says when a pin would lose its deal" {
+  deal = Deal.of(3, List.filled_by(12, hoop => hoop % 3))
+  pins = Pins.from([
+    Pin { id: 0, formation: :line, beat: 0 },
+    Pin { id: 1, formation: :spiral, beat: 4 },
+    Pin { id: 2, formation: :three_star, beat: 40, deal },
+  ])
+  tab = open_design(Design { pins, hoops: 12, limits: Limits { fastest: 12, tolerance: 0 } })
+  expect ask_for_fit(tab) == ["Three-armed star on beat 40 gets its usual arms"]
+  tab.click("Accept")
+  expect pin_labels(tab)[2] == "Three-armed star on beat 40"
 }
 
 type Change = undo | restyle | nudge | lock | slide | example | other_tab

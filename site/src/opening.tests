@@ -51,6 +51,20 @@ test "a saved design with two pins on one beat is refused" {
   expect pin_labels(tab).size == 5
 }
 
+test "a design that was saved before there were deals and locks still opens" {
+  saved = `{"pins":{"all":[{"id":0,"formation":"line","beat":0,"turn":0,"is_mirrored":false},{"id":1,"formation":"cross","beat":45,"turn":0,"is_mirrored":true}]},"hoops":12}`
+  tab = open_paused()
+  tab.store(:local, "earlier_loops", `{"all":[` + saved.replace("45", "15") + "]}")
+  tab.store(:local, "design", saved)
+  tab.reload()
+  expect pin_labels(tab) == ["Line on beat 0", "Cross on beat 45"]
+
+  // Hoop n has to go back 90n° in 45 beats, and a speed of 2 does that for the first.
+  expect text_of(tab, "tbody td:nth-child(2)") == "2|4|6|8|2|4|6|8|2|4|6|8"
+  start_from(tab, "Line, Cross")
+  expect pin_labels(tab) == ["Line on beat 0", "Cross on beat 15"]
+}
+
 test "another tab's change arrives, and can't be undone from here" {
   (first, second) = (open_paused(), open_paused())
   first.click("Pin Spiral")
