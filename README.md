@@ -21,6 +21,8 @@ It's HTML and SVG, written in Stet. Stet's pages are experimental, and this one 
 
 Steady motion is strict. Two formations can nearly always share a loop, but a third fits on few beats, or none. Stars and spirals go together easily, and waves and hearts don't.
 
+The search for a fit runs in a worker. At 48 hoops, four pins usually take under half a second, and the slowest of 4,800 that were tried took 2.5 s. Eight pins that all have many arms often take ten seconds, and can take far longer. It has no time limit, and Cancel stops it.
+
 ## The rules
 
 1. Every hoop returns exactly to its starting phase after one loop.
@@ -59,7 +61,7 @@ The brief left these open, and this is what was decided.
 - The offer is the working timing that moves the fewest beats in total. On a tie, the first pin in timeline order whose moves differ decides: its smaller move wins, and then its backward one. Timeline order is that of the beats before the fit.
 - If no timing works, it tries a top speed of 60, and then also each looser tolerance in turn, up to 10°. The slowest speed and the direction stay as they are. If that fails, the page says so, and suggests unlocking or removing pins.
 - Nothing is changed or saved until Accept, which keeps the ranks, and is one step to undo. Cancel, or any other change, drops the offer or stops the search.
-- Only the stage shows an offer. It starts playing, unless the device asks for reduced motion, and pressing a pin stops it on that pin's offered beat. The timeline, the sheet, the table, the downloads and the link are still those of your design.
+- Only the stage shows an offer. It starts playing, unless the device asks for reduced motion, and pressing a pin stops it on that pin's offered beat. The timeline, the selected pin's verdict, the sheet, the table, the downloads and the link are still those of your design.
 - A deal stays with its pin when that's moved, turned or mirrored, and everything goes by the places that it gives. A fresh deal that comes out as the usual arms counts as none. "Usual arms" takes a deal off, as a change to that pin.
 - Another number of hoops takes every deal off, and the page says so. A slide that ends on the number it began with keeps them.
 - Deals and locks are marked on their pins, and kept in saves and links. A link is refused if a deal doesn't match its formation and hoops, or has a thin arm.
@@ -70,11 +72,14 @@ The brief left these open, and this is what was decided.
 - **Each hoop takes the slowest speed** (plan.stet). Its speed is in the allowed range. If any allowed speed, from any start, meets every pin, then the hoop meets every pin, no slower allowed speed does, and clockwise wins a tie. Its start is the centered one.
 - **Misses go by rank** (plan.stet). A hoop misses a pin only if it couldn't meet it without giving up one that outranks it, and it then takes the closest speed, as defined above. After a pin is put last, each hoop meets just those others that it would meet without it.
 - **A pin that fits is met** (ranking.stet). One that's added or changed is met exactly when every hoop has an allowed motion that meets both it and the other pins that were met. It then goes between those and the missed ones, and otherwise last, and the others keep their order.
+- **Meet it here works** (ranking.stet). It's offered just for a missed pin that fits with the met ones. That pin is then met, right behind them, and none of them is spoiled.
 - **A met pin stays met** (ranking.stet), when another is added, changed or removed, or the limits are loosened. Ranking the pins alters none of them, and the same ones are met afterward.
 - **The misses are exact** (plan.stet). A pin's list has just the hoops that are out of place, each once, with where it is, where it should be and how far apart those are.
-- **Pins stay as they were set** (pins.stet). Adding, changing or removing a pin alters no other, nor their order. The ranking above comes after that. A pin is refused just when its beat is taken or the timeline is full. The search only reads the pins, which the compiler enforces.
+- **Pins stay as they were set** (pins.stet). Adding, changing or removing a pin alters no other, nor their order. The ranking above comes after that. A pin is refused just when its beat is taken, the timeline is full, or it was dealt for another number of hoops. The search only reads the pins, which the compiler enforces.
 - **Green is kept** (placing.stet). A beat is green just if the timeline would take the pin there and every hoop would then meet it. A formation has a dot just if a new pin of it, mirrored or not but unturned, would be met on some beat, and picking it then gives such a pin.
-- **Remedies mend** (remedies.stet). Each keeps the promise above, and is found whenever one of its kind would. It's the nearest such beat, the preferred turning or mirroring, the least such tolerance, or the least rise in the top speed.
+- **Remedies mend** (remedies.stet). Each keeps the promise above, and is found whenever one of its kind would, except that a locked pin is never offered a beat. It's the nearest such beat, the preferred turning or mirroring, the least such tolerance, or the least rise in the top speed.
+- **No arm is thin** (deals.stet, design.stet). In every pin of a design, dealt or not, any 2N neighboring hoops have a place on each of its N arms. Another number of hoops takes the deals off, and changes the pins in no other way.
+- **Deals and locks break nothing.** All that's proved here holds for dealt pins too. A pin with no deal asks for its formation's usual places (pins.stet), and locking changes no pin's rank and no hoop's motion (pins.stet, plan.stet).
 - **The sheet shows every met pin** (frames.stet), with its formation's name, and marks no other frame. It's never empty, it's in time order, and each frame's order and figure are read from the motions that are played, at that frame's moment.
 - **The right moments compete** (moments.stet). They're just the whole beats, and the tenths that the rule above admits.
 - **The sheet has the best of them** (frames.stet). It chooses up to 12, each with at least 75% order and a figure of its own, and adds only the met pins. A moment is passed over only if it has under 75% order, or its figure is there at a moment as good, or 12 as good were chosen. The more orderly moment is the better, and a beat with a pin wins a tie.
@@ -84,28 +89,32 @@ The brief left these open, and this is what was decided.
 ### Where the proofs stop
 
 - They're about the functions that work out these answers. That the page passes them the right design, and draws or applies what they return, is only tested.
-- They take a formation's places, and a moment's order and figure, as given.
+- They take a formation's places on its arms, and a moment's order and figure, as given.
 - That the sheet skips the gaps beside the met pins, and breaks ties by all the pins, rests on two lines that hand those beats to the proved functions. Those are only tested.
 - The download's proof stops at angles and the number of turns. Its coordinates, seconds and text are only tested.
 - They're about calls that return. The plan, the ranking of a design, the green beats and the remedies are also proved not to panic.
 
 ## What's checked at run time
 
-A design from a link or from the browser's storage is checked as it's read, and refused if a number is out of range, it has over 8 pins, or two pins share a beat or an id.
+A design from a link or from the browser's storage is checked as it's read, and refused if a number is out of range, it has over 8 pins, two pins share a beat or an id, or a deal doesn't match its formation and hoops or has a thin arm.
+
+Every fit is checked before it's offered (fit.stet), and one that failed would be an error and not an offer. The check is proved to pass just those that meet every pin, keep the ranks, move no locked pin and no other by over three beats, let none pass another, and change nothing else but deals, the top speed to 60 and then the tolerance up to 10°.
 
 ## What's only tested
 
-- The formations' shapes, turning and mirroring, the measure of order, the count of arms and the figures' names.
+- That the search finds a fit when the rules give one, that it's the preferred one, and that the deal follows its rule.
+- That Accept applies just the fit that was listed and played, and that any other change drops it.
+- The formations' shapes and arms, turning and mirroring, the measure of order, the count of arms and the figures' names.
 - That ranking the pins changes no hoop's motion, and that the page ranks them before every change.
 - That the earlier moment wins a remaining tie on the sheet.
 - Which of the fitting beats a new pin lands on, and that one that fits nowhere lands where the fewest hoops miss it.
 - All that the page draws and does: playback, dragging, the frames' pictures, undo, saving, links and the downloads.
 - The animated SVG cuts each turn into 72 straight steps, so it's a close copy of the motion and not an exact one. A test reads the file back and plays it through a whole loop, at every speed and in every drawing, and it stays within 0.44 of the stage, in a picture 1,000 wide. That test's player is a model of a browser. A real one rounds the time of a turn, so the file restarts every hoop after each loop, and the error can't build up.
 
-As a check on the claims themselves, choice.tests compares a hoop's speed and start with a search of every start at every speed. ranking.tests does the same for whether a pin fits, and frames.tests compares the sheet with a slow model.
+As a check on the claims themselves, choice.tests compares a hoop's speed and start with a search of every start at every speed. ranking.tests does the same for whether a pin fits, and frames.tests compares the sheet with a slow model. dealing.tests compares a deal with one that tries every combination of arms, and timings.tests a fit of three pins with one that tries every timing in order.
 
 ## The code
 
-It's in site/src. The rules are in motion, limits, search, priority, choice, formations, pins, plan, leeway, ranking, placing, remedies, order, moments, frames and earlier_loops, and their lemmas in site/src/proofs. The state is in studio, playback, pinning, dragging and opening, and the views start at app.stet.
+It's in site/src. The rules are in motion, limits, search, priority, choice, formations, deals, pins, plan, leeway, ranking, placing, remedies, dealing, timings, fit, order, moments, frames and earlier_loops, and their lemmas in site/src/proofs. The state is in studio, playback, pinning, dragging, fitting and opening, and the views start at app.stet.
 
-The page uses Stet's look, icons, tabs, menus, toasts, tooltips, shortcuts, range slider, data table and undo. A pin's own keys aren't in widgets/shortcuts, since they act on whichever pin has the focus. Pins aren't dragged by extra/sortable, which puts rows in order and can't leave one on a beat.
+The page uses Stet's look, icons, tabs, menus, toasts, tooltips, shortcuts, range slider, data table and undo. A pin's own keys aren't in widgets/shortcuts, since they act on whichever pin has the focus. Pins aren't dragged by extra/sortable, which puts rows in order and can't leave one on a beat. The offer is a bar and not a widgets/dialog, since the stage and the timeline have to stay in view and in use.
