@@ -1,15 +1,26 @@
+import ./deals { Deal }
 import ./limits { Limits }
 import ./pins { Pins }
 import ./plan { find_misses, plan_motions }
 
+// A design only takes a deal that was made for its number of hoops, which a generated one isn't.
+fn for_twelve_hoops(pin: Pin, is_dealt: Bool) -> Pin {
+  arms = pin.formation.arms
+  Pin {
+    ..pin,
+    deal: if is_dealt { Deal.of(arms, List.filled_by(12, hoop => hoop / 2 % arms)) } else { none },
+  }
+}
+
 test "it foretells the misses that pinning brings" (
-  others: List<Pin>,
-  wanted: Pin,
+  others: List<(Pin, Bool)>,
+  wanted: (Pin, Bool),
   limits: Limits,
 ) {
-  var design = Design { pins: Pins.from(others[..min(others.size, 3)]), hoops: 12, limits }
+  pins = others[..min(others.size, 3)].map(((pin, is_dealt)) => for_twelve_hoops(pin, is_dealt))
+  var design = Design { pins: Pins.from(pins), hoops: 12, limits }
   leeway = Leeway(design)
-  pin = Pin { ..wanted, id: design.pins.unused_id() }
+  pin = Pin { ..for_twelve_hoops(wanted.0, wanted.1), id: design.pins.unused_id() }
   if not design.pins.put(pin) { return }
   misses = find_misses(design, plan_motions(design), pin)
   expect leeway.misses(pin) == misses.size
