@@ -12,6 +12,7 @@ It's HTML and SVG, written in Stet. Stet's pages are experimental, and this one 
 
 - **Pick a formation,** and it's pinned to the beat that suits it best. A green dot marks those that fit somewhere.
 - **Drag a pin,** type its beat, or use its arrow keys (Shift moves ten beats) and Delete. Green on the timeline shows where it fits. A pin can also be turned, mirrored or locked.
+- **Formation,** on the selected pin, tries another formation in its place.
 - **A missed pin turns amber.** Press it to see where each hoop should have been, and to be offered another beat, a turn or a mirroring, a looser tolerance or more speeds, where that would mend it. "Meet it here" comes first, if the pin fits just as it is.
 - **Fit the pins** shows while any pin is missed. It looks for small moves, and another deal of the hoops among the arms, that meet every pin. The stage plays what it finds, for you to accept or cancel.
 - **Motion** sets the allowed speeds, the tolerance, the number of hoops and the loop's length. Rings, Petals and Rows are three drawings of the same motion. In Rows, a hoop shrinks and pales to white on the far side of its swing.
@@ -50,6 +51,15 @@ The brief left these open, and this is what was decided.
 - Then each met pin whose beat has no frame gets one, whatever its order or figure, so the sheet is never empty. A frame on a met pin's beat is marked as pinned, with the formation's name. A missed pin gets neither a frame of its own nor a mark.
 - Earlier loops can't be removed from the list under Start from.
 
+### Changing a pin's formation
+
+- The pin keeps its beat, turn, mirroring and lock, and no other pin is altered. It stays selected, and the stage stops on it. This works on a locked pin, and on a full timeline.
+- It's a change to that pin, as turning it is: the pin is ranked afresh, the design is saved, an offer is dropped, and one Undo brings back the loop as it was.
+- Choosing the formation that the pin has changes nothing, and nor does moving through the list without choosing.
+- A dealt pin keeps its deal, with each hoop on the arm that it was dealt, if the new formation has as many arms. That's between Bar, Serpent and Galaxy, and between Pinwheel and the Three-armed star.
+- With more arms the deal would leave one empty, and with fewer some hoops would have none. So it comes off, and the page says so. Undo brings it back, but choosing the old formation again doesn't.
+- No offer or remedy changes a formation, and picking from the Formations tab always adds a pin.
+
 ### Fitting the pins
 
 - A fit moves each unlocked pin by up to three beats either way, even across the loop's end. Pins never share a beat or pass each other.
@@ -60,6 +70,7 @@ The brief left these open, and this is what was decided.
 - The deal never goes back on a choice, so **another deal might work where this one fails.**
 - The offer is the working timing that moves the fewest beats in total. On a tie, the first pin in timeline order whose moves differ decides: its smaller move wins, and then its backward one. Timeline order is that of the beats before the fit.
 - If no timing works, it tries a top speed of 60, and then also each looser tolerance in turn, up to 10°. The slowest speed and the direction stay as they are. If that fails, the page says so, and suggests unlocking or removing pins.
+- An offer has one line for each pin that it changes, in timeline order, and then one for each limit that it raises. On a phone the pins' lines are worded more briefly, so that they don't wrap.
 - Nothing is changed or saved until Accept, which keeps the ranks, and is one step to undo. Cancel, or any other change, drops the offer or stops the search.
 - Only the stage shows an offer. It starts playing, unless the device asks for reduced motion, and pressing a pin stops it on that pin's offered beat. The timeline, the selected pin's verdict, the sheet, the table, the downloads and the link are still those of your design.
 - A deal stays with its pin when that's moved, turned or mirrored, and everything goes by the places that it gives. A fresh deal that comes out as the usual arms counts as none. "Usual arms" takes a deal off, as a change to that pin.
