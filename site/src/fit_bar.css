@@ -17,7 +17,7 @@
 .spinner { margin-inline-end: 0.5rem; vertical-align: middle; }
 
 ul {
-  columns: 18rem;
+  columns: 26rem;
   margin: 0.2rem 0 0;
   padding: 0;
   list-style: inside;

@@ -68,8 +68,7 @@ test "case 2: the stage plays the offer, and Cancel leaves everything as it was"
   (before, angles) = (saved(tab), hoop_angles(tab))
   expect ask_for_fit(tab) == [
     "Three-armed star on beat 40 has its arms dealt",
-    "Cross on beat 80 moves to 79",
-    "Cross on beat 80 has its arms dealt",
+    "Cross on beat 80 moves to 79 and has its arms dealt",
   ]
   expect saved(tab) == before and text_of(tab, ".tally") == "Showing the offer"
 
@@ -88,8 +87,7 @@ test "case 3: Accept gives just what was played, and one Undo takes it all back"
   tab = open_with(crowded)
   before = saved(tab)
   expect ask_for_fit(tab) == [
-    "Three-armed star on beat 40 moves to 39",
-    "Three-armed star on beat 40 has its arms dealt",
+    "Three-armed star on beat 40 moves to 39 and has its arms dealt",
     "Spiral on beat 80 moves to 83",
     "Top speed rises from 36 to 60 turns",
     "Tolerance rises from 5° to 7°",
@@ -180,16 +178,39 @@ test "case 7: the music box's line goes back to its beat, and nothing else chang
 // Hoop n has only the speed n to take it from the line to the spiral, and so to the star's usual
 // arm.
 test "the offer says when a pin would lose its deal" {
+  (beat, full, brief) = each(
+    (40, "on beat 40 gets its usual arms", "beat 40, usual arms"),
+    (41, "on beat 41 moves to 40 and gets its usual arms", "beat 41 to 40, usual arms"),
+  )
   deal = Deal.of(3, List.filled_by(12, hoop => hoop % 3))
   pins = Pins.from([
     Pin { id: 0, formation: :line, beat: 0 },
     Pin { id: 1, formation: :spiral, beat: 4 },
-    Pin { id: 2, formation: :three_star, beat: 40, deal },
+    Pin { id: 2, formation: :three_star, beat, deal },
   ])
   tab = open_design(Design { pins, hoops: 12, limits: Limits { fastest: 12, tolerance: 0 } })
-  expect ask_for_fit(tab) == ["Three-armed star on beat 40 gets its usual arms"]
+  expect ask_for_fit(tab) == ["Three-armed star {full}"]
+  tab.resize(360, 800)
+  expect text_of(tab, ".fit-bar li") == "Three-armed star: {brief}"
   tab.click("Accept")
   expect pin_labels(tab)[2] == "Three-armed star on beat 40"
+}
+
+// The pins are set out of order, the spiral stays as it is, and the star's line is a long one.
+test "on a phone, no line of an offer wraps" {
+  tab = open_with([("Three-armed star", 110), ("Wave", 70), ("Spiral", 30)])
+  tab.resize(360, 800)
+  expect ask_for_fit(tab) == [
+    "Wave: beat 70 to 71",
+    "Three-armed star: beat 110 to 107, arms dealt",
+    "Top speed rises from 36 to 60 turns",
+    "Tolerance rises from 5° to 7°",
+  ]
+  heights = List.filled_by(tab.count(css(".fit-bar li")), at => {
+    tab.bounding_box(css(".fit-bar li:nth-child({at + 1})")).height
+  })
+
+  expect heights.all(height => height < 20.0)
 }
 
 type Change = undo | restyle | nudge | lock | slide | example | other_tab
