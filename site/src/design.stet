@@ -1,8 +1,8 @@
 // All that the designer has chosen. The hoops' motions follow from it, and aren't stored.
 import codec
 import json { Json }
-import ./deals { Arm, has_no_thin_arm }
-import ./formations { HoopCount }
+import ./deals { Arm, Deal, has_no_thin_arm }
+import ./formations { Formation, HoopCount }
 import ./limits { Limits }
 import ./motion { Tick, ticks_per_beat, ticks_per_loop }
 import ./pins { Pin, Pins }
@@ -79,6 +79,15 @@ pub proof fn no_arm_is_thin(design: Design, pin: Pin, from: Size, arm: Arm) {
   } else {
     hoop = from + (arm - from - 1).floor_mod(pin.formation.arms)
     prove pin.place(hoop, design.hoops) == pin.place_on(arm, hoop, design.hoops)
+  }
+}
+
+// Trying a formation loses a deal only if no deal for it could leave each hoop on its arm.
+pub proof fn no_deal_is_lost_needlessly(design: Design, pin: Pin, formation: Formation) {
+  require design.pins.all.has(pin)
+
+  claim if pin.deal is some(deal) and Deal.of(formation.arms, deal.arms) is not none {
+    pin.with_formation(formation).deal == deal
   }
 }
 

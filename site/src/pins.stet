@@ -23,6 +23,21 @@ pub data Pin {
 
 pub fn Pin.tick(self) -> Tick { @beat * ticks_per_beat }
 
+// A deal carries over to a formation with as many arms, and would suit no other.
+pub fn Pin.with_formation(self, formation: Formation) -> Pin {
+  claim (
+    result.id,
+    result.formation,
+    result.beat,
+    result.turn,
+    result.is_mirrored,
+    result.is_locked,
+  ) == (@id, formation, @beat, @turn, @is_mirrored, @is_locked)
+  claim if formation.arms == @formation.arms { result.deal == @deal } else { result.deal is none }
+
+  Pin { ..self, formation, deal: if @deal?.arm_count == formation.arms { @deal } else { none } }
+}
+
 // A deal is made for one number of hoops.
 pub fn Pin.suits(self, hoops: HoopCount) -> Bool { @deal is none or @deal?.arms.size == hoops }
 

@@ -1,5 +1,6 @@
 // Keeps the pins that are met ahead of those that are missed, so that a miss can't spread to them.
 import ./design { Design }
+import ./formations { Formation }
 import ./leeway { Leeway, all_have_room, has_room }
 import ./limits { Limits }
 import ./motion { Motion, Speed }
@@ -158,6 +159,21 @@ pub proof fn putting_a_pin_spoils_none(ranked: Ranked, pin: Pin) {
 
     leading_pins_stay_met(ranked.design, changed)
   }
+}
+
+// It's never refused, even for a locked pin or on a full timeline.
+pub proof fn a_new_formation_alters_no_other_pin(ranked: Ranked, pin: Pin, formation: Formation) {
+  spec design = ranked.design
+  spec changed = pin.with_formation(formation)
+
+  require design.pins.all.has(pin)
+
+  claim ranked.with_pin(changed) is some(after)
+    and after == Design { ..design, pins: after.pins }
+    and every it: Pin {
+      after.pins.all.has(it) == if it.id == pin.id { it == changed } else { design.pins.all.has(it) }
+    }
+  claim if formation == pin.formation { ranked.with_pin(changed) == design }
 }
 
 pub proof fn removing_a_pin_spoils_none(ranked: Ranked, id: Int) {
