@@ -3,7 +3,8 @@ import test_tabs { BrowserTab, becomes_true, css, open_tab, wait }
 import ./deals { Deal }
 import ./design { Design }
 import ./helpers {
-  hoop_angles, open_design, open_paused, pin_labels, pin_on, start_from, text_of, type_beat,
+  ask_for_fit, hoop_angles, motions_in, open_design, open_with, pin_labels, saved, start_from,
+  text_of, type_beat,
 }
 import ./limits { Limits }
 import ./pins { Pin, Pins }
@@ -12,29 +13,10 @@ with test_tabs
 
 const crowded = [("Wave", 0), ("Three-armed star", 40), ("Spiral", 80)]
 
-fn open_with(pins: [(Str, Int)]) -> BrowserTab {
-  tab = open_paused()
-  start_from(tab, "Empty timeline")
-  for (name, beat) in pins { pin_on(tab, name, beat) }
-  tab
-}
-
-// The offer's list of changes. The stage is left paused.
-fn ask_for_fit(tab: BrowserTab) -> List<Text> {
-  tab.click("Fit the pins")
-  expect becomes_true(10s, () => tab.count(css(".fit-bar strong")) == 1)
-  if tab.is_visible("Pause") { tab.click("Pause") }
-  tab.texts(css(".fit-bar li"))
-}
-
 fn lock(tab: BrowserTab, label: Str) {
   tab.click(label)
   tab.click("Lock")
 }
-
-fn saved(tab: BrowserTab) -> Text { tab.stored(:local, "design") else panic("nothing is saved") }
-
-fn motions_in(tab: BrowserTab) -> List<Text> { tab.texts(css("tbody tr")) }
 
 test "case 1: swapping arms is enough, and lasts through a reload and a link" {
   tab = open_with([("Wave", 0), ("Cross", 37), ("Five-armed star", 79)])

@@ -1,4 +1,4 @@
-import test_tabs { BrowserTab, css, open_tab }
+import test_tabs { BrowserTab, becomes_true, css, open_tab }
 import ./design { Design }
 
 pub fn open_paused() -> BrowserTab {
@@ -78,3 +78,22 @@ pub fn open_with_missed_wave() -> BrowserTab {
   pin_on(tab, "Wave", 30)
   tab
 }
+
+pub fn open_with(pins: [(Str, Int)]) -> BrowserTab {
+  tab = open_paused()
+  start_from(tab, "Empty timeline")
+  for (name, beat) in pins { pin_on(tab, name, beat) }
+  tab
+}
+
+// The offer's list of changes. The stage is left paused.
+pub fn ask_for_fit(tab: BrowserTab) -> List<Text> {
+  tab.click("Fit the pins")
+  expect becomes_true(10s, () => tab.count(css(".fit-bar strong")) == 1)
+  if tab.is_visible("Pause") { tab.click("Pause") }
+  tab.texts(css(".fit-bar li"))
+}
+
+pub fn saved(tab: BrowserTab) -> Text { tab.stored(:local, "design") else panic("nothing is saved") }
+
+pub fn motions_in(tab: BrowserTab) -> List<Text> { tab.texts(css("tbody tr")) }

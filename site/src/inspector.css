@@ -15,6 +15,7 @@ header, .controls, .turn, .deal {
   justify-content: space-between;
 }
 
+.picker { display: grid; grid-template-columns: 5rem 1fr; align-items: center; }
 .controls { align-items: end; }
 .controls label { width: 5rem; }
 .turn output { width: 2.75rem; text-align: center; font-variant-numeric: tabular-nums; }

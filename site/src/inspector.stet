@@ -1,5 +1,7 @@
 // The selected pin's controls.
 import icons { Icon }
+import widgets/menus
+import ./formations { Formation }
 import ./motion { Beat, beats_per_loop, wrap }
 import ./pinning
 import ./pins { Pin, turn_step }
@@ -22,6 +24,7 @@ pub view Inspector() {
           <Icon name={icons.x}/>"Remove"
         </button>
       </header>
+      <FormationPicker key={pin.id} pin={pin}/>
       <PinControls key={pin.id} pin={pin}/>
       <Verdict pin={pin}/>
     } else {
@@ -35,6 +38,24 @@ pub view Inspector() {
       </ol>
     }
   </section>
+}
+
+// A plain <select> changes at each arrow key, so the formations on the way would take a deal off.
+view FormationPicker(pin: Pin) {
+  <div class="picker">
+    <label for="formation">"Formation"</label>
+    <menus.Select id="formation" popup_label="Formation">
+      view label() { {pin.formation.label} }
+      for formation in Formation.all {
+        <menus.Option
+          selected={formation == pin.formation}
+          on.click={pinning.change_formation(pin, formation)}
+        >
+          {formation.label}
+        </menus.Option>
+      }
+    </menus.Select>
+  </div>
 }
 
 view PinControls(pin: Pin) {

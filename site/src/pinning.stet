@@ -1,4 +1,5 @@
 // The selected pin, and what the designer does with pins.
+import widgets/toasts
 import ./fitting
 import ./formations { Formation }
 import ./motion { Beat, beats_per_loop }
@@ -53,6 +54,14 @@ pub fn put(pin: Pin) -> Bool {
 pub fn nudge(pin: Pin, beats: Int) {
   var beat = (pin.beat + beats).floor_mod(beats_per_loop)
   while not put(Pin { ..pin, beat }) { beat = (beat + beats).floor_mod(beats_per_loop) }
+}
+
+pub fn change_formation(pin: Pin, formation: Formation) {
+  if formation == pin.formation { return }
+  changed = pin.with_formation(formation)
+  if put(changed) and changed.deal != pin.deal {
+    toasts.show("A deal is made for one number of arms, so this pin's is off. Undo brings it back.")
+  }
 }
 
 pub fn toggle_lock(pin: Pin) {

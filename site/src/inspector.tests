@@ -1,0 +1,103 @@
+import test_tabs { BrowserTab, css, open_tab, role }
+import ./helpers {
+  ask_for_fit, hoop_angles, motions_in, open_paused, open_with, pin_labels, saved, text_of,
+}
+
+with test_tabs
+
+fn choose(tab: BrowserTab, formation: Str) {
+  tab.click("Formation")
+  tab.click(role(:option, formation))
+}
+
+// The star is selected.
+fn open_with_dealt_star() -> BrowserTab {
+  tab = open_with([("Wave", 0), ("Three-armed star", 40), ("Spiral", 80)])
+  _ = ask_for_fit(tab)
+  tab.click("Accept")
+  tab.click("Three-armed star on beat 39, arms dealt")
+  tab
+}
+
+test "case 1: a pin keeps its beat, turn, mirroring and lock, through a reload and a link" {
+  tab = open_with([("Line", 0), ("Wave", 37)])
+  for control in ["Turn right", "Turn right", "Mirror", "Lock"] { tab.click(control) }
+  tab.type("Playhead", "5")
+  tab.click("Play")
+  choose(tab, "Spiral")
+  expect text_of(tab, "#formation") == "Spiral" and tab.value("Beat") == "37"
+  expect tab.is_visible("Play") and text_of(tab, ".caption") == "Pinned here Spiral"
+
+  motions = motions_in(tab)
+  tab.click("Copy link")
+  friend = open_tab("/#{tab.copied()?.cut('#').1 else ""}", browser: "friend")
+  tab.reload()
+  for it in [tab, friend] {
+    expect pin_labels(it) == ["Line on beat 0", "Spiral on beat 37, locked"]
+    expect text_of(it, ".tally") == "Every pin is met" and motions_in(it) == motions
+    expect text_of(it, ".frame:has(.pinned) :is(.figure, .when, .pinned)")
+      .ends_with("1 spiral arm|Beat 37 · 18.5 s|Pinned: Spiral")
+
+    it.click("Spiral on beat 37, locked")
+    expect text_of(it, ".turn output") == "60°" and it.attribute("Mirror", "aria-pressed") == "true"
+  }
+}
+
+test "case 2: another formation mends a pin, and choosing it again is no step to undo" {
+  tab = open_with([("Line", 0), ("Cross", 60)])
+  before = saved(tab)
+  expect text_of(tab, ".miss-count") == "15"
+  choose(tab, "Bar")
+  expect text_of(tab, ".tally") == "Every pin is met"
+  choose(tab, "Bar")
+  tab.click("Undo")
+  expect pin_labels(tab) == ["Line on beat 0", "Cross on beat 60, missed"]
+  expect text_of(tab, ".miss-count") == "15" and text_of(tab, "#formation") == "Cross"
+  expect saved(tab) == before
+}
+
+test "case 3: the music box's star becomes a missed wave, and then is as it was" {
+  tab = open_paused()
+  (labels, motions) = (pin_labels(tab), motions_in(tab))
+  tab.click("Three-armed star on beat 0")
+  choose(tab, "Wave")
+  expect pin_labels(tab)[0] == "Wave on beat 0, missed" and pin_labels(tab)[1..] == labels[1..]
+  expect text_of(tab, ".miss-count") == "27"
+  choose(tab, "Three-armed star")
+  expect pin_labels(tab) == labels and motions_in(tab) == motions
+}
+
+test "case 4: a dealt star keeps its deal as a pinwheel, and then has its fit again" {
+  tab = open_with_dealt_star()
+  motions = motions_in(tab)
+  choose(tab, "Pinwheel")
+  expect pin_labels(tab)
+    == ["Wave on beat 0", "Pinwheel on beat 39, arms dealt, missed", "Spiral on beat 83"]
+  expect text_of(tab, ".miss-count") == "13" and tab.count(css(".mark.dealt")) == 1
+  choose(tab, "Three-armed star")
+  expect text_of(tab, ".tally") == "Every pin is met" and motions_in(tab) == motions
+  expect tab.count(css(".toast")) == 0
+}
+
+test "case 5: a pin can change on a full timeline" {
+  set_time_limit(120s)
+  tab = open_with(List.filled_by(8, at => ("Line", at * 15)))
+  var labels = pin_labels(tab)
+  tab.click("Line on beat 45")
+  choose(tab, "Bar")
+  labels[3] = "Bar on beat 45, missed"
+  expect pin_labels(tab) == labels and labels.size == 8 and text_of(tab, ".miss-count") == "15"
+}
+
+test "case 6: another formation drops the offer, and takes none of it" {
+  tab = open_with([("Line", 0), ("Three-armed star", 40), ("Cross", 80)])
+  expect ask_for_fit(tab) == [
+    "Three-armed star on beat 40 has its arms dealt",
+    "Cross on beat 80 moves to 79 and has its arms dealt",
+  ]
+  tab.click("Line on beat 0")
+  choose(tab, "Wave")
+  expect tab.count(css(".fit-bar")) == 0 and tab.count(css(".mark.dealt")) == 0
+  expect pin_labels(tab).map(it => it.replace(", missed", ""))
+    == ["Wave on beat 0", "Three-armed star on beat 40", "Cross on beat 80"]
+}
