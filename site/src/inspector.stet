@@ -1,10 +1,12 @@
 // The selected pin's controls.
 import icons { Icon }
 import widgets/menus
+import widgets/shortcuts
 import ./formations { Formation }
 import ./motion { Beat, beats_per_loop, wrap }
 import ./pinning
 import ./pins { Pin, turn_step }
+import ./playback
 import ./verdict { Verdict }
 
 pub view Inspector() {
@@ -44,7 +46,7 @@ pub view Inspector() {
 view FormationPicker(pin: Pin) {
   <div class="picker">
     <label for="formation">"Formation"</label>
-    <menus.Select id="formation" popup_label="Formation">
+    <menus.Select id="formation" popup_label="Formation" on.keydown={play_on_k(event)}>
       view label() { {pin.formation.label} }
       for formation in Formation.all {
         <menus.Option
@@ -124,3 +126,10 @@ view PinControls(pin: Pin) {
 }
 
 fn parse_beat(typed: Str) -> Beat? { Beat.of(try typed.trim().to_int()) }
+
+// The closed list takes every letter as the start of a name, so the page would never hear its K.
+fn play_on_k(event: KeyEvent) {
+  if shortcuts.keys_of(event) != "k" { return }
+  menus.close_menu()
+  playback.toggle()
+}

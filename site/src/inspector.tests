@@ -101,3 +101,32 @@ test "case 6: another formation drops the offer, and takes none of it" {
   expect pin_labels(tab).map(it => it.replace(", missed", ""))
     == ["Wave on beat 0", "Three-armed star on beat 40", "Cross on beat 80"]
 }
+
+test "the keys pass over other formations without taking a deal off, and K still plays" {
+  tab = open_with_dealt_star()
+  before = saved(tab)
+  tab.focus("Formation")
+  for key in ["down", "down", "escape"] { tab.press(key) }
+  expect saved(tab) == before and tab.count(role(:option)) == 0
+
+  for key in ["enter", "down", "down", "down", "down", "enter"] { tab.press(key) }
+  expect pin_labels(tab)[1] == "Pinwheel on beat 39, arms dealt, missed"
+  expect tab.is_focused("Formation")
+  tab.press("k")
+  expect tab.is_visible("Pause") and tab.count(role(:option)) == 0
+  tab.press("ctrl+z")
+  expect saved(tab) == before
+}
+
+test "all twelve are offered, and can be reached on a phone" {
+  tab = open_with([("Galaxy", 0)])
+  tab.resize(360, 640)
+  tab.click("Formation")
+  expect tab.texts(role(:option)) == tab.texts(css(".formation")) and tab.count(role(:option)) == 12
+  expect text_of(tab, "[role=option][aria-selected=true]") == "Galaxy"
+  list = tab.bounding_box(css("[role=listbox]"))
+  expect list.x >= 0.0 and list.x + list.width <= 360.0
+  expect list.y >= 0.0 and list.y + list.height <= 640.0
+  tab.tap(role(:option, "Heart"))
+  expect pin_labels(tab) == ["Heart on beat 0"] and not tab.overflows_horizontally(css("html"))
+}
