@@ -1,4 +1,5 @@
 import test_tabs { BrowserTab, css, open_tab, role }
+import ./formations { Formation }
 import ./helpers {
   ask_for_fit, hoop_angles, motions_in, open_paused, open_with, pin_labels, saved, text_of,
 }
@@ -129,4 +130,56 @@ test "all twelve are offered, and can be reached on a phone" {
   expect list.y >= 0.0 and list.y + list.height <= 640.0
   tab.tap(role(:option, "Heart"))
   expect pin_labels(tab) == ["Heart on beat 0"] and not tab.overflows_horizontally(css("html"))
+}
+
+test "a formation with other arms takes the deal off, and the page says so" {
+  tab = open_with_dealt_star()
+  choose(tab, "Cross")
+  expect pin_labels(tab)[1].starts_with("Cross on beat 39") and tab.count(css(".mark.dealt")) == 0
+  expect text_of(tab, ".toast").contains("Undo brings it back")
+}
+
+// The star is dealt and locked, and the Heart is missed, so there are ranks to put back too.
+test "whatever is tried, no other pin changes, and one Undo brings back the loop" {
+  set_time_limit(120s)
+  tab = open_with_dealt_star()
+  tab.click("Lock")
+  tab.click("Pin Heart")
+  tab.click("Three-armed star on beat 39, locked, arms dealt")
+  (before, labels, motions) = (saved(tab), pin_labels(tab), text_of(tab, "tbody"))
+  expect labels[3].ends_with("missed")
+  for formation in Formation.all.filter(it => it != :three_star) {
+    choose(tab, formation.label)
+    now = pin_labels(tab)
+    expect now[1].starts_with("{formation.label} on beat 39, locked")
+    expect (now[0], now[2], now[3]) == (labels[0], labels[2], labels[3])
+    tab.click("Undo")
+    expect saved(tab) == before and text_of(tab, "tbody") == motions
+  }
+}
+
+test "the formation that a pin has already leaves the offer, Redo and the stage as they are" {
+  tab = open_with([("Line", 0), ("Cross", 60)])
+  tab.click("Mirror")
+  tab.click("Undo")
+  _ = ask_for_fit(tab)
+  tab.click("Play")
+  choose(tab, "Cross")
+  expect tab.is_visible("Accept") and tab.is_enabled("Redo") and tab.is_visible("Pause")
+}
+
+test "the stage stops on the pin's own beat, and not where a dropped offer had it" {
+  tab = open_with([("Line", 0), ("Cross", 60)])
+  expect ask_for_fit(tab) == ["Cross on beat 60 moves to 59"]
+  choose(tab, "Snowflake")
+  expect text_of(tab, ".clock").starts_with("Beat 60 ")
+  expect hoop_angles(tab, ".pin[aria-pressed=true]") == [60, 120, 180, 240, 300, 0]
+}
+
+test "a beat that's still being typed is kept when a formation is chosen" {
+  tab = open_with([("Line", 0)])
+  tab.type("Beat", "70")
+  if each(false, true) { tab.tap("Formation") } else { tab.click("Formation") }
+  tab.click(role(:option, "Bar"))
+  expect pin_labels(tab) == ["Bar on beat 70"]
 }
