@@ -8,6 +8,10 @@ It's HTML and SVG, written in Stet. Stet's pages are experimental, and this one 
     stet test           # needs Node 22.15 or later, and Chromium
     stet prove
 
+## An open question
+
+Should a deal that came off with a change of formation return when the old formation is chosen again? For now it doesn't, and Undo is the way back, since a pin would otherwise carry a deal that nothing shows.
+
 ## Using it
 
 - **Pick a formation,** and it's pinned to the beat that suits it best. A green dot marks those that fit somewhere.
@@ -87,6 +91,7 @@ The brief left these open, and this is what was decided.
 - **A met pin stays met** (ranking.stet), when another is added, changed or removed, or the limits are loosened. Ranking the pins alters none of them, and the same ones are met afterward.
 - **The misses are exact** (plan.stet). A pin's list has just the hoops that are out of place, each once, with where it is, where it should be and how far apart those are.
 - **Pins stay as they were set** (pins.stet). Adding, changing or removing a pin alters no other, nor their order. The ranking above comes after that. A pin is refused just when its beat is taken, the timeline is full, or it was dealt for another number of hoops. The search only reads the pins, which the compiler enforces.
+- **Another formation changes just that** (pins.stet, ranking.stet, design.stet). It's never refused. The pin keeps its beat, turn, mirroring and lock, and no other pin or setting is altered. Its deal stays as it was if the arms are as many, and is lost only if no deal for the new formation could leave each hoop on its arm. No fit changes a formation, and nor does a remedy.
 - **Green is kept** (placing.stet). A beat is green just if the timeline would take the pin there and every hoop would then meet it. A formation has a dot just if a new pin of it, mirrored or not but unturned, would be met on some beat, and picking it then gives such a pin.
 - **Remedies mend** (remedies.stet). Each keeps the promise above, and is found whenever one of its kind would, except that a locked pin is never offered a beat. It's the nearest such beat, the preferred turning or mirroring, the least such tolerance, or the least rise in the top speed.
 - **No arm is thin** (deals.stet, design.stet). In every pin of a design, dealt or not, any 2N neighboring hoops have a place on each of its N arms. Another number of hoops takes the deals off, and changes the pins in no other way.
@@ -115,6 +120,7 @@ Every fit is checked before it's offered (fit.stet), and one that failed would b
 
 - That the search finds a fit when the rules give one, that it's the preferred one, and that the deal follows its rule.
 - That Accept applies just the fit that was listed and played, and that any other change drops it.
+- That one Undo brings back the loop after a change of formation, and that an offer's lines say what it does.
 - The formations' shapes and arms, turning and mirroring, the measure of order, the count of arms and the figures' names.
 - That ranking the pins changes no hoop's motion, and that the page ranks them before every change.
 - That the earlier moment wins a remaining tie on the sheet.
@@ -128,4 +134,4 @@ As a check on the claims themselves, choice.tests compares a hoop's speed and st
 
 It's in site/src. The rules are in motion, limits, search, priority, choice, formations, deals, pins, plan, leeway, ranking, placing, remedies, dealing, timings, fit, order, moments, frames and earlier_loops, and their lemmas in site/src/proofs. The state is in studio, playback, pinning, dragging, fitting and opening, and the views start at app.stet.
 
-The page uses Stet's look, icons, tabs, menus, toasts, tooltips, shortcuts, range slider, data table and undo. A pin's own keys aren't in widgets/shortcuts, since they act on whichever pin has the focus. Pins aren't dragged by extra/sortable, which puts rows in order and can't leave one on a beat. The offer is a bar and not a widgets/dialog, since the stage and the timeline have to stay in view and in use.
+The page uses Stet's look, icons, tabs, menus, select, toasts, tooltips, shortcuts, range slider, data table and undo. A pin's own keys aren't in widgets/shortcuts, since they act on whichever pin has the focus. Pins aren't dragged by extra/sortable, which puts rows in order and can't leave one on a beat. The offer is a bar and not a widgets/dialog, since the stage and the timeline have to stay in view and in use. Formation is widgets/menus' select. The browser's own changes at each arrow key, which would take a deal off on the way, and twelve names don't need widgets/combobox.
