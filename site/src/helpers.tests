@@ -94,6 +94,8 @@ pub fn ask_for_fit(tab: BrowserTab) -> List<Text> {
   tab.texts(css(".fit-bar li"))
 }
 
-pub fn saved(tab: BrowserTab) -> Text { tab.stored(:local, "design") else panic("nothing is saved") }
+pub fn saved(tab: BrowserTab) -> Text {
+  tab.stored(:local, "design") else panic("nothing is saved")
+}
 
 pub fn motions_in(tab: BrowserTab) -> List<Text> { tab.texts(css("tbody tr")) }

@@ -171,8 +171,10 @@ pub proof fn a_new_formation_alters_no_other_pin(ranked: Ranked, pin: Pin, forma
   claim ranked.with_pin(changed) is some(after)
     and after == Design { ..design, pins: after.pins }
     and every it: Pin {
-      after.pins.all.has(it) == if it.id == pin.id { it == changed } else { design.pins.all.has(it) }
+      after.pins.all.has(it)
+        == if it.id == pin.id { it == changed } else { design.pins.all.has(it) }
     }
+
   claim if formation == pin.formation { ranked.with_pin(changed) == design }
 }
 
