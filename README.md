@@ -85,36 +85,40 @@ The brief left these open, and this is what was decided.
 
 - **The loop closes** (motion.stet). A hoop's phase at the end of the loop is its starting phase, and it moves by the same amount at every tick, including where the loop starts over. On each beat it's where the search took it to be.
 - **Each hoop takes the slowest speed** (plan.stet). Its speed is in the allowed range. If any allowed speed, from any start, meets every pin, then the hoop meets every pin, no slower allowed speed does, and clockwise wins a tie. Its start is the centered one.
-- **Misses go by rank** (plan.stet). A hoop misses a pin only if it couldn't meet it without giving up one that outranks it, and it then takes the closest speed, as defined above. After a pin is put last, each hoop meets just those others that it would meet without it.
+- **Misses go by rank** (plan.stet). A hoop misses a pin only if it couldn't meet it without giving up one that outranks it, and it then takes the closest speed, as defined above. The lowest ranked pin makes no difference to which of the others a hoop meets.
 - **A pin that fits is met** (ranking.stet). One that's added or changed is met exactly when every hoop has an allowed motion that meets both it and the other pins that were met. It then goes between those and the missed ones, and otherwise last, and the others keep their order.
 - **Meet it here works** (ranking.stet). It's offered just for a missed pin that fits with the met ones. That pin is then met, right behind them, and none of them is spoiled.
 - **A met pin stays met** (ranking.stet), when another is added, changed or removed, or the limits are loosened. Ranking the pins alters none of them, and the same ones are met afterward.
 - **The misses are exact** (plan.stet). A pin's list has just the hoops that are out of place, each once, with where it is, where it should be and how far apart those are.
-- **Pins stay as they were set** (pins.stet). Adding, changing or removing a pin alters no other, nor their order. The ranking above comes after that. A pin is refused just when its beat is taken, the timeline is full, or it was dealt for another number of hoops. The search only reads the pins, which the compiler enforces.
-- **Another formation changes just that** (pins.stet, ranking.stet, design.stet). It's never refused. The pin keeps its beat, turn, mirroring and lock, and no other pin or setting is altered. Its deal stays as it was if the arms are as many, and is lost only if no deal for the new formation could leave each hoop on its arm. No fit changes a formation, and nor does a remedy.
-- **Green is kept** (placing.stet). A beat is green just if the timeline would take the pin there and every hoop would then meet it. A formation has a dot just if a new pin of it, mirrored or not but unturned, would be met on some beat, and picking it then gives such a pin.
-- **Remedies mend** (remedies.stet). Each keeps the promise above, and is found whenever one of its kind would, except that a locked pin is never offered a beat. It's the nearest such beat, the preferred turning or mirroring, the least such tolerance, or the least rise in the top speed.
-- **No arm is thin** (deals.stet, design.stet). In every pin of a design, dealt or not, any 2N neighboring hoops have a place on each of its N arms. Another number of hoops takes the deals off, and changes the pins in no other way.
+- **Pins stay as they were set** (pins.stet). Adding, changing or removing a pin alters no other, and only the ranking above reorders them. A pin is refused just when its beat is taken, the timeline is full, or it was dealt for another number of hoops. The search only reads the pins, which the compiler enforces.
+- **Another formation keeps the rest of the pin** (pins.stet, ranking.stet, design.stet). The change is never refused. The pin keeps its beat, turn, mirroring and lock, and no other pin or setting is altered. It keeps its deal if the new formation has as many arms, and otherwise no deal could have left each hoop on its arm.
+- **Green means that it fits** (placing.stet). A beat is green just if the timeline would take the pin there and every hoop would then meet it. A formation has a dot just if a new pin of it, mirrored or not but unturned, would be met on some beat, and picking it then gives such a pin.
+- **Remedies mend** (remedies.stet). An offered beat, turning or mirroring gets its pin met and spoils no met pin. An offered tolerance or range of speeds gets every pin met. Each is offered whenever one of its kind would work, except that a locked pin is never offered a beat. It's the nearest such beat, the preferred turning or mirroring, the least such tolerance, or the least rise in the top speed. No remedy changes a formation.
+- **No arm is thin** (deals.stet, design.stet). In every pin of a design, dealt or not, any 2N neighboring hoops have a place on each of its N arms. For a deal, that's because it's checked whenever one is made or read. Another number of hoops takes the deals off, and changes the pins in no other way.
 - **Deals and locks break nothing.** All that's proved here holds for dealt pins too. A pin with no deal asks for its formation's usual places (pins.stet), and locking changes no pin's rank and no hoop's motion (pins.stet, plan.stet).
 - **The sheet shows every met pin** (frames.stet), with its formation's name, and marks no other frame. It's never empty, it's in time order, and each frame's order and figure are read from the motions that are played, at that frame's moment.
-- **The right moments compete** (moments.stet). They're just the whole beats, and the tenths that the rule above admits.
-- **The sheet has the best of them** (frames.stet). It chooses up to 12, each with at least 75% order and a figure of its own, and adds only the met pins. A moment is passed over only if it has under 75% order, or its figure is there at a moment as good, or 12 as good were chosen. The more orderly moment is the better, and a beat with a pin wins a tie.
-- **A replaced loop is kept** (earlier_loops.stet). Keeping a loop puts it on the list, unless it's an untouched example, and takes no other off.
-- **The download keeps time** (svg_files.stet). Played evenly, the angles of its 72 steps give the stage's phase at every tick of the loop.
+- **Finding the moments that compete for the sheet** (moments.stet) gives just the whole beats, and the tenths between them that the rules above admit.
+- **Choosing among those moments** (frames.stet) gives up to 12, each with at least 75% order and a figure of its own. A moment is passed over only if it has under 75% order, or its figure was chosen at a moment as good, or 12 as good were chosen. The more orderly moment is the better, and a beat with a pin wins a tie.
+- **The list of earlier loops only grows** (earlier_loops.stet). Keeping a loop puts it on the list, unless it's an untouched example, and takes no other off. That the list is then saved is only tested, and it fails if the browser's storage is full (see REVIEWS.md).
+- **The animated download keeps time** (svg_files.stet). If a player moves evenly through the 72 steps of each turn, every hoop is at the same angle as on the stage, all through the loop.
 
 ### Where the proofs stop
 
 - They're about the functions that work out these answers. That the page passes them the right design, and draws or applies what they return, is only tested.
-- They take a formation's places on its arms, and a moment's order and figure, as given.
-- That the sheet skips the gaps beside the met pins, and breaks ties by all the pins, rests on two lines that hand those beats to the proved functions. Those are only tested.
+- They take a formation's places on its arms, and a moment's order and figure, as given. That a dealt pin asks each hoop for the arm that it was dealt is only tested.
+- Finding the sheet's moments and choosing among them are proved one at a time. The two lines that join them to the sheet are only tested, so it isn't proved that the finished sheet has the most orderly moments.
 - The download's proof stops at angles and the number of turns. Its coordinates, seconds and text are only tested.
-- They're about calls that return. The plan, the ranking of a design, the green beats and the remedies are also proved not to panic.
+- They say nothing if the code crashes or never finishes. Working out the motions, the ranks of a design, the green beats and the remedies is also proved not to crash.
 
 ## What's checked at run time
 
 A design from a link or from the browser's storage is checked as it's read, and refused if a number is out of range, it has over 8 pins, two pins share a beat or an id, or a deal doesn't match its formation and hoops or has a thin arm.
 
-Every fit is checked before it's offered (fit.stet), and one that failed would be an error and not an offer. The check is proved to pass just those that meet every pin, keep the ranks, move no locked pin and no other by over three beats, let none pass another, and change nothing else but deals, the top speed to 60 and then the tolerance up to 10°.
+Every fit is checked before it's offered (fit.stet), and one that failed would be an error and not an offer. The search isn't proved, but the check is. It passes a fit just if:
+
+- Every pin is met, and keeps its rank, formation, turn, mirroring and lock.
+- No locked pin moves, no other moves by over three beats, and none passes another.
+- Nothing else changes but the deals, the top speed to 60, and then the tolerance up to 10°.
 
 ## What's only tested
 
