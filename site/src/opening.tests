@@ -143,6 +143,48 @@ test "however loops are replaced, each can be had again after a reload" {
   }
 }
 
+const refusal = "This browser's storage is too full to keep your loop under Start from, so the other one wasn't opened."
+
+const six_pins = "Three-armed star, Galaxy, Cross, Line, Spiral, Five-armed star"
+
+// Fills the site's 5 MB with other data. The test's own browser takes up to 200 bytes of the room.
+fn leave_room(tab: BrowserTab, room: Int) {
+  tab.store(:local, "other", none)
+  used = tab.stored_keys(:local).sum(key => key.size + (tab.stored(:local, key)?.size else 0))
+  tab.store(:local, "other", "x".repeat(5 * 1024 * 1024 - used - room))
+}
+
+fn earlier_names(tab: BrowserTab) -> List<Text> {
+  tab.click("Start from")
+  names = tab.texts(css(".earlier button"))
+  tab.press("escape")
+  names
+}
+
+test "with no room to keep her loop, neither an example nor a link opens, until there is" {
+  set_time_limit(120s)
+  tab = open_paused()
+  tab.click("Pin Spiral")
+  mine = pin_labels(tab)
+  expect mine[5] == "Spiral on beat 84"
+  tab.reload()
+  leave_room(tab, 400)
+  for opening in [Opening.example, :link_here] {
+    open_another(tab, opening, :valentine)
+    expect pin_labels(tab) == mine and tab.texts(css(".toast")) == [refusal]
+    expect tab.is_disabled("Undo") and earlier_names(tab) == []
+    tab.reload()
+    expect pin_labels(tab) == mine
+  }
+
+  tab.store(:local, "other", none)
+  start_from(tab, "Valentine")
+  tab.reload()
+  expect pin_labels(tab) == ["Heart on beat 0", "Line on beat 57"]
+  start_from(tab, six_pins)
+  expect pin_labels(tab) == mine
+}
+
 test "a damaged link says so, and changes nothing" {
   tab = open_tab("/#eyJwaW5z")
   expect tab.is_visible("That link doesn't hold a loop.") and pin_labels(tab).size == 5
