@@ -1,6 +1,8 @@
+import json
 import test_tabs { BrowserTab, css, open_tab }
+import ./earlier_loops { name_of }
 import ./examples { Example }
-import ./helpers { open_paused, pin_labels, start_from, text_of }
+import ./helpers { open_paused, pin_labels, saved, start_from, text_of }
 
 with test_tabs
 
@@ -42,20 +44,20 @@ test "a design outlasts a reload, with its missed pins" {
 test "a saved design with two pins on one beat is refused" {
   tab = open_paused()
   start_from(tab, "Valentine")
-  saved = tab.stored(:local, "design") else panic("the design wasn't saved")
-  tab.store(:local, "design", saved.replace(`"beat":57`, `"beat":1`))
+  text = saved(tab)
+  tab.store(:local, "design", text.replace(`"beat":57`, `"beat":1`))
   tab.reload()
   expect pin_labels(tab).size == 2 and pin_labels(tab)[1].starts_with("Line on beat 1")
-  tab.store(:local, "design", saved.replace(`"beat":57`, `"beat":0`))
+  tab.store(:local, "design", text.replace(`"beat":57`, `"beat":0`))
   tab.reload()
   expect pin_labels(tab).size == 5
 }
 
 test "a design that was saved before there were deals and locks still opens" {
-  saved = `{"pins":{"all":[{"id":0,"formation":"line","beat":0,"turn":0,"is_mirrored":false},{"id":1,"formation":"cross","beat":45,"turn":0,"is_mirrored":true}]},"hoops":12}`
+  text = `{"pins":{"all":[{"id":0,"formation":"line","beat":0,"turn":0,"is_mirrored":false},{"id":1,"formation":"cross","beat":45,"turn":0,"is_mirrored":true}]},"hoops":12}`
   tab = open_paused()
-  tab.store(:local, "earlier_loops", `{"all":[` + saved.replace("45", "15") + "]}")
-  tab.store(:local, "design", saved)
+  tab.store(:local, "earlier_loops", `{"all":[` + text.replace("45", "15") + "]}")
+  tab.store(:local, "design", text)
   tab.reload()
   expect pin_labels(tab) == ["Line on beat 0", "Cross on beat 45"]
 
@@ -98,12 +100,12 @@ test "a loop outlasts a friend's link that's opened in another tab, and closed" 
 
 type Opening = example | link_here | link_elsewhere
 
-fn open_another(tab: BrowserTab, opening: Opening, example: Example) {
+fn open_another(tab: BrowserTab, opening: Opening, example: Example, browser: Str = "tab") {
   link = "/#{example.design().to_link()}"
   match opening {
     :example => start_from(tab, example.label)
     :link_here => tab.visit(link)
-    :link_elsewhere => open_tab(link).close()
+    :link_elsewhere => open_tab(link, browser).close()
   }
 }
 
@@ -183,6 +185,42 @@ test "with no room to keep her loop, neither an example nor a link opens, until 
   expect pin_labels(tab) == ["Heart on beat 0", "Line on beat 57"]
   start_from(tab, six_pins)
   expect pin_labels(tab) == mine
+}
+
+// What the page shows needn't be what's saved, once saves fail or another tab has written.
+type Showing = saved_loop | unsaved_change | unsaved_example | stale_loop
+
+test "whatever room is left and whatever shows, the saved loop can be had after a reload" {
+  set_time_limit(120s)
+  showing = each(Showing.all)
+  opening = each(Opening.all)
+
+  // These have room for no copy of a loop, for one, and for all.
+  for room in [200, 750, 3000] {
+    tab = open_tab("/", browser: "with {room}")
+    tab.click("Pause")
+    for label in pin_labels(tab)[2..] { tab.press_in(label, "delete") }
+    leave_room(tab, room)
+    match showing {
+      :saved_loop => {}
+      :unsaved_change => for _ in 0..2 { tab.click("Pin Bar") }
+      :unsaved_example => for _ in 0..3 { tab.click("Undo") }
+      :stale_loop =>
+        tab.store(:local, "design", saved(tab).replace("galaxy", "spiral"), is_heard: false)
+    }
+
+    mine = json.decode<Design>(saved(tab))
+    open_another(tab, opening, :empty, browser: "with {room}")
+    if room == 3000 { expect pin_labels(tab) == [] }
+    tab.store(:local, "other", none)
+    tab.reload()
+    if pin_labels(tab) == [] {
+      start_from(tab, if mine == Example.music_box.design() { "Music box" } else { name_of(mine) })
+    }
+
+    expect json.decode<Design>(saved(tab)) == mine
+    tab.close()
+  }
 }
 
 test "a damaged link says so, and changes nothing" {
