@@ -22,7 +22,7 @@ Should a deal that came off with a change of formation return when the old forma
 - **Motion** sets the allowed speeds, the tolerance, the number of hoops and the loop's length. Rings, Petals and Rows are three drawings of the same motion. In Rows, a hoop shrinks and pales to white on the far side of its swing.
 - **The contact sheet** has every met pin and the most orderly moments. Press a frame to stop the stage there, even between beats.
 - **Download** the contact sheet or the animated loop as SVG, or copy a link to it. The design is saved in the browser. K plays and pauses, Ctrl+Z undoes, and Escape brings back the controls when only the stage shows.
-- **Start from** opens an example. A loop that an example or a link replaces is kept at the foot of that menu, for good.
+- **Start from** opens an example. A loop that an example or a link replaces is kept at the foot of that menu, for good. If the browser's storage has no room for it, nothing is opened, and the page says why.
 
 Steady motion is strict. Two formations can nearly always share a loop, but a third fits on few beats, or none. Stars and spirals go together easily, and waves and hearts don't.
 
@@ -54,6 +54,8 @@ The brief left these open, and this is what was decided.
 - From those moments the sheet takes up to 12 with at least 75% order, and shows each figure once. A tie goes to a beat that has a pin, met or missed, and then to the earlier.
 - Then each met pin whose beat has no frame gets one, whatever its order or figure, so the sheet is never empty. A frame on a met pin's beat is marked as pinned, with the formation's name. A missed pin gets neither a frame of its own nor a mark.
 - Earlier loops can't be removed from the list under Start from.
+- An example or a link opens only once the loop that it replaces is saved on that list. If a change couldn't be saved, that goes for both the saved loop and the one that shows. An untouched example needs no keeping, and nor does a loop that's on the list already. A refused link is taken off the address, so it has to be followed again.
+- Where the browser blocks storage altogether, examples and links always open, and the list lasts until a reload.
 
 ### Changing a pin's formation
 
@@ -99,7 +101,7 @@ The brief left these open, and this is what was decided.
 - **The sheet shows every met pin** (frames.stet), with its formation's name, and marks no other frame. It's never empty, it's in time order, and each frame's order and figure are read from the motions that are played, at that frame's moment.
 - **Finding the moments that compete for the sheet** (moments.stet) gives just the whole beats, and the tenths between them that the rules above admit.
 - **Choosing among those moments** (frames.stet) gives up to 12, each with at least 75% order and a figure of its own. A moment is passed over only if it has under 75% order, or its figure was chosen at a moment as good, or 12 as good were chosen. The more orderly moment is the better, and a beat with a pin wins a tie.
-- **The list of earlier loops only grows** (earlier_loops.stet). Keeping a loop puts it on the list, unless it's an untouched example, and takes no other off. That the list is then saved is only tested, and it fails if the browser's storage is full (see REVIEWS.md).
+- **The list of earlier loops only grows** (earlier_loops.stet). Keeping a loop puts it on the list, unless it's an untouched example, and takes no other off. That the list is then saved, or else nothing is opened, is only tested.
 - **The animated download keeps time** (svg_files.stet). If a player moves evenly through the 72 steps of each turn, every hoop is at the same angle as on the stage, all through the loop.
 
 ### Where the proofs stop

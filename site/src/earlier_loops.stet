@@ -10,14 +10,23 @@ pub EarlierLoops is Json
 
 pub fn EarlierLoops.new() -> EarlierLoops { EarlierLoops { all: [] } }
 
+// Whether the menu has this loop, on the list or among the examples.
+pub fn EarlierLoops.offers(self, design: Design) -> Bool {
+  claim result == (@all.has(design) or any example: Example { example.design() == design })
+
+  @all.has(design) or is_example(design)
+}
+
 // An untouched example is left out, since the menu has it already.
 pub fn EarlierLoops.keep(edit self, design: Design) {
   claim every earlier in old @all { @all.has(earlier) }
   claim @all.has(design) or any example: Example { example.design() == design }
 
-  if Example.all.any(example => example.design() == design) { return }
+  if is_example(design) { return }
   @all = [design] + @all.filter(earlier => earlier != design)
 }
+
+fn is_example(design: Design) -> Bool { Example.all.any(example => example.design() == design) }
 
 pub fn name_of(design: Design) -> Text {
   if design.pins.all.is_empty() { return "No pins" }

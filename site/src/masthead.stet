@@ -42,7 +42,7 @@ pub view Masthead() {
       <menus.Menu>
         view label() { "Start from" <Icon name={icons.chevron_down}/> }
         for example in Example.all {
-          <menus.MenuItem on.click={opening.open(example.design())}>{example.label}</menus.MenuItem>
+          <menus.MenuItem on.click={_ = opening.open(example.design())}>{example.label}</menus.MenuItem>
         }
         if not opening.earlier.is_empty() { <EarlierItems/> }
       </menus.Menu>
@@ -55,7 +55,7 @@ view EarlierItems() {
   <div class="earlier" role="group" aria-labelledby="earlier">
     <p id="earlier" class="hint">"Your earlier loops, newest first"</p>
     for i, design in opening.earlier key i {
-      <menus.MenuItem on.click={opening.open(design)}>{name_of(design)}</menus.MenuItem>
+      <menus.MenuItem on.click={_ = opening.open(design)}>{name_of(design)}</menus.MenuItem>
     }
   </div>
 }

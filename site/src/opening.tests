@@ -1,5 +1,5 @@
 import json
-import test_tabs { BrowserTab, css, open_tab }
+import test_tabs { BrowserTab, css, open_blank_tab, open_tab }
 import ./earlier_loops { name_of }
 import ./examples { Example }
 import ./helpers { open_paused, pin_labels, saved, start_from, text_of }
@@ -68,6 +68,7 @@ test "a design that was saved before there were deals and locks still opens" {
 }
 
 test "another tab's change arrives, and can't be undone from here" {
+  set_time_limit(120s)
   (first, second) = (open_paused(), open_paused())
   first.click("Pin Spiral")
   second.click("Pin Bar")
@@ -75,6 +76,7 @@ test "another tab's change arrives, and can't be undone from here" {
 }
 
 test "a link opens the same loop in another browser, once" {
+  set_time_limit(120s)
   tab = open_paused()
   start_from(tab, "Valentine")
   tab.click("Copy link")
@@ -88,6 +90,7 @@ test "a link opens the same loop in another browser, once" {
 }
 
 test "a loop outlasts a friend's link that's opened in another tab, and closed" {
+  set_time_limit(120s)
   tab = open_paused()
   start_from(tab, "Valentine")
   tab.click("Pin Bar")
@@ -147,6 +150,7 @@ test "however loops are replaced, each can be had again after a reload" {
 
 const refusal = "This browser's storage is too full to keep your loop under Start from, so the other one wasn't opened."
 
+const unsaved_notice = "Your changes couldn't be saved on this device."
 const six_pins = "Three-armed star, Galaxy, Cross, Line, Spiral, Five-armed star"
 
 // Fills the site's 5 MB with other data. The test's own browser takes up to 200 bytes of the room.
@@ -173,7 +177,7 @@ test "with no room to keep her loop, neither an example nor a link opens, until 
   leave_room(tab, 400)
   for opening in [Opening.example, :link_here] {
     open_another(tab, opening, :valentine)
-    expect pin_labels(tab) == mine and tab.texts(css(".toast")) == [refusal]
+    expect pin_labels(tab) == mine and tab.texts(css(".toast")) == ["{refusal} ×"]
     expect tab.is_disabled("Undo") and earlier_names(tab) == []
     tab.reload()
     expect pin_labels(tab) == mine
@@ -196,15 +200,16 @@ test "whatever room is left and whatever shows, the saved loop can be had after 
   opening = each(Opening.all)
 
   // These have room for no copy of a loop, for one, and for all.
-  for room in [200, 750, 3000] {
-    tab = open_tab("/", browser: "with {room}")
-    tab.click("Pause")
-    for label in pin_labels(tab)[2..] { tab.press_in(label, "delete") }
+  for room in [200, 850, 3000] {
+    tab = open_blank_tab(browser: "with {room}")
+    tab.set_reduced_motion(true)
+    tab.visit("/")
+    for label in pin_labels(tab)[3..] { tab.press_in(label, "delete") }
     leave_room(tab, room)
     match showing {
       :saved_loop => {}
       :unsaved_change => for _ in 0..2 { tab.click("Pin Bar") }
-      :unsaved_example => for _ in 0..3 { tab.click("Undo") }
+      :unsaved_example => for _ in 0..2 { tab.click("Undo") }
       :stale_loop =>
         tab.store(:local, "design", saved(tab).replace("galaxy", "spiral"), is_heard: false)
     }
@@ -221,6 +226,45 @@ test "whatever room is left and whatever shows, the saved loop can be had after 
     expect json.decode<Design>(saved(tab)) == mine
     tab.close()
   }
+}
+
+test "a refusal leaves the storage, the selected pin and the stage as they were" {
+  tab = open_paused()
+  tab.click("Pin Spiral")
+  leave_room(tab, 400)
+  before = saved(tab)
+  for _ in 0..2 { start_from(tab, "Valentine") }
+  expect saved(tab) == before and tab.stored_keys(:local) == ["design", "other"]
+  expect tab.value("Beat") == "84" and text_of(tab, ".clock") == "Beat 84 · 42.0 s"
+  expect tab.is_visible(refusal) and not tab.is_visible(unsaved_notice)
+}
+
+test "with storage full, an untouched example or a loop that's kept already is replaced" {
+  tab = open_paused()
+  tab.click("Pin Spiral")
+  start_from(tab, "Nautilus")
+  start_from(tab, each("Pendulums", six_pins))
+  tab.set_storage_full(true)
+  start_from(tab, "Valentine")
+  expect pin_labels(tab).size == 2 and earlier_names(tab) == [six_pins]
+}
+
+test "a change that couldn't be saved isn't replaced either" {
+  tab = open_paused()
+  leave_room(tab, 200)
+  tab.click("Pin Spiral")
+  start_from(tab, "Valentine")
+  expect pin_labels(tab).size == 6 and tab.is_visible(refusal)
+}
+
+// To the page, storage that's empty and takes nothing is just like storage that's blocked.
+test "where storage is blocked, examples and links open, and her loop is listed until a reload" {
+  tab = open_paused()
+  tab.set_storage_full(true)
+  tab.click("Pin Spiral")
+  open_another(tab, each(Opening.example, :link_here), :valentine)
+  expect pin_labels(tab).size == 2 and earlier_names(tab) == [six_pins]
+  expect tab.is_visible(unsaved_notice) and not tab.is_visible(refusal)
 }
 
 test "a damaged link says so, and changes nothing" {

@@ -1,4 +1,6 @@
 // The design that's being worked on, and all that follows from it.
+import json
+import page { Storage }
 import storage
 import extra/undo { History }
 import ./design { Design }
@@ -9,10 +11,12 @@ import ./pins { Pin }
 import ./plan { Miss, find_misses, plan_motions }
 import ./ranking { Ranked }
 
+const design_key = "design"
+
 var history = History<Design>.new()
 
 // Undo mustn't erase what was done in another tab.
-live saved = storage.slot("design", Example.music_box.design(), on.outside_change: forget_history())
+live saved = storage.slot(design_key, Example.music_box.design(), on.outside_change: forget_history())
 
 // Every change is made to this, so every change starts with the met pins ahead of the missed.
 pub live ranked = Ranked(@saved.value)
@@ -29,6 +33,11 @@ pub live readings = read_loop(@motions)
 pub live sheet = Sheet(@design)
 
 pub fn misses_of(pin: Pin) -> List<Miss> { find_misses(@design, @motions, pin) }
+
+// What a reload would open. It isn't what shows if a save has failed, or another tab's is unheard.
+pub fn read_saved() -> Design? {
+  Ranked(try json.try_decode<Design>(try Storage.get(:local, design_key))).design
+}
 
 pub fn apply(changed: Design) {
   if Ranked(changed).design != @settled { @history.record(@settled) }
