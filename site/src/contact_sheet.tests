@@ -1,10 +1,15 @@
 import test_tabs { BrowserTab, css, open_tab, wait }
 import ./design { Design }
 import ./examples { Example }
-import ./helpers { hoop_angles, open_design, open_paused, pin_labels, start_from, text_of }
-import ./limits { Limits }
+import ./helpers {
+  ask_for_fit, hoop_angles, open_design, open_paused, pin_labels, start_from, text_of,
+}
+import ./formations { Formation }
+import ./limits { Limits, Tolerance }
+import ./motion { Beat }
 import ./pins { Pin, Pins }
 import ./plan { plan_motions }
+import ./ranking { Ranked }
 
 with test_tabs
 
@@ -118,6 +123,69 @@ test "a loop with no orderly beat still has a sheet, of its met pin" {
   expect pin_labels(tab) == ["Snowflake on beat 0", "Galaxy on beat 1, missed"]
   expect frames_on(tab) == ["Beat 0 · 0.0 s: 6 curved arms, 41% order, Pinned: Snowflake"]
   expect downloaded_frames(tab) == frames_on(tab)
+}
+
+// Picking a formation on the page may mirror it, so these pins are set directly.
+fn open_unmirrored(pins: [(Formation, Beat)], tolerance: Tolerance = 5) -> BrowserTab {
+  var design = Example.empty.design()
+  design.limits.tolerance = tolerance
+  for id, (formation, beat) in pins {
+    design = Ranked(design).with_pin(Pin { id, formation, beat }) else panic("the beat is taken")
+  }
+
+  open_design(design)
+}
+
+test "a blurred Snowflake has six straight arms, and leaves its old name to another moment" {
+  tab = open_unmirrored([(:snowflake, 0), (:line, 59)], tolerance: 10)
+  frames = frames_on(tab)
+  expect frames[0] == "Beat 0 · 0.0 s: 6 straight arms, 32% order, Pinned: Snowflake"
+  expect frames.map(it => "{it.split(' ').list()[1]}")
+    == ["0", "2.8", "10.8", "18.8", "20.2", "59", "61.6", "67.1", "118.8"]
+  expect frames[5] == "Beat 59 · 29.5 s: 1 straight arm, 87% order, Pinned: Line"
+  expect frames[7] == "Beat 67.1 · 33.5 s: 1 curved arm, 75% order"
+  expect downloaded_frames(tab) == frames
+}
+
+fn open_fitted(pins: [(Formation, Beat)]) -> BrowserTab {
+  tab = open_unmirrored(pins)
+  _ = ask_for_fit(tab)
+  tab.click("Accept")
+  tab
+}
+
+test "Snowflakes that a fit has dealt and blurred have six straight arms" {
+  set_time_limit(120s)
+  tab = open_fitted([(:wave, 62), (:snowflake, 28), (:spiral, 18), (:snowflake, 81)])
+  frames = frames_on(tab)
+  expect frames.filter(it => it.ends_with("Snowflake")) == [
+    "Beat 26 · 13.0 s: 6 straight arms, 53% order, Pinned: Snowflake",
+    "Beat 78 · 39.0 s: 6 straight arms, 53% order, Pinned: Snowflake",
+  ]
+  expect frames.size == 9 and downloaded_frames(tab) == frames
+}
+
+test "a met pin's figure isn't shown again at a moment that's no better" {
+  set_time_limit(120s)
+  tab = open_fitted([(:wave, 0), (:five_star, 30), (:snowflake, 60), (:cross, 90)])
+  frames = frames_on(tab)
+  expect frames.has("Beat 60 · 30.0 s: 6 straight arms, 94% order, Pinned: Snowflake")
+  expect frames.size == 11 and not frames.any(it => it.starts_with("Beat 0 "))
+}
+
+test "a moment with no pin is still named by how its hoops lie" {
+  expect frames_on(open_unmirrored([(:cross, 51), (:galaxy, 53)])) == [
+    "Beat 1.6 · 0.8 s: 6 curved arms, 78% order",
+    "Beat 2.5 · 1.3 s: 5 curved arms, 75% order",
+    "Beat 4.2 · 2.1 s: 5 spiral arms, 79% order",
+    "Beat 11.6 · 5.8 s: 3 curved arms, 89% order",
+    "Beat 20.9 · 10.4 s: 2 curved arms, 90% order",
+    "Beat 21 · 10.5 s: 3 straight arms, 86% order",
+    "Beat 48.8 · 24.4 s: 1 curved arm, 90% order",
+    "Beat 51 · 25.5 s: 4 straight arms, 86% order, Pinned: Cross",
+    "Beat 53 · 26.5 s: 2 spiral arms, 86% order, Pinned: Galaxy",
+    "Beat 57.3 · 28.6 s: 1 spiral arm, 79% order",
+  ]
 }
 
 test "a pin loses its mark, and any frame of its own, once it's missed" {
