@@ -1,6 +1,7 @@
 // The figures that can be pinned. Each gives every hoop a place of its own.
 import ./deals { Arm, ArmCount }
 import ./motion { Angle, wrap }
+import ./order { Figure }
 
 pub const min_hoops = 12
 pub const max_hoops = 48
@@ -22,6 +23,21 @@ pub table Formation | label: Str         | step: Int | sway: F64 | arms: ArmCoun
   snowflake         | "Snowflake"        | 60        | 0.0       | 6
   pinwheel          | "Pinwheel"         | 123       | 0.0       | 3
   heart             | "Heart"            | 0         | 0.0       | 1
+}
+
+// What the contact sheet calls a formation, however it's dealt, turned, mirrored or blurred.
+pub table figure_of(formation: Formation) -> Figure {
+  :line => Figure { arms: 1, shape: :straight }
+  :bar => Figure { arms: 2, shape: :straight }
+  :three_star => Figure { arms: 3, shape: :straight }
+  :cross => Figure { arms: 4, shape: :straight }
+  :five_star => Figure { arms: 5, shape: :straight }
+  :snowflake => Figure { arms: 6, shape: :straight }
+  :wave => Figure { arms: 1, shape: :curved }
+  :serpent or :heart => Figure { arms: 2, shape: :curved }
+  :spiral => Figure { arms: 1, shape: :spiral }
+  :galaxy => Figure { arms: 2, shape: :spiral }
+  :pinwheel => Figure { arms: 3, shape: :spiral }
 }
 
 // Hoops are counted from 0, which is the innermost. They usually go round the arms in turn.

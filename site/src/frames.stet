@@ -1,6 +1,6 @@
 // Chooses the moments for the contact sheet.
 import ./design { Design }
-import ./formations { Formation }
+import ./formations { Formation, figure_of }
 import ./moments { competes, competing_moments }
 import ./motion { Motion, Tick }
 import ./order { Reading, read_moment }
@@ -15,7 +15,9 @@ const max_frames = 12
 const least_order = 75
 
 // `pinned` is the formation of the met pin that's on the frame's beat, if there is one.
-pub data Frame { reading: Reading, pinned: Formation? }
+pub type Frame { pub readonly reading: Reading, pub readonly pinned: Formation? }
+  // Wherever a frame is shown, its caption can't contradict its mark.
+  claim if @pinned is some(formation) { @reading.figure == figure_of(formation) }
 
 // A loop repeats its figures, so each is shown once, at its best. A pinned beat wins a tie.
 fn most_orderly(readings: [Reading], pinned: [Tick]) -> List<Reading> {

@@ -1,4 +1,4 @@
-import ./formations { Formation, HoopCount }
+import ./formations { Formation, HoopCount, figure_of }
 import ./motion { Angle, wrap }
 
 fn read_degrees(angles: [Angle]) -> Reading { read_angles(0, angles.map(it => i32(it * 1000))) }
@@ -28,6 +28,13 @@ test "a spiral loses order by how much it bends" {
 test "a wave and a heart are curved, and orderly" {
   expect summary_of(:wave).starts_with("1 curved arm, 9")
   expect summary_of(:heart).starts_with("2 curved arms, 8")
+}
+
+test "each formation's own figure is the one that's read when it's met exactly" {
+  for formation in Formation.all {
+    angles = List.filled_by(30, hoop => formation.place(hoop, 30))
+    expect read_degrees(angles).figure == figure_of(formation)
+  }
 }
 
 test "an empty arm isn't counted" {
