@@ -42,7 +42,9 @@ pub view Masthead() {
       <menus.Menu>
         view label() { "Start from" <Icon name={icons.chevron_down}/> }
         for example in Example.all {
-          <menus.MenuItem on.click={_ = opening.open(example.design())}>{example.label}</menus.MenuItem>
+          <menus.MenuItem on.click={_ = opening.open(example.design())}>
+            {example.label}
+          </menus.MenuItem>
         }
         if not opening.earlier.is_empty() { <EarlierItems/> }
       </menus.Menu>

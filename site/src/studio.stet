@@ -16,7 +16,8 @@ const design_key = "design"
 var history = History<Design>.new()
 
 // Undo mustn't erase what was done in another tab.
-live saved = storage.slot(design_key, Example.music_box.design(), on.outside_change: forget_history())
+live saved =
+  storage.slot(design_key, Example.music_box.design(), on.outside_change: forget_history())
 
 // Every change is made to this, so every change starts with the met pins ahead of the missed.
 pub live ranked = Ranked(@saved.value)
