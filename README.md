@@ -49,7 +49,11 @@ The brief left these open, and this is what was decided.
 - If turning a missed pin by steps of 30°, mirroring it, or both would get it met on its own beat, one such change is offered. It leaves the mirror as it is if it can, then turns as little as it can, and then turns right.
 - A missed pin never moves up by itself. If it fits with the met pins just as it is, "Meet it here" ranks it right behind them.
 - No offer moves a locked pin to another beat, though one may still turn it, mirror it or deal its arms. You can move it yourself, and it stays locked. Locking changes no rank or motion.
-- A moment's order measures how smoothly the hoops line up in one to six arms. It's read from their exact phases, and compared in whole percents. Its figure counts only the arms that hold at least a tenth of the hoops.
+- A moment's order measures how smoothly the hoops line up in one to six arms. It's read from their exact phases, and compared in whole percents. Its figure counts only the arms that hold at least a tenth of the hoops. **These names are estimates, which can miscount the arms of a blurred figure.**
+- On a met pin's beat, the figure is the formation's own instead, whatever its deal, turn, mirroring or blur. The sheet goes by that when it chooses frames too, and the order is read as at any other moment.
+  - Line, Bar, Three-armed star, Cross, Five-armed star and Snowflake have 1 to 6 straight arms, in that order.
+  - Wave has 1 curved arm, and Serpent and Heart have 2.
+  - Spiral, Galaxy and Pinwheel have 1, 2 and 3 spiral arms.
 - The sheet looks between beats. Of the nine tenths between two neighbors, including 119 and 0, the most orderly, or the earliest of equals, competes with the whole beats if it's more orderly than both. The two gaps beside a met pin are skipped. Pins stay on whole beats, and so does the clock, until a frame between beats is pressed.
 - From those moments the sheet takes up to 12 with at least 75% order, and shows each figure once. A tie goes to a beat that has a pin, met or missed, and then to the earlier.
 - Then each met pin whose beat has no frame gets one, whatever its order or figure, so the sheet is never empty. A frame on a met pin's beat is marked as pinned, with the formation's name. A missed pin gets neither a frame of its own nor a mark.
@@ -98,7 +102,8 @@ The brief left these open, and this is what was decided.
 - **Remedies mend** (remedies.stet). An offered beat, turning or mirroring gets its pin met and spoils no met pin. An offered tolerance or range of speeds gets every pin met. Each is offered whenever one of its kind would work, except that a locked pin is never offered a beat. It's the nearest such beat, the preferred turning or mirroring, the least such tolerance, or the least rise in the top speed. No remedy changes a formation.
 - **No arm is thin** (deals.stet, design.stet). In every pin of a design, dealt or not, any 2N neighboring hoops have a place on each of its N arms. For a deal, that's because it's checked whenever one is made or read. Another number of hoops takes the deals off, and changes the pins in no other way.
 - **Deals and locks break nothing.** All that's proved here holds for dealt pins too. A pin with no deal asks for its formation's usual places (pins.stet), and locking changes no pin's rank and no hoop's motion (pins.stet, plan.stet).
-- **The sheet shows every met pin** (frames.stet), with its formation's name, and marks no other frame. It's never empty, it's in time order, and each frame's order and figure are read from the motions that are played, at that frame's moment.
+- **The sheet shows every met pin** (frames.stet), with its formation's name, and marks no other frame. It's never empty, it's in time order, and each frame's order is read from the motions that are played, at that frame's moment. So is its figure, unless it's pinned.
+- **A pinned frame never contradicts its formation** (frames.stet). Its figure is that formation's own, on any frame that can be made. That the table of those figures is the one above is only tested.
 - **Finding the moments that compete for the sheet** (moments.stet) gives just the whole beats, and the tenths between them that the rules above admit.
 - **Choosing among those moments** (frames.stet) gives up to 12, each with at least 75% order and a figure of its own. A moment is passed over only if it has under 75% order, or its figure was chosen at a moment as good, or 12 as good were chosen. The more orderly moment is the better, and a beat with a pin wins a tie.
 - **The list of earlier loops only grows** (earlier_loops.stet). Keeping a loop puts it on the list, unless it's an untouched example, and takes no other off. That the list is then saved, or else nothing is opened, is only tested.
@@ -107,7 +112,7 @@ The brief left these open, and this is what was decided.
 ### Where the proofs stop
 
 - They're about the functions that work out these answers. That the page passes them the right design, and draws or applies what they return, is only tested.
-- They take a formation's places on its arms, and a moment's order and figure, as given. That a dealt pin asks each hoop for the arm that it was dealt is only tested.
+- They take a formation's places on its arms, and a moment's order and estimated figure, as given. That a dealt pin asks each hoop for the arm that it was dealt is only tested.
 - Finding the sheet's moments and choosing among them are proved one at a time. The two lines that join them to the sheet are only tested, so it isn't proved that the finished sheet has the most orderly moments.
 - The download's proof stops at angles and the number of turns. Its coordinates, seconds and text are only tested.
 - They say nothing if the code crashes or never finishes. Working out the motions, the ranks of a design, the green beats and the remedies is also proved not to crash.

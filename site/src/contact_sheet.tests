@@ -121,7 +121,7 @@ test "a loop with no orderly beat still has a sheet, of its met pin" {
   ])
   tab = open_design(Design { pins, limits: Limits { tolerance: 12 } })
   expect pin_labels(tab) == ["Snowflake on beat 0", "Galaxy on beat 1, missed"]
-  expect frames_on(tab) == ["Beat 0 · 0.0 s: 6 curved arms, 41% order, Pinned: Snowflake"]
+  expect frames_on(tab) == ["Beat 0 · 0.0 s: 6 straight arms, 41% order, Pinned: Snowflake"]
   expect downloaded_frames(tab) == frames_on(tab)
 }
 

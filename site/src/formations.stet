@@ -27,17 +27,17 @@ pub table Formation | label: Str         | step: Int | sway: F64 | arms: ArmCoun
 
 // What the contact sheet calls a formation, however it's dealt, turned, mirrored or blurred.
 pub table figure_of(formation: Formation) -> Figure {
-  :line => Figure { arms: 1, shape: :straight }
-  :bar => Figure { arms: 2, shape: :straight }
-  :three_star => Figure { arms: 3, shape: :straight }
-  :cross => Figure { arms: 4, shape: :straight }
-  :five_star => Figure { arms: 5, shape: :straight }
-  :snowflake => Figure { arms: 6, shape: :straight }
-  :wave => Figure { arms: 1, shape: :curved }
+  :line              => Figure { arms: 1, shape: :straight }
+  :bar               => Figure { arms: 2, shape: :straight }
+  :three_star        => Figure { arms: 3, shape: :straight }
+  :cross             => Figure { arms: 4, shape: :straight }
+  :five_star         => Figure { arms: 5, shape: :straight }
+  :snowflake         => Figure { arms: 6, shape: :straight }
+  :wave              => Figure { arms: 1, shape: :curved }
   :serpent or :heart => Figure { arms: 2, shape: :curved }
-  :spiral => Figure { arms: 1, shape: :spiral }
-  :galaxy => Figure { arms: 2, shape: :spiral }
-  :pinwheel => Figure { arms: 3, shape: :spiral }
+  :spiral            => Figure { arms: 1, shape: :spiral }
+  :galaxy            => Figure { arms: 2, shape: :spiral }
+  :pinwheel          => Figure { arms: 3, shape: :spiral }
 }
 
 // Hoops are counted from 0, which is the innermost. They usually go round the arms in turn.

@@ -69,11 +69,36 @@ fn met_pins(design: Design, motions: [Motion]) -> List<Pin> {
   design.pins.all.filter(pin => find_misses(design, motions, pin).is_empty())
 }
 
+// Blur can throw off the count of arms, so a met pin's beat takes its formation's own figure.
+fn with_pinned_figure(reading: Reading, met: [Pin]) -> Reading {
+  pin = met.first_where(it => it.tick() == reading.tick) else return reading
+  Reading { ..reading, figure: figure_of(pin.formation) }
+}
+
+spec fn is_named_for(reading: Reading, met: [Pin]) -> Bool {
+  every pin in met {
+    reading.tick != pin.beat * 1000 or reading.figure == figure_of(pin.formation)
+  }
+}
+
+// A pin changes no moment's order, and no figure but that of its own beat.
+spec fn is_read_from(reading: Reading, motions: [Motion], met: [Pin]) -> Bool {
+  seen = read_moment(motions, reading.tick)
+  reading.order == seen.order
+    and (reading == seen or met.any(pin => reading.tick == pin.beat * 1000))
+}
+
 fn moments_of(motions: [Motion], met: [Pin]) -> List<Reading> {
+  proved require every pin in met {
+    every other in met { pin == other or pin.beat != other.beat }
+  }
+
   claim every pin in met { result.any(it => it.tick == pin.beat * 1000) }
+  claim every i in 1..result.size { result[i - 1].tick < result[i].tick }
+  claim every it in result { is_named_for(it, met) and is_read_from(it, motions, met) }
 
   prove every pin in met { competes(motions, met.map(it => it.beat), pin.tick()) }
-  competing_moments(motions, met.map(pin => pin.beat))
+  competing_moments(motions, met.map(pin => pin.beat)).map(it => with_pinned_figure(it, met))
 }
 
 // A missed pin's beat wins a tie too.
@@ -92,6 +117,8 @@ fn frames_of(moments: [Reading], best: [Reading], met: [Pin]) -> List<Frame> {
   proved require every pin in met {
     every other in met { pin == other or pin.beat != other.beat }
   }
+
+  proved require every reading in moments { is_named_for(reading, met) }
 
   claim every i in 1..result.size { result[i - 1].reading.tick < result[i].reading.tick }
   claim every reading in best { result.any(frame => frame.reading == reading) }
@@ -142,10 +169,10 @@ pub fn Sheet.new(design: Design) -> Sheet {
     result.frames[i - 1].reading.tick < result.frames[i].reading.tick
   }
 
-  claim every frame in result.frames { frame.reading == read_moment(played, frame.reading.tick) }
+  spec pinned = met_pins(design, played)
+  claim every frame in result.frames { is_read_from(frame.reading, played, pinned) }
 
   // It has each met pin, by name, and the most orderly of the moments that compete, and no more.
-  spec pinned = met_pins(design, played)
   spec chosen = best_of(moments_of(played, pinned), design)
   claim every pin in pinned { result.frames.any(frame => is_frame_of(frame, pin)) }
   claim every reading in chosen { result.frames.any(frame => frame.reading == reading) }

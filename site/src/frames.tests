@@ -32,11 +32,20 @@ test "a pinned beat also wins a tie for the last place on a full sheet" {
   expect beats(readings, [12]) == [0, 1, 2, 3, 4, 5, 6, 7, 8, 9, 10, 12]
 }
 
+fn own_figure(formation: Formation) -> Figure {
+  straight = [Formation.line, :bar, :three_star, :cross, :five_star, :snowflake]
+  spirals = [Formation.spiral, :galaxy, :pinwheel]
+  if straight.find(formation) is some(at) { return Figure { arms: at + 1, shape: :straight } }
+  if spirals.find(formation) is some(at) { return Figure { arms: at + 1, shape: :spiral } }
+  Figure { arms: if formation == :wave { 1 } else { 2 }, shape: :curved }
+}
+
 // This follows the README's rules a sentence at a time, and reads all 1,200 tenths in full.
 fn slow_sheet(design: Design) -> List<Frame> {
   motions = plan_motions(design)
   met = design.pins.all.filter(pin => find_misses(design, motions, pin).is_empty())
-  tenths = List.filled_by(1201, tenth => read_moment(motions, tenth * 100))
+  var tenths = List.filled_by(1201, tenth => read_moment(motions, tenth * 100))
+  for pin in met { tenths[pin.beat * 10].figure = own_figure(pin.formation) }
   var rivals = List.filled_by(120, beat => tenths[beat * 10])
   for beat in 0..120 {
     if met.any(pin => pin.beat == beat or pin.beat == (beat + 1) % 120) { continue }
