@@ -1,5 +1,5 @@
-import test_tabs { css, open_blank_tab, open_tab, wait }
-import ./helpers { hoop_angles, open_paused, text_of }
+import test_tabs { BrowserTab, css, open_blank_tab, open_tab, wait }
+import ./helpers { ask_for_fit, hoop_angles, open_paused, pin_on, start_from, text_of }
 
 with test_tabs
 
@@ -83,6 +83,43 @@ test "a crowded timeline and the table fit a phone" {
   for formation in ["Spiral", "Pinwheel", "Wave"] { tab.click("Pin {formation}") }
   expect not tab.overflows_horizontally(css("html"))
   expect tab.bounding_box(css("table")).width <= 360.0
+}
+
+fn open_on_device(has_touch: Bool) -> BrowserTab {
+  tab = open_blank_tab()
+  if has_touch { tab.add_touch_screen() }
+  tab.set_reduced_motion(true)
+  tab.visit("/")
+  tab
+}
+
+fn expect_fit(tab: BrowserTab, width: Int) {
+  expect not tab.overflows_horizontally(css("html"))
+  for box in tab.bounding_boxes(css(".masthead :is(h1, button), [role=menu]")) {
+    expect box.x >= 0.0 and box.x + box.width <= F64(width)
+  }
+}
+
+test "on a narrow touch screen, nothing slides sideways, and all of Start from shows" {
+  set_time_limit(120s)
+  width = each(360, 375)
+  tab = open_on_device(true)
+  tab.resize(width, 800)
+  expect_fit(tab, width)
+  tab.tap("Start from")
+  expect tab.is_visible("Valentine")
+  expect_fit(tab, width)
+  tab.press("escape")
+  tab.tap("Line on beat 80")
+  expect_fit(tab, width)
+
+  start_from(tab, "Empty timeline")
+  for (name, beat) in [("Wave", 0), ("Five-armed star", 30), ("Snowflake", 60), ("Cross", 90)] {
+    pin_on(tab, name, beat)
+  }
+
+  expect ask_for_fit(tab) != []
+  expect_fit(tab, width)
 }
 
 test "random use never breaks the page" {
