@@ -122,6 +122,26 @@ test "on a narrow touch screen, nothing slides sideways, and all of Start from s
   expect_fit(tab, width)
 }
 
+// The widths are those of phones, and those on each side of a change of layout.
+test "every screen fits from 360 px up, with a finger or a mouse, and stays easy to tap" {
+  set_time_limit(120s)
+  has_touch = each(true, false)
+  tab = open_on_device(has_touch)
+  for formation in ["Five-armed star", "Three-armed star", "Wave"] { tab.click("Pin {formation}") }
+  start_from(tab, "Valentine")
+  tab.click("Undo")
+  for control in [css(".pin:last-of-type"), "Motion", "Show only the stage", "Start from"] {
+    tab.click(control)
+    for width in [360, 375, 390, 519, 520, 896, 897, 1152, 1153, 1199, 1200] {
+      tab.resize(width, 800)
+      expect_fit(tab, width)
+      for button in tab.bounding_boxes(css(".actions > button, [aria-haspopup=menu]")) {
+        expect not has_touch or button.width >= 44.0 and button.height >= 44.0
+      }
+    }
+  }
+}
+
 test "random use never breaks the page" {
   set_time_limit(120s)
   tab = open_paused()
