@@ -94,4 +94,8 @@ h1, h2, p { margin: 0; }
   .masthead, .time, .chapter { padding-inline: 0.75rem; }
   .masthead, .actions { gap: 0; }
   .sidebar { border-left: none; }
+
+  /* Buttons are larger on a touch screen, so it's the title that gives way. */
+  .masthead h1 { white-space: normal; }
+  .actions { flex: none; }
 }
