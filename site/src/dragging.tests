@@ -138,3 +138,40 @@ test "a finger drags a pin too" {
   tab.reload()
   expect pin_labels(tab)[3] == "Line on beat 70, missed"
 }
+
+// The Line has 70 in its Beat field, and no Enter has been pressed.
+fn open_with_typed_beat() -> BrowserTab {
+  tab = open_paused()
+  tab.resize(1400, 900)
+  tab.click("Line on beat 80")
+  tab.type("Beat", "70")
+  tab
+}
+
+fn drag_right(tab: BrowserTab, label: Str, pixels: F64) {
+  x = tab.bounding_box(label).x - tab.bounding_box(css(".heads")).x + 20.0
+  tab.point_at(css(".heads"), x, 20.0)
+  tab.pointer_down()
+  tab.point_at(css(".heads"), x + pixels, 20.0)
+  tab.pointer_up()
+}
+
+test "a drag straight after typing a beat moves its pin, and those are two steps to undo" {
+  tab = open_with_typed_beat()
+  drag_right(tab, "Galaxy on beat 22", 50.0)
+  expect (pin_labels(tab)[1], pin_labels(tab)[3])
+    == ("Galaxy on beat 28, missed", "Line on beat 70, missed")
+  tab.click("Undo")
+  expect (pin_labels(tab)[1], pin_labels(tab)[3])
+    == ("Galaxy on beat 22", "Line on beat 70, missed")
+  tab.click("Undo")
+  expect pin_labels(tab)[3] == "Line on beat 80" and tab.is_disabled("Undo")
+}
+
+test "the pin whose beat was typed is dragged from where it was drawn" {
+  tab = open_with_typed_beat()
+  drag_right(tab, "Line on beat 80", 50.0)
+  expect pin_labels(tab)[3] == "Line on beat 86, missed"
+  tab.click("Undo")
+  expect pin_labels(tab)[3] == "Line on beat 70, missed"
+}
