@@ -176,7 +176,7 @@ test "the pin whose beat was typed is dragged from where it was drawn" {
   expect pin_labels(tab)[3] == "Line on beat 70, missed"
 }
 
-type Gesture = shake | drag | drag_and_return | drag_and_escape
+type Gesture = shake | drag | drag_and_return | canceled_drag
 
 // Presses on a beat, with the mouse or a finger. A drag goes six beats to the right.
 fn make_gesture(tab: BrowserTab, gesture: Gesture, from: Int, is_finger: Bool) {
@@ -197,7 +197,9 @@ fn make_gesture(tab: BrowserTab, gesture: Gesture, from: Int, is_finger: Bool) {
     if is_finger { tab.finger_move(heads, x, 20.0) } else { tab.point_at(heads, x, 20.0) }
   }
 
-  if gesture == :drag_and_escape { tab.press("escape") }
+  // A finger gives the pin no focus, so it's the browser that cancels its drag, and not Escape.
+  if gesture == :canceled_drag and is_finger { return tab.cancel_touch() }
+  if gesture == :canceled_drag { tab.press("escape") }
   if is_finger { tab.finger_up() } else { tab.pointer_up() }
 }
 
