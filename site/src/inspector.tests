@@ -2,6 +2,7 @@ import test_tabs { BrowserTab, css, open_tab, role }
 import ./formations { Formation }
 import ./helpers {
   ask_for_fit, hoop_angles, motions_in, open_paused, open_with, pin_labels, saved, text_of,
+  type_beat,
 }
 
 with test_tabs
@@ -182,4 +183,17 @@ test "a beat that's still being typed is kept when a formation is chosen" {
   if each(false, true) { tab.tap("Formation") } else { tab.click("Formation") }
   tab.click(role(:option, "Bar"))
   expect pin_labels(tab) == ["Bar on beat 70"]
+}
+
+test "Ctrl+Z after entering a beat moves the pin back at once" {
+  tab = open_paused()
+  tab.click("Line on beat 80")
+  type_beat(tab, "70")
+  tab.press("ctrl+z")
+  expect pin_labels(tab)[3] == "Line on beat 80" and tab.value("Beat") == "80"
+  expect text_of(tab, ".tally") == "Every pin is met"
+  tab.press("tab")
+  expect pin_labels(tab)[3] == "Line on beat 80" and tab.is_disabled("Undo")
+  tab.click("Redo")
+  expect pin_labels(tab)[3] == "Line on beat 70, missed"
 }
