@@ -16,7 +16,7 @@ Should a deal that came off with a change of formation return when the old forma
 
 - **Pick a formation,** and it's pinned to the beat that suits it best. A green dot marks those that fit somewhere.
 - **Drag a pin,** type its beat, or use its arrow keys (Shift moves ten beats) and Delete. Green on the timeline shows where it fits. A pin can also be turned, mirrored or locked.
-- **A typed beat** is entered by Enter, or by leaving the field. If you go straight on to drag a pin, the beat takes effect first, and the drag is a second step to undo.
+- **A typed beat** is entered by Enter, or by leaving the field. If you go straight on to drag a pin, the beat takes effect first, and the drag is a second step to undo. In that field, Ctrl+Z takes back typing that isn't entered yet, and Ctrl+Shift+Z brings it back. Otherwise they do just what Undo and Redo do.
 - **Formation,** on the selected pin, tries another formation in its place.
 - **A missed pin turns amber.** Press it to see where each hoop should have been, and to be offered another beat, a turn or a mirroring, a looser tolerance or more speeds, where that would mend it. "Meet it here" comes first, if the pin fits just as it is.
 - **Fit the pins** shows while any pin is missed. It looks for small moves, and another deal of the hoops among the arms, that meet every pin. The stage plays what it finds, for you to accept or cancel.

@@ -7,6 +7,7 @@ import ./motion { Beat, beats_per_loop, wrap }
 import ./pinning
 import ./pins { Pin, turn_step }
 import ./playback
+import ./studio
 import ./verdict { Verdict }
 
 pub view Inspector() {
@@ -63,6 +64,10 @@ view FormationPicker(pin: Pin) {
 view PinControls(pin: Pin) {
   var complaint = ""
 
+  // What's been typed in the Beat field and not yet entered, and what Ctrl+Z took out of it.
+  var typing: Text? = none
+  var taken_back: Text? = none
+
   task forget_complaint {
     restart on pin
 
@@ -82,6 +87,28 @@ view PinControls(pin: Pin) {
     }
   }
 
+  fn enter() {
+    @taken_back = none
+    if @typing.take() is some(typed) and typed != "{pin.beat}" { move_to(typed) }
+  }
+
+  // The browser's own undo would go back past a beat that's entered, and leave the pin behind.
+  fn press_key(event: KeyEvent) {
+    match shortcuts.keys_of(event) else "" {
+      "mod+z" => {
+        @taken_back = @typing.take()
+        if @taken_back is none { studio.undo() }
+      }
+      "mod+shift+z" => if @typing is none {
+        @typing = @taken_back.take()
+        if @typing is none { studio.redo() }
+      }
+      else => return
+    }
+
+    event.prevent_default()
+  }
+
   fn turn_by(degrees: Int) {
     _ = pinning.put(Pin { ..pin, turn: wrap(pin.turn + degrees) })
   }
@@ -94,8 +121,12 @@ view PinControls(pin: Pin) {
         type="number"
         min="0"
         max={beats_per_loop - 1}
-        value="{pin.beat}"
-        on.change={move_to(value)}
+        value={@typing else "{pin.beat}"}
+        on.input={@typing = value}
+        on.change={enter()}
+        on.blur={enter()}
+        on.keydown.enter={enter()}
+        on.keydown={press_key(event)}
       />
     </label>
     <div class="turn" role="group" aria-label="Turn">

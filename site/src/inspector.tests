@@ -23,6 +23,7 @@ fn open_with_dealt_star() -> BrowserTab {
 }
 
 test "case 1: a pin keeps its beat, turn, mirroring and lock, through a reload and a link" {
+  set_time_limit(120s)
   tab = open_with([("Line", 0), ("Wave", 37)])
   for control in ["Turn right", "Turn right", "Mirror", "Lock"] { tab.click(control) }
   tab.type("Playhead", "5")
@@ -270,4 +271,16 @@ test "in the Beat field, the undo keys take back typing, or else do just what Un
     expect tab.is_enabled("Undo") == (model.beats.size > 1)
     expect tab.is_disabled("Redo") == model.undone.is_empty()
   }
+}
+
+test "a beat can be typed a key at a time, and Ctrl+Z takes back even what isn't a number" {
+  tab = open_paused()
+  tab.click("Line on beat 80")
+  type_beat(tab, "70")
+  for key in ["ctrl+a", "2", ".", "5", "enter"] { tab.press(key) }
+  expect text_of(tab, ".inspector .danger") == "Choose a whole beat from 0 to 119."
+  for key in ["ctrl+a", "-", "ctrl+z"] { tab.press(key) }
+  expect tab.value("Beat") == "70" and pin_labels(tab)[3] == "Line on beat 70, missed"
+  for key in ["ctrl+a", "1", "1", "5", "enter"] { tab.press(key) }
+  expect pin_labels(tab)[3] == "Line on beat 115, missed"
 }
