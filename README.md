@@ -8,10 +8,6 @@ It's HTML and SVG, written in Stet. Stet's pages are experimental, and this one 
     stet test           # needs Node 22.15 or later, and Chromium
     stet prove
 
-## An open question
-
-Should a deal that came off with a change of formation return when the old formation is chosen again? For now it doesn't, and Undo is the way back, since a pin would otherwise carry a deal that nothing shows.
-
 ## Using it
 
 - **Pick a formation,** and it's pinned to the beat that suits it best. A green dot marks those that fit somewhere.
@@ -88,6 +84,19 @@ The brief left these open, and this is what was decided.
 - Another number of hoops takes every deal off, and the page says so. A slide that ends on the number it began with keeps them.
 - Deals and locks are marked on their pins, and kept in saves and links. A link is refused if a deal doesn't match its formation and hoops, or has a thin arm.
 
+## Known limits
+
+REVIEWS.md has an input for each.
+
+- **A frame with no met pin can have its arms miscounted,** so one figure may be on the sheet twice, under two names.
+- **Trying a formation can lose a fit.** A deal that came off doesn't return with the old formation. Undo is the way back, until a reload.
+- **A fit can loosen limits that needn't be loosened,** since the deal never goes back on a choice.
+- **A fit of eight pins can take a minute,** with only a spinner to show for it.
+- **Switching between Rings, Petals and Rows drops an offer,** as any change does.
+- **Earlier loops with the same formations have the same name** under Start from, so finding one means opening each.
+- **A saved design that can't be read is replaced without a word,** by Music box. Its text is copied to "design.unread" in the browser's storage at the next save.
+- **A slide that's cut short by leaving the Motion tab is shown, but isn't saved,** and a reload loses it. It takes a touch screen and a keyboard at once.
+
 ## What's proved
 
 - **The loop closes** (motion.stet). A hoop's phase at the end of the loop is its starting phase, and it moves by the same amount at every tick, including where the loop starts over. On each beat it's where the search took it to be.
@@ -137,7 +146,7 @@ Every fit is checked before it's offered (fit.stet), and one that failed would b
 - That ranking the pins changes no hoop's motion, and that the page ranks them before every change.
 - That the earlier moment wins a remaining tie on the sheet.
 - Which of the fitting beats a new pin lands on, and that one that fits nowhere lands where the fewest hoops miss it.
-- All that the page draws and does: playback, dragging, the frames' pictures, undo, saving, links and the downloads.
+- All that the page draws and does: playback, dragging, typed beats, the frames' pictures, undo, saving, links, the downloads, and fitting a screen from 360 px up, with a finger or a mouse.
 - The animated SVG cuts each turn into 72 straight steps, so it's a close copy of the motion and not an exact one. A test reads the file back and plays it through a whole loop, at every speed and in every drawing, and it stays within 0.44 of the stage, in a picture 1,000 wide. That test's player is a model of a browser. A real one rounds the time of a turn, so the file restarts every hoop after each loop, and the error can't build up.
 
 As a check on the claims themselves, choice.tests compares a hoop's speed and start with a search of every start at every speed. ranking.tests does the same for whether a pin fits, and frames.tests compares the sheet with a slow model. dealing.tests compares a deal with one that tries every combination of arms, and timings.tests a fit of three pins with one that tries every timing in order.
