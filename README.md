@@ -55,7 +55,7 @@ The brief left these open, and this is what was decided.
 - From those moments the sheet takes up to 12 with at least 75% order, and shows each figure once. A tie goes to a beat that has a pin, met or missed, and then to the earlier.
 - Then each met pin whose beat has no frame gets one, whatever its order or figure, so the sheet is never empty. A frame on a met pin's beat is marked as pinned, with the formation's name. A missed pin gets neither a frame of its own nor a mark.
 - Earlier loops can't be removed from the list under Start from.
-- An example or a link opens only once the loop that it replaces is saved on that list. If a change couldn't be saved, that goes for both the saved loop and the one that shows. An untouched example needs no keeping, and nor does a loop that's on the list already. A refused link is taken off the address, so it has to be followed again.
+- An example, a link or an earlier loop opens only once the loop that it replaces is saved on that list. If a change couldn't be saved, that goes for both the saved loop and the one that shows. An untouched example needs no keeping, and nor does a loop that's on the list already. A refused link is taken off the address, so it has to be followed again.
 - Where the browser blocks storage altogether, examples and links always open, and the list lasts until a reload.
 
 ### Changing a pin's formation
