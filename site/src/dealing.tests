@@ -1,5 +1,6 @@
 import ./formations { Formation }
 import ./motion { Beat }
+import ./samples { pins_of }
 import ./search { Target, slowest_solution }
 
 // Every combination of the pins' arms for this hoop, in the order of the tie rule.
@@ -61,7 +62,7 @@ fn quick_deal(pins: [Pin], hoops: HoopCount, limits: Limits) -> List<Pin>? {
 }
 
 fn line_and(formation: Formation, beat: Beat) -> List<Pin> {
-  [Pin { id: 0, formation: :line, beat: 0 }, Pin { id: 1, formation, beat }]
+  pins_of([(:line, 0), (formation, beat)])
 }
 
 test "hoops that can reach any arm take their usual ones" {
@@ -82,15 +83,14 @@ test "a tie leaves the earlier pin its usual arms" {
 }
 
 test "the deal is the one that trying every combination gives" (
-  picks: [(Formation, Beat, Angle, Bool); 3],
+  picks: [(Formation, Beat); 3],
+  turns: [Angle; 3],
+  mirrors: [Bool; 3],
   hoops: HoopCount,
   limits: Limits,
 ) {
   set_time_limit(120s)
-  pins = List.filled_by(3, id => {
-    (formation, beat, turn, is_mirrored) = picks[id]
-    Pin { id, formation, beat, turn, is_mirrored }
-  })
+  pins = pins_of(picks).map(pin => Pin { ..pin, turn: turns[pin.id], is_mirrored: mirrors[pin.id] })
 
   // Most limits are too tight for any deal, so this tries wide speeds too.
   for tried in [limits, Limits { fastest: 60, direction: :either, tolerance: limits.tolerance }] {

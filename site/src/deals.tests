@@ -2,6 +2,7 @@ import test_tabs { BrowserTab, css }
 import ./design { Design }
 import ./helpers { green_beats, hoop_angles, open_design, pin_labels, text_of, type_beat }
 import ./pins { Pin, Pins }
+import ./samples { deal_in_pairs }
 
 test "an arm may wait for all but one of twice as many hoops as there are arms" {
   expect Deal.of(2, [1, 0, 0, 0, 1, 1, 1, 0]) is not none
@@ -21,9 +22,8 @@ test "a deal needs several arms, and uses no others" {
 
 // The hoops go on the spiral arms in pairs. Their usual places are 123°, 246°, 9°, 132° and so on.
 fn open_with_dealt_pinwheel() -> BrowserTab {
-  deal = Deal.of(3, List.filled_by(30, hoop => hoop / 2 % 3))
   pins = Pins.from([
-    Pin { id: 0, formation: :pinwheel, beat: 0, deal },
+    Pin { id: 0, formation: :pinwheel, beat: 0, deal: deal_in_pairs(3, 30) },
     Pin { id: 1, formation: :line, beat: 40 },
   ])
   tab = open_design(Design { pins })

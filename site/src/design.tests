@@ -1,12 +1,12 @@
-import ./deals { Deal }
 import ./formations { Formation }
+import ./samples { deal_in_pairs }
 
 test "a design survives its link" (design: Design) {
   expect Design.from_link(design.to_link()) == design
 }
 
 test "a deal and a lock survive a link" (formation: Formation, hoops: HoopCount, is_locked: Bool) {
-  deal = Deal.of(formation.arms, List.filled_by(hoops, hoop => hoop / 2 % formation.arms))
+  deal = deal_in_pairs(formation.arms, hoops)
   design = Design { pins: Pins.from([Pin { id: 0, formation, beat: 0, is_locked, deal }]), hoops }
   expect (deal is none) == (formation.arms == 1)
   expect Design.from_link(design.to_link()) == design

@@ -3,6 +3,7 @@ import ./limits { Limits }
 import ./motion { Beat }
 import ./order { Figure }
 import ./pins { Pins }
+import ./samples { pins_of }
 
 fn reading(beat: Int, order: Int, arms: Int) -> Reading {
   Reading { tick: beat * 1000, order, figure: Figure { arms, shape: :straight } }
@@ -80,7 +81,6 @@ test "the sheet matches a slow model" (
   limits: Limits,
 ) {
   set_time_limit(120s)
-  pins = List.filled_by(count, id => Pin { id, formation: picks[id].0, beat: picks[id].1 })
-  design = Design { pins: Pins.from(pins), hoops, limits }
+  design = Design { pins: Pins.from(pins_of(picks[..count])), hoops, limits }
   expect Sheet(design).frames == slow_sheet(design)
 }

@@ -1,15 +1,11 @@
-import ./deals { Deal }
 import ./limits { Limits }
 import ./pins { Pins }
 import ./plan { find_misses, plan_motions }
+import ./samples { deal_in_pairs }
 
 // A design only takes a deal that was made for its number of hoops, which a generated one isn't.
 fn for_twelve_hoops(pin: Pin, is_dealt: Bool) -> Pin {
-  arms = pin.formation.arms
-  Pin {
-    ..pin,
-    deal: if is_dealt { Deal.of(arms, List.filled_by(12, hoop => hoop / 2 % arms)) } else { none },
-  }
+  Pin { ..pin, deal: if is_dealt { deal_in_pairs(pin.formation.arms, 12) } else { none } }
 }
 
 test "it foretells the misses that pinning brings" (

@@ -1,10 +1,9 @@
 import test_tabs { css }
-import ./design { Design }
 import ./helpers {
   hoop_angles, number_in, open_design, open_paused, open_with_missed_wave, pin_labels, pin_on,
   text_of, type_beat,
 }
-import ./pins { Pins }
+import ./samples { line_and_three_bars }
 
 with test_tabs
 
@@ -61,10 +60,7 @@ test "the oldest pin takes the miss once it's turned or mirrored, and keeps it a
 }
 
 test "removing a missed pin leaves the met ones met" {
-  bar = Pin { id: 1, formation: :bar, beat: 12 }
-  line = Pin { id: 0, formation: :line, beat: 13 }
-  pins = Pins.from([line, bar, Pin { ..bar, id: 2, beat: 3 }, Pin { ..bar, id: 3, beat: 11 }])
-  tab = open_design(Design { pins, hoops: 12 })
+  tab = open_design(line_and_three_bars)
   expect pin_labels(tab)[2..] == ["Bar on beat 3, missed", "Bar on beat 11"]
   tab.press_in("Bar on beat 12, missed", "delete")
   expect pin_labels(tab) == ["Line on beat 13", "Bar on beat 3, missed", "Bar on beat 11"]

@@ -1,3 +1,5 @@
+import ./samples { deal_in_pairs }
+
 const line = Pin { id: 0, formation: :line, beat: 50 }
 const star = Pin { id: 1, formation: :three_star, beat: 40 }
 
@@ -9,7 +11,7 @@ test "a pin mirrors its formation, and then turns it" {
 test "a deal carries over just between formations with as many arms" {
   (from, to) = (each(Formation.all), each(Formation.all))
   families: List<List<Formation>> = [[:bar, :serpent, :galaxy], [:three_star, :pinwheel]]
-  deal = Deal.of(from.arms, List.filled_by(12, hoop => hoop / 2 % from.arms))
+  deal = deal_in_pairs(from.arms, 12)
   pin = Pin { id: 3, formation: from, beat: 37, turn: 60, is_mirrored: true, is_locked: true, deal }
   is_kept = from == to or families.any(family => family.has(from) and family.has(to))
   expect pin.with_formation(to)
@@ -17,7 +19,7 @@ test "a deal carries over just between formations with as many arms" {
 }
 
 test "a star's hoops stay on their arms as those bend into a pinwheel" {
-  dealt = Pin { ..star, deal: Deal.of(3, List.filled_by(12, hoop => hoop / 2 % 3)) }
+  dealt = Pin { ..star, deal: deal_in_pairs(3, 12) }
   bent = dealt.with_formation(:pinwheel)
   expect List.filled_by(6, hoop => dealt.place(hoop, 12)) == [0, 0, 120, 120, 240, 240]
   expect List.filled_by(6, hoop => bent.place(hoop, 12)) == [3, 6, 129, 132, 255, 258]

@@ -1,5 +1,6 @@
 import ./limits { Limits }
 import ./pins { Pins }
+import ./samples { missed_ids }
 
 const line = Pin { id: 0, formation: :line, beat: 0 }
 const star = Pin { id: 1, formation: :three_star, beat: 40 }
@@ -19,11 +20,6 @@ test "only the hoops that need too much speed miss, and only at the last pin" {
   expect find_misses(design, motions, line) == [] and find_misses(design, motions, star) == []
   expect find_misses(design, motions, cross)
     == [Miss { hoop: 10, wanted: 270, reached: 180 }, Miss { hoop: 11, wanted: 0, reached: 270 }]
-}
-
-fn missed_ids(design: Design) -> List<Int> {
-  motions = plan_motions(design)
-  design.pins.all.filter(pin => not find_misses(design, motions, pin).is_empty()).map(pin => pin.id)
 }
 
 // This is why the page ranks a design before it changes it.

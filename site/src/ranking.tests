@@ -3,18 +3,11 @@ import ./formations { Formation }
 import ./helpers { open_design, pin_labels, pin_on, text_of }
 import ./motion { Beat }
 import ./pins { Pins }
+import ./samples { line_and_three_bars, met_pins, pins_of }
 
 // In each of these, a missed pin is older than a met one.
 const crowded = [
-  Design {
-    pins: Pins.from([
-      Pin { id: 0, formation: :line, beat: 13 },
-      Pin { id: 1, formation: :bar, beat: 12 },
-      Pin { id: 2, formation: :bar, beat: 3 },
-      Pin { id: 3, formation: :bar, beat: 11 },
-    ]),
-    hoops: 12,
-  },
+  line_and_three_bars,
   Design {
     pins: Pins.from([
       Pin { id: 0, formation: :spiral, beat: 0 },
@@ -69,8 +62,7 @@ test "no looser limit turns a pin amber" with test_tabs {
 
 // So a loop that was saved or shared in another order still plays as it did.
 test "ranking changes no hoop's motion" (picks: [(Formation, Beat); 5], limits: Limits) {
-  pins = List.filled_by(5, id => Pin { id, formation: picks[id].0, beat: picks[id].1 })
-  design = Design { pins: Pins.from(pins), hoops: 12, limits }
+  design = Design { pins: Pins.from(pins_of(picks)), hoops: 12, limits }
   expect plan_motions(Ranked(design).design) == plan_motions(design)
 }
 
@@ -81,7 +73,7 @@ test "ranking a crowded design changes its order, and not its motions" {
 }
 
 test "the met pins go first, and each group keeps its order" {
-  expect Ranked(crowded[0]).design.pins.all.map(pin => pin.id) == [0, 3, 1, 2]
+  expect Ranked(line_and_three_bars).design.pins.all.map(pin => pin.id) == [0, 3, 1, 2]
 }
 
 // This tries every start at every speed.
@@ -99,11 +91,6 @@ fn can_be_met_together(design: Design, pins: [Pin]) -> Bool {
 
     false
   })
-}
-
-fn met_pins(design: Design) -> List<Pin> {
-  motions = plan_motions(design)
-  design.pins.all.filter(pin => find_misses(design, motions, pin).is_empty())
 }
 
 // With so few ids, a step often changes a pin that's there already.
@@ -177,9 +164,8 @@ test "a missed pin can be met where it is just if it fits with the met ones" (
   picks: [(Formation, Beat); 4],
 ) {
   set_time_limit(120s)
-  pins = List.filled_by(4, id => Pin { id, formation: picks[id].0, beat: picks[id].1 })
   limits = Limits { fastest: 12, direction: :either }
-  ranked = Ranked(Design { pins: Pins.from(pins), hoops: 12, limits })
+  ranked = Ranked(Design { pins: Pins.from(pins_of(picks)), hoops: 12, limits })
   met = met_pins(ranked.design)
   expect met.all(pin => ranked.with_pin_met(pin) is none)
   for pin in ranked.missed {

@@ -2,7 +2,7 @@ import ./examples { Example }
 import ./formations { Formation }
 import ./motion { Angle }
 import ./pins { Pins }
-import ./plan { find_misses }
+import ./samples { line_and_three_bars, missed_ids, pins_of }
 
 // Beat 41 is one too late for this star, which puts a hoop of speed 3 out by 9°.
 const late_star = Pin { id: 1, formation: :three_star, beat: 41 }
@@ -22,24 +22,13 @@ test "the music box needs a turn for each of its hoops" {
   expect tolerance_needed(design) is none
 }
 
-fn missed_ids(design: Design) -> List<Int> {
-  motions = plan_motions(design)
-  design.pins.all.filter(pin => not find_misses(design, motions, pin).is_empty()).map(pin => pin.id)
-}
-
 fn is_mended_by(design: Design, limits: Limits) -> Bool {
   missed_ids(Design { ..design, limits }).is_empty()
 }
 
 test "a move isn't offered if it would turn a met pin amber" {
-  bar = Pin { id: 1, formation: :bar, beat: 12 }
-  pins = Pins.from([
-    Pin { id: 0, formation: :line, beat: 13 },
-    bar,
-    Pin { ..bar, id: 2, beat: 3 },
-    Pin { ..bar, id: 3, beat: 11 },
-  ])
-  design = Design { pins, hoops: 12 }
+  design = line_and_three_bars
+  bar = design.pins.all[1]
   expect missed_ids(design) == [1, 2]
   expect design.with_pin(Pin { ..bar, beat: 23 }).map(missed_ids) == [3]
   expect nearest_fit(Ranked(design), bar) is none
@@ -57,10 +46,7 @@ fn Mishap.design(self) -> Design {
       hoops: 12,
       limits,
     }
-    :scattered(picks) => {
-      pins = List.filled_by(4, id => Pin { id, formation: picks[id].0, beat: picks[id].1 })
-      Design { pins: Pins.from(pins), hoops: 12 }
-    }
+    :scattered(picks) => Design { pins: Pins.from(pins_of(picks)), hoops: 12 }
   }
 }
 

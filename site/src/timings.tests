@@ -3,16 +3,10 @@ import ./examples { Example }
 import ./formations { Formation, HoopCount }
 import ./limits { Tolerance }
 import ./motion { Beat }
-import ./plan { find_misses, plan_motions }
+import ./samples { missed_ids, pins_of }
 
 fn design_of(picks: [(Formation, Beat)], locked: [Int] = []) -> Design {
-  pins = List.filled_by(picks.size, id => Pin {
-    id,
-    formation: picks[id].0,
-    beat: picks[id].1,
-    is_locked: locked.has(id),
-  })
-
+  pins = pins_of(picks).map(pin => Pin { ..pin, is_locked: locked.has(pin.id) })
   Design { ..Example.empty.design(), pins: Pins.from(pins) }
 }
 
@@ -62,11 +56,6 @@ fn all_timings(pins: [Pin]) -> List<List<Int>> {
   timings.sorted_by(timing => timing.sum(move => move.abs()))
 }
 
-fn is_all_met(design: Design) -> Bool {
-  motions = plan_motions(design)
-  design.pins.all.all(pin => find_misses(design, motions, pin).is_empty())
-}
-
 // The ticket's search, one whole timing after another.
 fn slow_fit(design: Design) -> Design? {
   pins = design.pins.in_time_order()
@@ -78,7 +67,7 @@ fn slow_fit(design: Design) -> Design? {
         beat: (pins[i].beat + timing[i] + 120) % 120,
       })
 
-      if not is_all_met(Design { ..design, limits, pins: Pins.from(fitted) }) {
+      if not missed_ids(Design { ..design, limits, pins: Pins.from(fitted) }).is_empty() {
         fitted = slow_deal(fitted, design.hoops, limits) else continue
       }
 
@@ -108,18 +97,14 @@ fn Spot.beat(self) -> Beat {
 }
 
 test "the fit is the first that works, of all the timings in order" (
-  picks: [(Formation, Spot, Bool); 3],
+  picks: [(Formation, Spot); 3],
+  locks: [Bool; 3],
   limits: Limits,
   nudge: Nearby,
 ) {
   set_time_limit(240s)
-  pins = List.filled_by(3, id => Pin {
-    id,
-    formation: picks[id].0,
-    beat: picks[id].1.beat(),
-    is_locked: picks[id].2,
-  })
-
+  var pins = pins_of(picks.map(((formation, spot)) => (formation, spot.beat())))
+  for at, is_locked in locks { pins[at].is_locked = is_locked }
   design = Design { pins: Pins.from(pins), hoops: 12, limits }
   fitted = find_fit(design)?.after
   expect fitted == slow_fit(design)
