@@ -3,8 +3,8 @@ import test_tabs { BrowserTab, becomes_true, css, open_tab, wait }
 import ./deals { Deal }
 import ./design { Design }
 import ./helpers {
-  ask_for_fit, hoop_angles, motions_in, open_design, open_with, pin_labels, saved, start_from,
-  text_of, type_beat,
+  ask_for_fit, hoop_angles, motions_in, open_as_friend, open_design, open_with, pin_labels, saved,
+  start_from, text_of, type_beat,
 }
 import ./limits { Limits }
 import ./pins { Pin, Pins }
@@ -37,8 +37,7 @@ test "case 1: swapping arms is enough, and lasts through a reload and a link" {
 
   (labels, motions) = (pin_labels(tab), motions_in(tab))
   expect motions.count(row => row.ends_with("None")) == 30
-  tab.click("Copy link")
-  friend = open_tab("/#{tab.copied()?.cut('#').1 else ""}", browser: "friend")
+  friend = open_as_friend(tab)
   tab.reload()
   for it in [tab, friend] {
     expect pin_labels(it) == labels and motions_in(it) == motions

@@ -1,3 +1,4 @@
+// Steps and questions that the page tests share.
 import test_tabs { BrowserTab, becomes_true, css, open_tab }
 import ./design { Design }
 
@@ -70,21 +71,24 @@ pub fn pin_on(tab: BrowserTab, formation: Str, beat: Int) {
   type_beat(tab, "{beat}")
 }
 
-// The wave is missed, and takes the speeds that a cross would need.
-pub fn open_with_missed_wave() -> BrowserTab {
-  tab = open_paused()
-  start_from(tab, "Empty timeline")
-  pin_on(tab, "Line", 0)
-  pin_on(tab, "Wave", 30)
-  tab
-}
-
 pub fn open_with(pins: [(Str, Int)]) -> BrowserTab {
   tab = open_paused()
   start_from(tab, "Empty timeline")
   for (name, beat) in pins { pin_on(tab, name, beat) }
   tab
 }
+
+// The wave is missed, and takes the speeds that a cross would need.
+pub fn open_with_missed_wave() -> BrowserTab { open_with([("Line", 0), ("Wave", 30)]) }
+
+// The address that Copy link gives, which holds the whole of a design.
+pub fn link_of(tab: BrowserTab) -> Text {
+  tab.click("Copy link")
+  "/#{tab.copied()?.cut('#').1 else panic("no link was copied")}"
+}
+
+// A friend follows this tab's link, in a browser that shares no storage with it.
+pub fn open_as_friend(tab: BrowserTab) -> BrowserTab { open_tab(link_of(tab), browser: "friend") }
 
 // The offer's list of changes. The stage is left paused.
 pub fn ask_for_fit(tab: BrowserTab) -> List<Text> {

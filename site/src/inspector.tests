@@ -1,9 +1,9 @@
 import random
-import test_tabs { BrowserTab, css, open_tab, role }
+import test_tabs { BrowserTab, css, role }
 import ./formations { Formation }
 import ./helpers {
-  ask_for_fit, hoop_angles, motions_in, open_paused, open_with, pin_labels, saved, text_of,
-  type_beat,
+  ask_for_fit, hoop_angles, motions_in, open_as_friend, open_paused, open_with, pin_labels, saved,
+  text_of, type_beat,
 }
 
 with test_tabs
@@ -33,8 +33,7 @@ test "case 1: a pin keeps its beat, turn, mirroring and lock, through a reload a
   expect tab.is_visible("Play") and text_of(tab, ".caption") == "Pinned here Spiral"
 
   motions = motions_in(tab)
-  tab.click("Copy link")
-  friend = open_tab("/#{tab.copied()?.cut('#').1 else ""}", browser: "friend")
+  friend = open_as_friend(tab)
   tab.reload()
   for it in [tab, friend] {
     expect pin_labels(it) == ["Line on beat 0", "Spiral on beat 37, locked"]

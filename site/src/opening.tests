@@ -2,7 +2,7 @@ import json
 import test_tabs { BrowserTab, css, open_blank_tab, open_tab }
 import ./earlier_loops { name_of }
 import ./examples { Example }
-import ./helpers { open_paused, pin_labels, saved, start_from, text_of }
+import ./helpers { link_of, open_as_friend, open_paused, pin_labels, saved, start_from, text_of }
 
 with test_tabs
 
@@ -79,9 +79,7 @@ test "a link opens the same loop in another browser, once" {
   set_time_limit(120s)
   tab = open_paused()
   start_from(tab, "Valentine")
-  tab.click("Copy link")
-  link = tab.copied() else ""
-  friend = open_tab("/#{link.cut('#').1 else ""}", browser: "friend")
+  friend = open_as_friend(tab)
   expect pin_labels(friend) == ["Heart on beat 0", "Line on beat 57"]
   expect friend.count(css(".stage .hoop")) == 40
   friend.click("Undo")
@@ -110,12 +108,6 @@ fn open_another(tab: BrowserTab, opening: Opening, example: Example, browser: St
     :link_here => tab.visit(link)
     :link_elsewhere => open_tab(link, browser).close()
   }
-}
-
-// A link holds the whole of a design.
-fn link_of(tab: BrowserTab) -> Text {
-  tab.click("Copy link")
-  tab.copied() else panic("nothing was copied")
 }
 
 test "however loops are replaced, each can be had again after a reload" {

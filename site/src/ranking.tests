@@ -1,6 +1,6 @@
 import test_tabs { BrowserTab }
 import ./formations { Formation }
-import ./helpers { open_design, pin_labels, pin_on, text_of }
+import ./helpers { open_design, open_with, pin_labels, text_of }
 import ./motion { Beat }
 import ./pins { Pins }
 import ./samples { line_and_three_bars, met_pins, pins_of }
@@ -117,11 +117,7 @@ test "through any run of changes, a pin is met just if it fits with the met ones
 }
 
 fn open_with_cross_behind_wave() -> BrowserTab {
-  tab = open_design(Design { limits: Limits { direction: :either } })
-  for (name, beat) in [("Line", 0), ("Line", 15), ("Wave", 30), ("Cross", 45)] {
-    pin_on(tab, name, beat)
-  }
-
+  tab = open_with([("Line", 0), ("Line", 15), ("Wave", 30), ("Cross", 45)])
   tab.press_in("Line on beat 15", "delete")
   tab
 }
