@@ -21,7 +21,7 @@ fn is_thin(count: Int, arms: [Arm]) -> Bool {
     .any(from => Set.of(arms[from..from + 2 * count]).size < count)
 }
 
-// The ticket's deal, by trying each combination. The pins are in timeline order.
+// The README's deal, by trying each combination. The pins are in timeline order.
 pub fn slow_deal(pins: [Pin], hoops: HoopCount, limits: Limits) -> List<Pin>? {
   // Each pin's arms so far, with the latest first. That's from the innermost hoop outward.
   var dealt = pins.map(_ => List<Arm>())

@@ -18,7 +18,7 @@ fn lock(tab: BrowserTab, label: Str) {
   tab.click("Lock")
 }
 
-test "case 1: swapping arms is enough, and lasts through a reload and a link" {
+test "a fit that only deals arms lasts through a reload and a link" {
   tab = open_with([("Wave", 0), ("Cross", 37), ("Five-armed star", 79)])
   expect pin_labels(tab)[2] == "Five-armed star on beat 79, missed"
   expect text_of(tab, ".miss-count") == "15"
@@ -44,7 +44,7 @@ test "case 1: swapping arms is enough, and lasts through a reload and a link" {
   }
 }
 
-test "case 2: the stage plays the offer, and Cancel leaves everything as it was" {
+test "the stage plays the offer, and Cancel leaves everything as it was" {
   tab = open_with([("Line", 0), ("Three-armed star", 40), ("Cross", 80)])
   (before, angles) = (saved(tab), hoop_angles(tab))
   expect ask_for_fit(tab) == [
@@ -64,7 +64,7 @@ test "case 2: the stage plays the offer, and Cancel leaves everything as it was"
   expect saved(tab) == before and hoop_angles(tab) == angles and tab.is_visible("Fit the pins")
 }
 
-test "case 3: Accept gives just what was played, and one Undo takes it all back" {
+test "Accept gives just what was played, and one Undo takes it all back" {
   tab = open_with(crowded)
   before = saved(tab)
   expect ask_for_fit(tab) == [
@@ -88,7 +88,7 @@ test "case 3: Accept gives just what was played, and one Undo takes it all back"
   expect text_of(tab, ".miss-count") == "21|26" and tab.count(css(".fit-bar")) == 0
 }
 
-test "case 4: a locked star is dealt but not moved, and with the wave locked too nothing fits" {
+test "a locked star is dealt but not moved, and with the wave locked too nothing fits" {
   tab = open_with(crowded)
   lock(tab, "Three-armed star on beat 40, missed")
   expect ask_for_fit(tab) == [
@@ -108,7 +108,7 @@ test "case 4: a locked star is dealt but not moved, and with the wave locked too
   expect tab.count(css(".fit-bar")) == 0
 }
 
-test "case 5: Usual arms takes a deal off, and so does another number of hoops" {
+test "Usual arms takes a deal off, and so does another number of hoops" {
   tab = open_with(crowded)
   _ = ask_for_fit(tab)
   tab.click("Accept")
@@ -130,7 +130,7 @@ test "case 5: Usual arms takes a deal off, and so does another number of hoops" 
   expect text_of(tab, ".tally") == "Every pin is met" and tab.value("Hoops") == "30"
 }
 
-test "case 6: the later pin moves back, or else the earlier one crosses the loop's end" {
+test "a fit moves the later pin back, or else the earlier one crosses the loop's end" {
   tab = open_with([("Line", 0), ("Cross", 60)])
   expect ask_for_fit(tab) == ["Cross on beat 60 moves to 59"] and tab.is_visible("Move to beat 59")
   lock(tab, "Cross on beat 60, missed")
@@ -148,7 +148,7 @@ fn open_with_early_line(browser: Str = "mine") -> BrowserTab {
   tab
 }
 
-test "case 7: the music box's line goes back to its beat, and nothing else changes" {
+test "a fit puts the music box's line back on its beat, and changes nothing else" {
   tab = open_with_early_line()
   before = saved(tab)
   expect ask_for_fit(tab) == ["Line on beat 78 moves to 80"]

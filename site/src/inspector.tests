@@ -22,7 +22,7 @@ fn open_with_dealt_star() -> BrowserTab {
   tab
 }
 
-test "case 1: a pin keeps its beat, turn, mirroring and lock, through a reload and a link" {
+test "with another formation, a pin keeps its beat, turn, mirroring and lock, saved or linked" {
   set_time_limit(120s)
   tab = open_with([("Line", 0), ("Wave", 37)])
   for control in ["Turn right", "Turn right", "Mirror", "Lock"] { tab.click(control) }
@@ -46,7 +46,7 @@ test "case 1: a pin keeps its beat, turn, mirroring and lock, through a reload a
   }
 }
 
-test "case 2: another formation mends a pin, and choosing it again is no step to undo" {
+test "another formation mends a pin, and choosing it again is no step to undo" {
   tab = open_with([("Line", 0), ("Cross", 60)])
   before = saved(tab)
   expect text_of(tab, ".miss-count") == "15"
@@ -59,7 +59,7 @@ test "case 2: another formation mends a pin, and choosing it again is no step to
   expect saved(tab) == before
 }
 
-test "case 3: the music box's star becomes a missed wave, and then is as it was" {
+test "the music box's star becomes a missed wave, and then is as it was" {
   tab = open_paused()
   (labels, motions) = (pin_labels(tab), motions_in(tab))
   tab.click("Three-armed star on beat 0")
@@ -70,7 +70,7 @@ test "case 3: the music box's star becomes a missed wave, and then is as it was"
   expect pin_labels(tab) == labels and motions_in(tab) == motions
 }
 
-test "case 4: a dealt star keeps its deal as a pinwheel, and then has its fit again" {
+test "a dealt star keeps its deal as a pinwheel, and then has its fit again" {
   tab = open_with_dealt_star()
   motions = motions_in(tab)
   choose(tab, "Pinwheel")
@@ -82,7 +82,7 @@ test "case 4: a dealt star keeps its deal as a pinwheel, and then has its fit ag
   expect tab.count(css(".toast")) == 0
 }
 
-test "case 5: a pin can change on a full timeline" {
+test "a pin's formation can change on a full timeline" {
   set_time_limit(120s)
   tab = open_with(List.filled_by(8, at => ("Line", at * 15)))
   var labels = pin_labels(tab)
@@ -92,7 +92,7 @@ test "case 5: a pin can change on a full timeline" {
   expect pin_labels(tab) == labels and labels.size == 8 and text_of(tab, ".miss-count") == "15"
 }
 
-test "case 6: another formation drops the offer, and takes none of it" {
+test "another formation drops the offer, and takes none of it" {
   tab = open_with([("Line", 0), ("Three-armed star", 40), ("Cross", 80)])
   expect ask_for_fit(tab) == [
     "Three-armed star on beat 40 has its arms dealt",

@@ -130,7 +130,7 @@ test "a missed pin that comes to fit stays behind another, until it's changed" w
   expect pin_labels(tab) == ["Line on beat 0", "Wave on beat 30, missed", "Cross on beat 45"]
 }
 
-test "case 8: Meet it here is offered first, for the missed pin that fits" with test_tabs {
+test "Meet it here is offered first, for the missed pin that fits" with test_tabs {
   tab = open_with_cross_behind_wave()
   tab.click("Wave on beat 30, missed")
   expect not tab.is_visible("Meet it here")

@@ -16,7 +16,7 @@ fn outline(design: Design) -> Text {
   "{pins.join(", ")} at {after.limits.fastest} turns and {after.limits.tolerance}°"
 }
 
-test "the ticket's fits" {
+test "a fit deals, moves or loosens no more than it must, and moves no locked pin" {
   crowded: List<(Formation, Beat)> = [(:wave, 0), (:three_star, 40), (:spiral, 80)]
   opposed: List<(Formation, Beat)> = [(:line, 0), (:cross, 60)]
   expect outline(design_of([(:wave, 0), (:cross, 37), (:five_star, 79)]))
@@ -39,7 +39,7 @@ test "of the limits, only the top speed and then the tolerance give way" {
   expect limits_to_try(Limits { ..faster, tolerance: 15 }) == [Limits { ..faster, tolerance: 15 }]
 }
 
-// Every timing that the ticket allows, the preferred first. The pins are in timeline order.
+// Every timing that a fit may take, the preferred first. The pins are in timeline order.
 fn all_timings(pins: [Pin]) -> List<List<Int>> {
   var timings: List<List<Int>> = [[]]
   for pin in pins {
@@ -56,7 +56,7 @@ fn all_timings(pins: [Pin]) -> List<List<Int>> {
   timings.sorted_by(timing => timing.sum(move => move.abs()))
 }
 
-// The ticket's search, one whole timing after another.
+// The README's search for a fit, one whole timing after another.
 fn slow_fit(design: Design) -> Design? {
   pins = design.pins.in_time_order()
   var limits = design.limits
