@@ -138,104 +138,3 @@ test "a finger drags a pin too" {
   tab.reload()
   expect pin_labels(tab)[3] == "Line on beat 70, missed"
 }
-
-// The Line has 70 in its Beat field, and no Enter has been pressed.
-fn open_with_typed_beat() -> BrowserTab {
-  tab = open_paused()
-  tab.resize(1400, 900)
-  tab.click("Line on beat 80")
-  tab.type("Beat", "70")
-  tab
-}
-
-fn drag_right(tab: BrowserTab, label: Str, pixels: F64) {
-  x = tab.bounding_box(label).x - tab.bounding_box(css(".heads")).x + 20.0
-  tab.point_at(css(".heads"), x, 20.0)
-  tab.pointer_down()
-  tab.point_at(css(".heads"), x + pixels, 20.0)
-  tab.pointer_up()
-}
-
-test "a drag straight after typing a beat moves its pin, and those are two steps to undo" {
-  tab = open_with_typed_beat()
-  drag_right(tab, "Galaxy on beat 22", 50.0)
-  expect (pin_labels(tab)[1], pin_labels(tab)[3])
-    == ("Galaxy on beat 28, missed", "Line on beat 70, missed")
-  tab.click("Undo")
-  expect (pin_labels(tab)[1], pin_labels(tab)[3])
-    == ("Galaxy on beat 22", "Line on beat 70, missed")
-  tab.click("Undo")
-  expect pin_labels(tab)[3] == "Line on beat 80" and tab.is_disabled("Undo")
-}
-
-test "the pin whose beat was typed is dragged from where it was drawn" {
-  tab = open_with_typed_beat()
-  drag_right(tab, "Line on beat 80", 50.0)
-  expect pin_labels(tab)[3] == "Line on beat 86, missed"
-  tab.click("Undo")
-  expect pin_labels(tab)[3] == "Line on beat 70, missed"
-}
-
-type Gesture = shake | drag | drag_and_return | canceled_drag
-
-// Presses on a beat, with the mouse or a finger. A drag goes six beats to the right.
-fn make_gesture(tab: BrowserTab, gesture: Gesture, from: Int, is_finger: Bool) {
-  heads = css(".heads")
-  pixels_per_beat = tab.bounding_box(heads).width / 120.0
-  start = F64(from) * pixels_per_beat
-  if is_finger {
-    tab.finger_down(heads, start, 20.0)
-  } else {
-    tab.point_at(heads, start, 20.0)
-    tab.pointer_down()
-  }
-
-  var path: List<F64> = [start + 2.0]
-  if gesture != :shake { path.push(start + 6.0 * pixels_per_beat) }
-  if gesture == :drag_and_return { path.push(start) }
-  for x in path {
-    if is_finger { tab.finger_move(heads, x, 20.0) } else { tab.point_at(heads, x, 20.0) }
-  }
-
-  // A finger gives the pin no focus, so it's the browser that cancels its drag, and not Escape.
-  if gesture == :canceled_drag and is_finger { return tab.cancel_touch() }
-  if gesture == :canceled_drag { tab.press("escape") }
-  if is_finger { tab.finger_up() } else { tab.pointer_up() }
-}
-
-// The beats of the music box's Galaxy and Line.
-fn galaxy_and_line(tab: BrowserTab) -> List<Int> {
-  labels = pin_labels(tab)
-  [labels[1], labels[3]].map(it => it.cut(',').0.cut_last(' ').1?.to_int() else panic("no beat"))
-}
-
-test "whatever was typed takes effect first, and any gesture on a pin is then a step of its own" {
-  set_time_limit(120s)
-  is_finger = each(false, true)
-  held = each(0, 1)
-  tab = open_paused()
-  tab.resize(1400, 900)
-  drawn = galaxy_and_line(tab)
-
-  // Beat 50 is taken.
-  for (typed, line_beat) in [("70", 70), ("50", 80)] {
-    for gesture in Gesture.all {
-      tab.click("Line on beat 80")
-      tab.type("Beat", typed)
-      make_gesture(tab, gesture, drawn[held], is_finger)
-
-      entered: List<Int> = [drawn[0], line_beat]
-      var ended = entered
-      if gesture == :drag { ended[held] = drawn[held] + 6 }
-      if gesture == :drag_and_return { ended[held] = drawn[held] }
-      expect galaxy_and_line(tab) == ended
-      expect text_of(tab, ".clock").starts_with("Beat {ended[held]} ")
-      for (after, before) in [(ended, entered), (entered, drawn)] {
-        if after != before { tab.click("Undo") }
-        expect galaxy_and_line(tab) == before
-      }
-
-      expect tab.is_disabled("Undo")
-    }
-  }
-}

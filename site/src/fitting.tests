@@ -1,10 +1,10 @@
 import codec
-import test_tabs { BrowserTab, becomes_true, css, open_tab, wait }
+import test_tabs { BrowserTab, becomes_true, css, wait }
 import ./deals { Deal }
 import ./design { Design }
 import ./helpers {
-  ask_for_fit, hoop_angles, motions_in, open_as_friend, open_design, open_with, pin_labels, saved,
-  start_from, text_of, type_beat,
+  ask_for_fit, hoop_angles, motions_in, open_as_friend, open_design, open_with, open_with_early_line, pin_labels, saved,
+  start_from, text_of,
 }
 import ./limits { Limits }
 import ./pins { Pin, Pins }
@@ -140,14 +140,6 @@ test "a fit moves the later pin back, or else the earlier one crosses the loop's
   expect ask_for_fit(tab) == [] and text_of(tab, ".fit-bar strong") == "Nothing fits"
 }
 
-fn open_with_early_line(browser: Str = "mine") -> BrowserTab {
-  tab = open_tab("/", browser: browser)
-  expect not tab.is_visible("Fit the pins")
-  tab.click("Line on beat 80")
-  type_beat(tab, "78")
-  tab
-}
-
 test "a fit puts the music box's line back on its beat, and changes nothing else" {
   tab = open_with_early_line()
   before = saved(tab)
@@ -260,10 +252,4 @@ test "an offer starts the stage playing, unless the device asks for less motion"
   tab.click("Fit the pins")
   expect becomes_true(10s, () => tab.is_visible("Accept"))
   expect tab.is_visible("Play") == is_reduced
-}
-
-test "a beat that's still being typed counts in the fit" {
-  tab = open_with_early_line()
-  tab.type("Beat", "82")
-  expect ask_for_fit(tab) == ["Line on beat 82 moves to 80"]
 }

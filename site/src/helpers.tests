@@ -81,6 +81,15 @@ pub fn open_with(pins: [(Str, Int)]) -> BrowserTab {
 // The wave is missed, and takes the speeds that a cross would need.
 pub fn open_with_missed_wave() -> BrowserTab { open_with([("Line", 0), ("Wave", 30)]) }
 
+// The music box's Line is selected, and is missed since it's two beats early.
+pub fn open_with_early_line(browser: Str = "mine") -> BrowserTab {
+  tab = open_tab("/", browser: browser)
+  expect not tab.is_visible("Fit the pins")
+  tab.click("Line on beat 80")
+  type_beat(tab, "78")
+  tab
+}
+
 // The address that Copy link gives, which holds the whole of a design.
 pub fn link_of(tab: BrowserTab) -> Text {
   tab.click("Copy link")

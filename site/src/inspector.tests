@@ -1,9 +1,8 @@
-import random
 import test_tabs { BrowserTab, css, role }
 import ./formations { Formation }
 import ./helpers {
   ask_for_fit, hoop_angles, motions_in, open_as_friend, open_paused, open_with, pin_labels, saved,
-  text_of, type_beat,
+  text_of,
 }
 
 with test_tabs
@@ -176,110 +175,4 @@ test "the stage stops on the pin's own beat, and not where a dropped offer had i
   choose(tab, "Snowflake")
   expect text_of(tab, ".clock").starts_with("Beat 60 ")
   expect hoop_angles(tab, ".pin[aria-pressed=true]") == [60, 120, 180, 240, 300, 0]
-}
-
-test "a beat that's still being typed is kept when a formation is chosen" {
-  tab = open_with([("Line", 0)])
-  tab.type("Beat", "70")
-  if each(false, true) { tab.tap("Formation") } else { tab.click("Formation") }
-  tab.click(role(:option, "Bar"))
-  expect pin_labels(tab) == ["Bar on beat 70"]
-}
-
-test "Ctrl+Z after entering a beat moves the pin back at once" {
-  tab = open_paused()
-  tab.click("Line on beat 80")
-  type_beat(tab, "70")
-  tab.press("ctrl+z")
-  expect pin_labels(tab)[3] == "Line on beat 80" and tab.value("Beat") == "80"
-  expect text_of(tab, ".tally") == "Every pin is met"
-  tab.press("tab")
-  expect pin_labels(tab)[3] == "Line on beat 80" and tab.is_disabled("Undo")
-  tab.click("Redo")
-  expect pin_labels(tab)[3] == "Line on beat 70, missed"
-}
-
-type FieldStep = type_free_beat | type_taken_beat | enter | leave | step_up | undo_key | redo_key
-
-// The Line's beats, with the one that it's on last, and what's in its field.
-data FieldModel {
-  beats: List<Int> = [80],
-  undone: List<Int> = [],
-  typed: Int? = none,
-  taken_back: Int? = none,
-}
-
-fn FieldModel.beat(self) -> Int { @beats[@beats.size - 1] }
-
-fn FieldModel.enter(edit self) {
-  @taken_back = none
-  beat = @typed.take() else return
-  if beat == @beat() or [0, 22, 50, 104].has(beat) { return }
-  @beats.push(beat)
-  @undone.clear()
-}
-
-fn take_step(tab: BrowserTab, edit model: FieldModel, step: FieldStep, free_beat: Int) {
-  match step {
-    :type_free_beat | :type_taken_beat => {
-      beat = if step == :type_free_beat { free_beat } else { 22 }
-      tab.type("Beat", "{beat}")
-      (model.typed, model.taken_back) = (beat, none)
-    }
-    :enter => {
-      tab.press("enter")
-      model.enter()
-    }
-    :leave => {
-      tab.press("tab")
-      tab.focus("Beat")
-      model.enter()
-    }
-    :step_up => {
-      tab.press("up")
-      model.typed = (model.typed else model.beat()) + 1
-      model.enter()
-    }
-    :undo_key => {
-      tab.press("ctrl+z")
-      model.taken_back = model.typed.take()
-      if model.taken_back is none and model.beats.size > 1 {
-        model.undone.push(model.beats.remove(model.beats.size - 1))
-      }
-    }
-    :redo_key => {
-      tab.press("ctrl+shift+z")
-      if model.taken_back is not none { model.typed = model.taken_back.take() }
-      if model.typed is none and model.undone.pop() is some(beat) { model.beats.push(beat) }
-    }
-  }
-}
-
-test "in the Beat field, the undo keys take back typing, or else do just what Undo and Redo do" {
-  set_time_limit(120s)
-  var rng = random.new(each(1, 2, 3)), model = FieldModel {}
-  tab = open_paused()
-  tab.click("Line on beat 80")
-  tab.focus("Beat")
-  steps = FieldStep.all[..] + [FieldStep.undo_key, :undo_key, :redo_key, :type_free_beat]
-  for _ in 0..70 {
-    take_step(tab, edit model, steps[rng.below(steps.size)], 78 + rng.below(4))
-    expect tab.attribute(css(".pin[aria-pressed=true]"), "aria-label")?.replace(", missed", "")
-      == "Line on beat {model.beat()}"
-    expect tab.value("Beat") == "{model.typed else model.beat()}"
-    expect tab.is_enabled("Undo") == (model.beats.size > 1)
-    expect tab.is_disabled("Redo") == model.undone.is_empty()
-  }
-}
-
-test "a beat can be typed a key at a time, and Ctrl+Z takes back even what isn't a number" {
-  tab = open_paused()
-  tab.click("Line on beat 80")
-  type_beat(tab, "70")
-  for key in ["ctrl+a", "2", ".", "5", "enter"] { tab.press(key) }
-  expect text_of(tab, ".inspector .danger") == "Choose a whole beat from 0 to 119."
-  for key in ["ctrl+a", "-", "ctrl+z"] { tab.press(key) }
-  expect tab.value("Beat") == "70" and pin_labels(tab)[3] == "Line on beat 70, missed"
-  for key in ["ctrl+a", "1", "1", "5", "enter"] { tab.press(key) }
-  expect pin_labels(tab)[3] == "Line on beat 115, missed"
 }

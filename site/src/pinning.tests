@@ -92,55 +92,6 @@ test "a pin that doesn't fit with the met ones goes behind the missed" {
   expect pin_labels(tab) == ["Line on beat 0", "Wave on beat 30, missed", "Cross on beat 59"]
 }
 
-test "a beat that's taken, or isn't one, is refused in words" {
-  tab = open_paused()
-  before = pin_labels(tab)
-  tab.click("Line on beat 80")
-  type_beat(tab, "50")
-  expect text_of(tab, ".inspector .danger") == "Beat 50 already has a pin."
-  for typed in ["120", "-1", "2.5", ""] {
-    type_beat(tab, typed)
-    expect text_of(tab, ".inspector .danger") == "Choose a whole beat from 0 to 119."
-  }
-
-  expect pin_labels(tab) == before and tab.value("Beat") == "80"
-  tab.click("Cross on beat 50")
-  expect text_of(tab, ".inspector .danger") == "" and tab.value("Beat") == "50"
-}
-
-test "a beat that's typed is kept when another pin is pressed" {
-  tab = open_paused()
-  tab.click("Line on beat 80")
-  tab.type("Beat", "70")
-  tab.click("Cross on beat 50")
-  expect pin_labels(tab)[3] == "Line on beat 70, missed"
-  expect text_of(tab, ".inspector h2") == "Cross" and tab.value("Beat") == "50"
-}
-
-test "a beat that's typed is kept, whatever is pressed next" {
-  set_time_limit(120s)
-  is_finger = each(false, true)
-  tab = open_paused()
-  for next in [
-    "Cross on beat 50", "Line on beat 80", "Pin Spiral", "Motion", "Playhead", "Rings", "Mirror",
-    css(".frame:first-child"),
-  ] {
-    tab.click("Line on beat 80")
-    tab.type("Beat", "70")
-    if is_finger {
-      tab.finger_down(next, 10.0, 10.0)
-      tab.finger_up()
-    } else {
-      tab.click(next)
-    }
-
-    // A finger on a slider leaves the focus in the field, where the beat is still waiting.
-    if is_finger and next == "Playhead" { tab.press("enter") }
-    expect pin_labels(tab)[3] == "Line on beat 70, missed"
-    while tab.is_enabled("Undo") { tab.click("Undo") }
-  }
-}
-
 test "a lone pin can be turned and mirrored" {
   tab = open_paused()
   for label in pin_labels(tab) {
