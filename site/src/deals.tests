@@ -1,6 +1,8 @@
 import test_tabs { BrowserTab, css }
 import ./design { Design }
-import ./helpers { green_beats, hoop_angles, open_design, pin_labels, text_of, type_beat }
+import ./helpers {
+  green_beats, hoop_angles, open_design, open_with_dealt_star, pin_labels, text_of, type_beat,
+}
 import ./pins { Pin, Pins }
 import ./samples { deal_in_pairs }
 
@@ -69,4 +71,23 @@ test "a slide of the hoops takes deals off only if it ends on another number" wi
   tab.type("Hoops", "12")
   expect tab.count(css(".mark.dealt")) == 0 and text_of(tab, ".toast").contains("every deal is off")
   expect green_beats(tab) == sliding and sliding != dealt
+}
+
+test "Usual arms takes a deal off, and so does another number of hoops" with test_tabs {
+  tab = open_with_dealt_star()
+  tab.click("Usual arms")
+  expect pin_labels(tab)
+    == ["Wave on beat 0", "Three-armed star on beat 39, missed", "Spiral on beat 83"]
+  expect text_of(tab, ".miss-count") == "11"
+
+  tab.click("Undo")
+  tab.click("Motion")
+  tab.type("Hoops", "24")
+  expect text_of(tab, ".toast").contains("every deal is off")
+  expect pin_labels(tab)
+    == ["Wave on beat 0", "Three-armed star on beat 39", "Spiral on beat 83, missed"]
+  expect text_of(tab, ".miss-count") == "6"
+
+  tab.click("Undo")
+  expect text_of(tab, ".tally") == "Every pin is met" and tab.value("Hoops") == "30"
 }

@@ -3,8 +3,8 @@ import test_tabs { BrowserTab, becomes_true, css, wait }
 import ./deals { Deal }
 import ./design { Design }
 import ./helpers {
-  ask_for_fit, hoop_angles, motions_in, open_as_friend, open_design, open_with, open_with_early_line, pin_labels, saved,
-  start_from, text_of,
+  ask_for_fit, hoop_angles, motions_in, open_as_friend, open_design, open_with,
+  open_with_early_line, pin_labels, saved, start_from, text_of,
 }
 import ./limits { Limits }
 import ./pins { Pin, Pins }
@@ -106,28 +106,6 @@ test "a locked star is dealt but not moved, and with the wave locked too nothing
   expect saved(tab) == before and not tab.is_visible("Accept")
   tab.click("Close")
   expect tab.count(css(".fit-bar")) == 0
-}
-
-test "Usual arms takes a deal off, and so does another number of hoops" {
-  tab = open_with(crowded)
-  _ = ask_for_fit(tab)
-  tab.click("Accept")
-  tab.click("Three-armed star on beat 39, arms dealt")
-  tab.click("Usual arms")
-  expect pin_labels(tab)
-    == ["Wave on beat 0", "Three-armed star on beat 39, missed", "Spiral on beat 83"]
-  expect text_of(tab, ".miss-count") == "11"
-
-  tab.click("Undo")
-  tab.click("Motion")
-  tab.type("Hoops", "24")
-  expect text_of(tab, ".toast").contains("every deal is off")
-  expect pin_labels(tab)
-    == ["Wave on beat 0", "Three-armed star on beat 39", "Spiral on beat 83, missed"]
-  expect text_of(tab, ".miss-count") == "6"
-
-  tab.click("Undo")
-  expect text_of(tab, ".tally") == "Every pin is met" and tab.value("Hoops") == "30"
 }
 
 test "a fit moves the later pin back, or else the earlier one crosses the loop's end" {

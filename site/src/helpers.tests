@@ -107,6 +107,15 @@ pub fn ask_for_fit(tab: BrowserTab) -> List<Text> {
   tab.texts(css(".fit-bar li"))
 }
 
+// A fit has been accepted, and the star that it dealt is selected.
+pub fn open_with_dealt_star() -> BrowserTab {
+  tab = open_with([("Wave", 0), ("Three-armed star", 40), ("Spiral", 80)])
+  _ = ask_for_fit(tab)
+  tab.click("Accept")
+  tab.click("Three-armed star on beat 39, arms dealt")
+  tab
+}
+
 pub fn saved(tab: BrowserTab) -> Text {
   tab.stored(:local, "design") else panic("nothing is saved")
 }

@@ -1,8 +1,8 @@
 import test_tabs { BrowserTab, css, role }
 import ./formations { Formation }
 import ./helpers {
-  ask_for_fit, hoop_angles, motions_in, open_as_friend, open_paused, open_with, pin_labels, saved,
-  text_of,
+  ask_for_fit, hoop_angles, motions_in, open_as_friend, open_paused, open_with,
+  open_with_dealt_star, pin_labels, saved, text_of,
 }
 
 with test_tabs
@@ -10,15 +10,6 @@ with test_tabs
 fn choose(tab: BrowserTab, formation: Str) {
   tab.click("Formation")
   tab.click(role(:option, formation))
-}
-
-// The star is selected.
-fn open_with_dealt_star() -> BrowserTab {
-  tab = open_with([("Wave", 0), ("Three-armed star", 40), ("Spiral", 80)])
-  _ = ask_for_fit(tab)
-  tab.click("Accept")
-  tab.click("Three-armed star on beat 39, arms dealt")
-  tab
 }
 
 test "with another formation, a pin keeps its beat, turn, mirroring and lock, saved or linked" {

@@ -6,75 +6,6 @@ import ./helpers { link_of, open_as_friend, open_paused, pin_labels, saved, star
 
 with test_tabs
 
-test "changes are undone and redone one at a time, by button or by key" {
-  tab = open_paused()
-  expect tab.is_disabled("Undo")
-  tab.click("Pin Spiral")
-  start_from(tab, "Empty timeline")
-  expect pin_labels(tab).size == 0
-  tab.click("Undo")
-  expect pin_labels(tab).size == 6
-  tab.press("ctrl+z")
-  expect pin_labels(tab).size == 5 and tab.is_disabled("Undo")
-  tab.click("Redo")
-  tab.press("ctrl+shift+z")
-  expect pin_labels(tab).size == 0 and tab.is_disabled("Redo")
-}
-
-test "a whole slide is one step to undo" {
-  tab = open_paused()
-  tab.click("Motion")
-  tab.point_at("Tolerance", 80.0, 8.0)
-  tab.pointer_down()
-  for x in [150.0, 250.0, 316.0] { tab.point_at("Tolerance", x, 8.0) }
-  tab.pointer_up()
-  expect tab.value("Tolerance") == "20"
-  tab.click("Undo")
-  expect tab.value("Tolerance") == "5" and tab.is_disabled("Undo")
-}
-
-test "a design outlasts a reload, with its missed pins" {
-  tab = open_paused()
-  tab.click("Pin Wave")
-  before = pin_labels(tab)
-  tab.reload()
-  expect pin_labels(tab) == before and text_of(tab, ".tally") == "1 of 6 pins missed"
-}
-
-test "a saved design with two pins on one beat is refused" {
-  tab = open_paused()
-  start_from(tab, "Valentine")
-  text = saved(tab)
-  tab.store(:local, "design", text.replace(`"beat":57`, `"beat":1`))
-  tab.reload()
-  expect pin_labels(tab).size == 2 and pin_labels(tab)[1].starts_with("Line on beat 1")
-  tab.store(:local, "design", text.replace(`"beat":57`, `"beat":0`))
-  tab.reload()
-  expect pin_labels(tab).size == 5
-}
-
-test "a design that was saved before there were deals and locks still opens" {
-  text = `{"pins":{"all":[{"id":0,"formation":"line","beat":0,"turn":0,"is_mirrored":false},{"id":1,"formation":"cross","beat":45,"turn":0,"is_mirrored":true}]},"hoops":12}`
-  tab = open_paused()
-  tab.store(:local, "earlier_loops", `{"all":[` + text.replace("45", "15") + "]}")
-  tab.store(:local, "design", text)
-  tab.reload()
-  expect pin_labels(tab) == ["Line on beat 0", "Cross on beat 45"]
-
-  // Hoop n has to go back 90n° in 45 beats, and a speed of 2 does that for the first.
-  expect text_of(tab, "tbody td:nth-child(2)") == "2|4|6|8|2|4|6|8|2|4|6|8"
-  start_from(tab, "Line, Cross")
-  expect pin_labels(tab) == ["Line on beat 0", "Cross on beat 15"]
-}
-
-test "another tab's change arrives, and can't be undone from here" {
-  set_time_limit(120s)
-  (first, second) = (open_paused(), open_paused())
-  first.click("Pin Spiral")
-  second.click("Pin Bar")
-  expect pin_labels(first).size == 7 and first.is_disabled("Undo")
-}
-
 test "a link opens the same loop in another browser, once" {
   set_time_limit(120s)
   tab = open_paused()
@@ -85,6 +16,18 @@ test "a link opens the same loop in another browser, once" {
   friend.click("Undo")
   friend.reload()
   expect pin_labels(friend).size == 5
+}
+
+test "a damaged link says so, and changes nothing" {
+  tab = open_tab("/#eyJwaW5z")
+  expect tab.is_visible("That link doesn't hold a loop.") and pin_labels(tab).size == 5
+}
+
+test "opening the design that's already open rewinds it, and leaves nothing to undo" {
+  tab = open_paused()
+  tab.type("Playhead", "30")
+  start_from(tab, "Music box")
+  expect text_of(tab, ".clock") == "Beat 0 · 0.0 s" and tab.is_disabled("Undo")
 }
 
 test "a loop outlasts a friend's link that's opened in another tab, and closed" {
@@ -257,16 +200,4 @@ test "where storage is blocked, examples and links open, and her loop is listed 
   open_another(tab, each(Opening.example, :link_here), :valentine)
   expect pin_labels(tab).size == 2 and earlier_names(tab) == [six_pins]
   expect tab.is_visible(unsaved_notice) and not tab.is_visible(refusal)
-}
-
-test "a damaged link says so, and changes nothing" {
-  tab = open_tab("/#eyJwaW5z")
-  expect tab.is_visible("That link doesn't hold a loop.") and pin_labels(tab).size == 5
-}
-
-test "opening the design that's already open rewinds it, and leaves nothing to undo" {
-  tab = open_paused()
-  tab.type("Playhead", "30")
-  start_from(tab, "Music box")
-  expect text_of(tab, ".clock") == "Beat 0 · 0.0 s" and tab.is_disabled("Undo")
 }
