@@ -23,6 +23,16 @@ test "a beat that's taken, or isn't one, is refused in words" {
   expect text_of(tab, ".inspector .danger") == "" and tab.value("Beat") == "50"
 }
 
+test "a refusal shows until the pin changes" {
+  tab = open_paused()
+  tab.click("Line on beat 80")
+  type_beat(tab, "50")
+  tab.click("Rows")
+  expect text_of(tab, ".inspector .danger") == "Beat 50 already has a pin."
+  tab.click("Mirror")
+  expect text_of(tab, ".inspector .danger") == ""
+}
+
 test "a beat can be typed a key at a time, and Ctrl+Z takes back even what isn't a number" {
   tab = open_paused()
   tab.click("Line on beat 80")
@@ -46,6 +56,16 @@ test "Ctrl+Z after entering a beat moves the pin back at once" {
   expect pin_labels(tab)[3] == "Line on beat 80" and tab.is_disabled("Undo")
   tab.click("Redo")
   expect pin_labels(tab)[3] == "Line on beat 70, missed"
+}
+
+test "Ctrl+Z with nothing typed can remove the field's own pin, and Ctrl+Shift+Z brings it back" {
+  tab = open_paused()
+  tab.click("Pin Spiral")
+  tab.press_in("Beat", "ctrl+z")
+  expect pin_labels(tab).size == 5 and tab.is_visible("How it works")
+  tab.press("ctrl+shift+z")
+  expect tab.attribute(css(".pin[aria-pressed=true]"), "aria-label") == "Spiral on beat 84"
+  expect tab.is_disabled("Redo")
 }
 
 type FieldStep = type_free_beat | type_taken_beat | enter | leave | step_up | undo_key | redo_key
@@ -152,6 +172,20 @@ test "a beat that's typed is kept, whatever is pressed next" {
     expect pin_labels(tab)[3] == "Line on beat 70, missed"
     while tab.is_enabled("Undo") { tab.click("Undo") }
   }
+}
+
+test "a typed beat and the Mirror that's pressed next both count, as two steps to undo" {
+  tab = open_paused()
+  tab.click("Line on beat 80")
+  tab.type("Beat", "70")
+  tab.click("Mirror")
+  expect pin_labels(tab)[3] == "Line on beat 70, missed"
+  expect tab.attribute("Mirror", "aria-pressed") == "true"
+  tab.click("Undo")
+  expect pin_labels(tab)[3] == "Line on beat 70, missed"
+  expect tab.attribute("Mirror", "aria-pressed") == "false"
+  tab.click("Undo")
+  expect pin_labels(tab)[3] == "Line on beat 80"
 }
 
 test "a beat that's still being typed is kept when a formation is chosen" {

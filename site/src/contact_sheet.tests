@@ -2,7 +2,7 @@ import test_tabs { BrowserTab, css, open_tab, wait }
 import ./design { Design }
 import ./examples { Example }
 import ./helpers {
-  ask_for_fit, hoop_angles, open_design, open_paused, pin_labels, start_from, text_of,
+  ask_for_fit, hoop_angles, motions_in, open_design, open_paused, pin_labels, start_from, text_of,
 }
 import ./formations { Formation }
 import ./limits { Limits, Tolerance }
@@ -21,6 +21,8 @@ fn frames_on(tab: BrowserTab) -> List<Text> {
     "{when}: {figure}, {order}" + if pinned.is_empty() { "" } else { ", {pinned}" }
   })
 }
+
+fn beats_of(frames: [Text]) -> List<Text> { frames.map(it => "{it.split(' ').list()[1]}") }
 
 // The download's captions, in the same words as `frames_on` gives the page's.
 fn downloaded_frames(tab: BrowserTab) -> List<Text> {
@@ -140,8 +142,7 @@ test "a blurred Snowflake has six straight arms, and leaves its old name to anot
   tab = open_unmirrored([(:snowflake, 0), (:line, 59)], tolerance: 10)
   frames = frames_on(tab)
   expect frames[0] == "Beat 0 · 0.0 s: 6 straight arms, 32% order, Pinned: Snowflake"
-  expect frames.map(it => "{it.split(' ').list()[1]}")
-    == ["0", "2.8", "10.8", "18.8", "20.2", "59", "61.6", "67.1", "118.8"]
+  expect beats_of(frames) == ["0", "2.8", "10.8", "18.8", "20.2", "59", "61.6", "67.1", "118.8"]
   expect frames[5] == "Beat 59 · 29.5 s: 1 straight arm, 87% order, Pinned: Line"
   expect frames[7] == "Beat 67.1 · 33.5 s: 1 curved arm, 75% order"
   expect downloaded_frames(tab) == frames
@@ -212,6 +213,29 @@ test "the downloads hold what the page shows" {
   expect cells.size == 1 + 13
   expect cells[2].contains(">3 spiral arms<") and cells[2].contains(">Beat 1 · 0.5 s · 90% order<")
   expect cells[2].contains("<circle cx='440' cy='0' r='40'")
+}
+
+fn download_both(tab: BrowserTab) -> List<Text> {
+  tab.click("Download sheet")
+  tab.click("Download animated loop")
+  files = tab.downloads()
+  files[files.size - 2..].map(file => file.text())
+}
+
+test "the sheet, the table and the downloads show nothing of an offer until it's accepted" {
+  set_time_limit(120s)
+  tab = open_unmirrored([(:line, 0), (:cross, 60)])
+  (frames, motions, files) = (frames_on(tab), motions_in(tab), download_both(tab))
+  expect beats_of(frames) == ["0", "4", "56", "60"]
+
+  tab.click("Show only the stage")
+  expect not tab.is_visible("Play")
+  expect ask_for_fit(tab) == ["Cross on beat 60 moves to 59"] and tab.is_visible("Play")
+  expect frames_on(tab) == frames and motions_in(tab) == motions
+  expect download_both(tab) == files and tab.downloads().size == 4
+
+  tab.click("Accept")
+  expect beats_of(frames_on(tab)) == ["0", "19.3", "39.3", "59", "115.6", "117.8"]
 }
 
 test "the downloaded loop is that of the design that's open" {

@@ -38,6 +38,19 @@ test "a hand that shakes as it clicks doesn't move a pin, even on a phone's shor
   expect text_of(tab, ".clock") == "Beat 80 · 40.0 s" and tab.is_disabled("Undo")
 }
 
+test "a drag that comes back to near its start puts the pin back, even on a phone" {
+  tab = open_paused()
+  tab.resize(360, 800)
+  x = tab.bounding_box(css(".heads")).width * 80.0 / 120.0
+  tab.point_at(css(".heads"), x, 20.0)
+  tab.pointer_down()
+  tab.point_at(css(".heads"), x + 20.0, 20.0)
+  expect pin_labels(tab)[3].ends_with("missed")
+  tab.point_at(css(".heads"), x + 3.0, 20.0)
+  tab.pointer_up()
+  expect pin_labels(tab)[3] == "Line on beat 80" and tab.is_disabled("Undo")
+}
+
 test "a pin stops at the end of the timeline" {
   tab = hold_line_at(140)
   tab.pointer_up()

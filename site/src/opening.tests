@@ -3,6 +3,8 @@ import test_tabs { BrowserTab, css, open_blank_tab, open_tab }
 import ./earlier_loops { name_of }
 import ./examples { Example }
 import ./helpers { link_of, open_as_friend, open_paused, pin_labels, saved, start_from, text_of }
+import ./pins { Pins }
+import ./samples { pins_of }
 
 with test_tabs
 
@@ -124,6 +126,39 @@ test "with no room to keep her loop, neither an example nor a link opens, until 
   expect pin_labels(tab) == ["Heart on beat 0", "Line on beat 57"]
   start_from(tab, six_pins)
   expect pin_labels(tab) == mine
+}
+
+test "a refused link is off the address, so it opens only if it's followed again" {
+  set_time_limit(120s)
+  link = "/#{Design { pins: Pins.from(pins_of([(:line, 0)])) }.to_link()}"
+  tab = open_paused()
+  tab.click("Pin Spiral")
+  mine = pin_labels(tab)
+  tab.reload()
+  leave_room(tab, 400)
+  tab.visit(link)
+  expect tab.is_visible(refusal) and pin_labels(tab) == mine
+  tab.store(:local, "other", none)
+  tab.reload()
+  expect pin_labels(tab) == mine and mine.size == 6
+  tab.visit(link)
+  expect pin_labels(tab) == ["Line on beat 0"]
+}
+
+test "with no room to keep her loop, an earlier loop doesn't open, and stays on the list" {
+  set_time_limit(120s)
+  tab = open_paused()
+  start_from(tab, "Valentine")
+  tab.click("Rows")
+  start_from(tab, "Music box")
+  tab.click("Pin Spiral")
+  mine = pin_labels(tab)
+  tab.reload()
+  leave_room(tab, 400)
+  start_from(tab, "Heart, Line")
+  expect tab.is_visible(refusal) and pin_labels(tab) == mine and mine.size == 6
+  tab.reload()
+  expect pin_labels(tab) == mine and earlier_names(tab) == ["Heart, Line"]
 }
 
 // What the page shows needn't be what's saved, once saves fail or another tab has written.

@@ -1,6 +1,6 @@
 import test_tabs { BrowserTab }
 import ./formations { Formation }
-import ./helpers { open_design, open_with, pin_labels, text_of }
+import ./helpers { open_design, open_with, pin_labels, saved, text_of, type_beat }
 import ./motion { Beat }
 import ./pins { Pins }
 import ./samples { line_and_three_bars, met_pins, pins_of }
@@ -141,6 +141,30 @@ test "Meet it here is offered first, for the missed pin that fits" with test_tab
   tab.click("Meet it here")
   expect pin_labels(tab) == ["Line on beat 0", "Wave on beat 30, missed", "Cross on beat 45"]
   expect text_of(tab, ".miss-count") == "27"
+  tab.click("Undo")
+  expect pin_labels(tab)[2] == "Cross on beat 45, missed"
+}
+
+test "retyping a missed pin's own beat leaves its rank, and Meet it here leaves its lock"
+    with test_tabs {
+  set_time_limit(120s)
+  tab = open_with_cross_behind_wave()
+  tab.click("Cross on beat 45, missed")
+  expect tab.attribute("Mirror", "aria-pressed") == "true"
+  expect text_of(tab, ".miss-count") == "21|6"
+  tab.click("Lock")
+  locked = saved(tab)
+  tab.type("Beat", "4")
+  type_beat(tab, "45")
+  expect saved(tab) == locked and text_of(tab, ".miss-count") == "21|6"
+  expect text_of(tab, ".remedies > *") == "Meet it here|Turn it to 90°"
+
+  tab.type("Playhead", "5")
+  tab.click("Meet it here")
+  expect pin_labels(tab)[1..] == ["Wave on beat 30, missed", "Cross on beat 45, locked"]
+  expect text_of(tab, ".miss-count") == "27" and text_of(tab, ".clock").starts_with("Beat 45 ")
+  tab.click("Undo")
+  expect pin_labels(tab)[2] == "Cross on beat 45, locked, missed"
   tab.click("Undo")
   expect pin_labels(tab)[2] == "Cross on beat 45, missed"
 }

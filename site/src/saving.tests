@@ -1,5 +1,5 @@
 // The design that's saved in the browser, and what a reload makes of it.
-import test_tabs
+import test_tabs { css }
 import ./helpers { open_paused, pin_labels, saved, start_from, text_of }
 
 with test_tabs
@@ -22,6 +22,18 @@ test "a saved design with two pins on one beat is refused" {
   tab.store(:local, "design", text.replace(`"beat":57`, `"beat":0`))
   tab.reload()
   expect pin_labels(tab).size == 5
+}
+
+test "a save that's cut short opens as Music box without a word, and is put aside at the next save" {
+  tab = open_paused()
+  music_box = pin_labels(tab)
+  start_from(tab, "Valentine")
+  tab.store(:local, "design", `{"pins":`, is_heard: false)
+  tab.reload()
+  expect pin_labels(tab) == music_box and tab.count(css(".toast, [role=alert]:not(:empty)")) == 0
+  expect tab.stored(:local, "design.unread") is none
+  tab.click("Rows")
+  expect tab.stored(:local, "design.unread") == `{"pins":`
 }
 
 test "a design that was saved before there were deals and locks still opens" {
