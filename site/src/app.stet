@@ -1,8 +1,9 @@
-import widgets/shortcuts { Command, Listener }
+import widgets/shortcuts { Listener }
 import widgets/toasts
 import widgets/tooltips
 import ./contact_sheet { ContactSheet }
 import ./fit_bar { FitBar }
+import ./keys { Shortcut, commands }
 import ./masthead { Masthead }
 import ./playback
 import ./sidebar { Sidebar }
@@ -11,15 +12,6 @@ import ./stage { Stage }
 import ./studio
 import ./timeline { Timeline }
 import ./transport { Transport }
-
-type Shortcut = play | undo | redo | shrink_stage
-
-const commands: List<Command<Shortcut>> = [
-  Command { id: :play, label: "Play or pause", keys: "k" },
-  Command { id: :undo, label: "Undo", keys: "mod+z" },
-  Command { id: :redo, label: "Redo", keys: "mod+shift+z" },
-  Command { id: :shrink_stage, label: "Show the controls", keys: "escape" },
-]
 
 fn run(shortcut: Shortcut) {
   match shortcut {

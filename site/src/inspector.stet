@@ -1,13 +1,13 @@
 // The selected pin's controls.
 import icons { Icon }
 import widgets/menus
-import widgets/shortcuts
+import ./beat_field { BeatField }
 import ./formations { Formation }
-import ./motion { Beat, beats_per_loop, wrap }
+import ./keys { shortcut_of }
+import ./motion { wrap }
 import ./pinning
 import ./pins { Pin, turn_step }
 import ./playback
-import ./studio
 import ./verdict { Verdict }
 
 pub view Inspector() {
@@ -64,71 +64,12 @@ view FormationPicker(pin: Pin) {
 view PinControls(pin: Pin) {
   var complaint = ""
 
-  // What's been typed in the Beat field and not yet entered, and what Ctrl+Z took out of it.
-  var typing: Text? = none
-  var taken_back: Text? = none
-
-  task forget_complaint {
-    restart on pin
-
-    @complaint = ""
-  }
-
-  fn move_to(typed: Str) {
-    beat = parse_beat(typed) else {
-      @complaint = "Choose a whole beat from 0 to {beats_per_loop - 1}."
-      return
-    }
-
-    @complaint = if pinning.put(Pin { ..pin, beat }) {
-      ""
-    } else {
-      "Beat {beat} already has a pin."
-    }
-  }
-
-  fn enter() {
-    @taken_back = none
-    if @typing.take() is some(typed) and typed != "{pin.beat}" { move_to(typed) }
-  }
-
-  // The browser's own undo would go back past a beat that's entered, and leave the pin behind.
-  fn press_key(event: KeyEvent) {
-    match shortcuts.keys_of(event) else "" {
-      "mod+z" => {
-        @taken_back = @typing.take()
-        if @taken_back is none { studio.undo() }
-      }
-      "mod+shift+z" => if @typing is none {
-        @typing = @taken_back.take()
-        if @typing is none { studio.redo() }
-      }
-      else => return
-    }
-
-    event.prevent_default()
-  }
-
   fn turn_by(degrees: Int) {
     _ = pinning.put(Pin { ..pin, turn: wrap(pin.turn + degrees) })
   }
 
   <div class="controls">
-    <label>
-      "Beat"
-      <input
-        id="beat"
-        type="number"
-        min="0"
-        max={beats_per_loop - 1}
-        value={@typing else "{pin.beat}"}
-        on.input={@typing = value}
-        on.change={enter()}
-        on.blur={enter()}
-        on.keydown.enter={enter()}
-        on.keydown={press_key(event)}
-      />
-    </label>
+    <label>"Beat" <BeatField pin={pin} complaint={edit @complaint}/></label>
     <div class="turn" role="group" aria-label="Turn">
       <button class="icon" aria-label="Turn left" on.click={turn_by(-turn_step)}>
         <Icon name={icons.rotate_ccw}/>
@@ -156,11 +97,9 @@ view PinControls(pin: Pin) {
   if not @complaint.is_empty() { <p class="danger" role="alert">{@complaint}</p> }
 }
 
-fn parse_beat(typed: Str) -> Beat? { Beat.of(try typed.trim().to_int()) }
-
 // The closed list takes every letter as the start of a name, so the page would never hear its K.
 fn play_on_k(event: KeyEvent) {
-  if shortcuts.keys_of(event) != "k" { return }
+  if shortcut_of(event) != :play { return }
   menus.close_menu()
   playback.toggle()
 }
