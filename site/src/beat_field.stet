@@ -1,9 +1,19 @@
 // The field where the selected pin's beat is typed. Typing moves nothing until it's entered.
+import browser
 import ./keys { shortcut_of }
 import ./motion { Beat, beats_per_loop }
 import ./pinning
 import ./pins { Pin }
 import ./studio
+
+const field_id = "beat"
+
+// Leaves the field, and returns once anything that was typed has taken effect. Await this before
+// selecting another pin, which replaces the field, since one that's removed loses its typing.
+pub fn leave() {
+  if document.query_selector("#{field_id}") is some(field) { field.blur() }
+  await next_draw()
+}
 
 // `complaint` says why a beat was refused, until the pin changes. It's too long to show in here.
 pub view BeatField(pin: Pin, edit complaint: Text) {
@@ -58,10 +68,10 @@ pub view BeatField(pin: Pin, edit complaint: Text) {
     event.prevent_default()
   }
 
-  // Enter and leaving the field enter a beat, and so do the field's arrows, which only send a
-  // change. A change can't serve for all three, since there's none for typing that Redo put back.
+  // A beat is entered by Enter, by leaving the field, or by its arrows, which only send a change.
+  // A change can't stand for all three, since the browser may send none after the undo keys.
   <input
-    id="beat"
+    id={field_id}
     type="number"
     min="0"
     max={beats_per_loop - 1}

@@ -1,6 +1,6 @@
 // Dragging a pin along the timeline.
-import browser
 import page
+import ./beat_field
 import ./design { Design }
 import ./motion { Beat, beats_per_loop }
 import ./pinning
@@ -16,9 +16,9 @@ data Grip {
   pointer: Int,
   from_x: F64,
   pixels_per_beat: F64,
+  // What the drag starts from.
+  design: Design,
   has_moved: Bool = false,
-  // What the drag starts from. It's none until any typed beat has taken effect.
-  design: Design? = none,
 }
 
 var grip: Grip? = none
@@ -28,34 +28,31 @@ pub live is_holding = @grip is not none
 task release_on_change {
   restart on studio.settled
 
-  if @grip?.design is some(design) and design != studio.settled { @grip = none }
+  if @grip is some(held) and held.design != studio.settled { @grip = none }
 }
 
-fn Grip.is_near_start(self, x: F64) -> Bool { (x - @from_x).abs() < click_slop }
-
 fn Grip.beat_at(self, x: F64) -> Beat {
-  if @is_near_start(x) { return @pin.beat }
   (F64(@pin.beat) + (x - @from_x) / @pixels_per_beat).round().to_int_clamped(0, beats_per_loop - 1)
 }
 
-pub fn grab(pin: Pin, event: PointerEvent) {
+pub action grab(pin: Pin, event: PointerEvent) {
+  restart if running
+
   track = page.rect("#track") else return
   if event.button != 0 { return }
   cancel()
-  leave_field_and_select(pin.id)
-  pixels_per_beat = track.width / F64(beats_per_loop)
-  @grip = Grip { pin, pointer: event.id, from_x: event.client_x, pixels_per_beat }
-}
 
-// Selecting a pin replaces the Beat field. That has to lose the focus first, or it would never send
-// what was typed in it.
-action leave_field_and_select(id: Int) {
-  restart if running
+  // A typed beat is a change of its own, so it comes first. The page takes no input in this wait.
+  await beat_field.leave()
+  @grip = Grip {
+    pin,
+    pointer: event.id,
+    from_x: event.client_x,
+    pixels_per_beat: track.width / F64(beats_per_loop),
+    design: studio.settled,
+  }
 
-  if document.query_selector("#beat") is some(field) { field.blur() }
-  await next_draw()
-  if edit @grip is some(held) { held.design = studio.settled }
-  select(id)
+  select(pin.id)
 }
 
 fn select(id: Int) {
@@ -65,11 +62,19 @@ fn select(id: Int) {
 pub fn follow(event: PointerEvent) {
   held = @grip else return
   if held.pointer != event.id { return }
-  if not held.has_moved and held.is_near_start(event.client_x) { return }
+
+  // Near its start, a press that hasn't yet moved is a click, and must leave a typed beat alone.
+  // A drag that has come back there puts the pin back, though on a phone the slop is over a beat.
+  is_near_start = (event.client_x - held.from_x).abs() < click_slop
+  if is_near_start and not held.has_moved { return }
   @grip = Grip { ..held, has_moved: true }
+  moved = if is_near_start {
+    held.pin
+  } else {
+    Pin { ..held.pin, beat: held.beat_at(event.client_x) }
+  }
 
   // Over a beat that's taken, the pin stays where it last was.
-  moved = Pin { ..held.pin, beat: held.beat_at(event.client_x) }
   if studio.ranked.with_pin(moved) is some(design) {
     studio.preview(design)
     pinning.select(moved)
