@@ -11,7 +11,7 @@ pub EarlierLoops is Json
 pub fn EarlierLoops.new() -> EarlierLoops { EarlierLoops { all: [] } }
 
 // Whether the menu has this loop, on the list or among the examples.
-pub fn EarlierLoops.offers(self, design: Design) -> Bool {
+pub fn EarlierLoops.can_reopen(self, design: Design) -> Bool {
   claim result == (@all.has(design) or any example: Example { example.design() == design })
 
   @all.has(design) or is_example(design)

@@ -3,6 +3,7 @@ import icons { Icon }
 import widgets/menus
 import ./earlier_loops { name_of }
 import ./examples { Example }
+import ./keeping
 import ./opening
 import ./studio
 
@@ -46,7 +47,7 @@ pub view Masthead() {
             {example.label}
           </menus.MenuItem>
         }
-        if not opening.earlier.is_empty() { <EarlierItems/> }
+        if not keeping.earlier.is_empty() { <EarlierItems/> }
       </menus.Menu>
     </div>
   </header>
@@ -56,7 +57,7 @@ view EarlierItems() {
   <hr/>
   <div class="earlier" role="group" aria-labelledby="earlier">
     <p id="earlier" class="hint">"Your earlier loops, newest first"</p>
-    for i, design in opening.earlier key i {
+    for i, design in keeping.earlier key i {
       <menus.MenuItem on.click={_ = opening.open(design)}>{name_of(design)}</menus.MenuItem>
     }
   </div>

@@ -1,26 +1,17 @@
 // Opening another design, from an example or from a link.
 import browser
-import json
-import page { Storage }
 import router
-import storage
 import widgets/toasts
 import ./design { Design }
-import ./earlier_loops { EarlierLoops }
+import ./keeping
 import ./pinning
 import ./playback
 import ./studio
 
-const earlier_key = "earlier_loops"
-
-live kept = storage.slot(earlier_key, EarlierLoops(), shows_notice: false)
-pub live earlier = @kept.value.all
-
 // Undo brings back the design that was open, and so does the menu, in any tab and after a reload.
 // If the menu can't, this changes nothing, says why, and returns false.
 pub fn open(design: Design) -> Bool {
-  replaced = [studio.read_saved() else studio.settled, studio.settled].filter(it => it != design)
-  if not replaced.is_empty() and not keep(replaced) {
+  if not keeping.make_safe_to_replace(loops_replaced_by(design)) {
     toasts.show(
       "This browser's storage is too full to keep your loop under Start from, so the other one wasn't opened.",
       kind: :error,
@@ -36,21 +27,11 @@ pub fn open(design: Design) -> Bool {
   true
 }
 
-// Puts these loops under Start from, and returns whether it's safe to replace them.
-fn keep(loops: [Design]) -> Bool {
-  @kept.read_again()
-  stored = Storage.get(:local, earlier_key)
-  before = @kept.value
-  @kept.change(it => for design in loops { it.keep(design) })
-
-  // Blocked storage is empty, so it has no loop to lose. The list then lasts until a reload.
-  if not @kept.has_failed or Storage.keys(:local).is_empty() { return true }
-
-  // A slot goes on showing what it couldn't save, so both it and its text are put back.
-  @kept.set(before)
-  _ = Storage.set(:local, earlier_key, stored)
-  lasting = json.try_decode<EarlierLoops>(stored else "") else EarlierLoops()
-  loops.all(design => lasting.offers(design))
+// Opening replaces both the loop that's saved and the one that shows, which are usually the same.
+fn loops_replaced_by(design: Design) -> List<Design> {
+  var loops: List<Design> = [studio.settled]
+  if studio.read_saved() is some(saved) { loops.insert(0, saved) }
+  loops.filter(it => it != design)
 }
 
 pub action copy_link() {

@@ -1,6 +1,4 @@
 // The design that's being worked on, and all that follows from it.
-import json
-import page { Storage }
 import storage
 import extra/undo { History }
 import ./design { Design }
@@ -10,6 +8,7 @@ import ./order { read_loop }
 import ./pins { Pin }
 import ./plan { Miss, find_misses, plan_motions }
 import ./ranking { Ranked }
+import ./raw_storage
 
 const design_key = "design"
 
@@ -36,9 +35,7 @@ pub live sheet = Sheet(@design)
 pub fn misses_of(pin: Pin) -> List<Miss> { find_misses(@design, @motions, pin) }
 
 // What a reload would open. It isn't what shows if a save has failed, or another tab's is unheard.
-pub fn read_saved() -> Design? {
-  Ranked(try json.try_decode<Design>(try Storage.get(:local, design_key))).design
-}
+pub fn read_saved() -> Design? { Ranked(try raw_storage.read<Design>(design_key)).design }
 
 pub fn apply(changed: Design) {
   if Ranked(changed).design != @settled { @history.record(@settled) }
