@@ -57,6 +57,6 @@ view FrameButton(frame: Frame) {
       <span class="when">{studio.design.describe_moment(@reading.tick)}</span>
       <span class="order">"{@reading.order}% order"</span>
     </span>
-    if frame.pinned is some(formation) { <span class="pinned">"Pinned: {formation.label}"</span> }
+    if frame.mark is some(formation) { <span class="pinned">"Pinned: {formation.label}"</span> }
   </button>
 }

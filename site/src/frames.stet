@@ -14,50 +14,51 @@ const max_frames = 12
 // Below this, the eye sees no figure.
 const least_order = 75
 
-// `pinned` is the formation of the met pin that's on the frame's beat, if there is one.
-pub type Frame { pub readonly reading: Reading, pub readonly pinned: Formation? }
+// A frame on a met pin's beat is marked with that pin's formation.
+pub type Frame { pub readonly reading: Reading, pub readonly mark: Formation? }
   // Wherever a frame is shown, its caption can't contradict its mark.
-  claim if @pinned is some(formation) { @reading.figure == figure_of(formation) }
+  claim if @mark is some(formation) { @reading.figure == figure_of(formation) }
 
-// A loop repeats its figures, so each is shown once, at its best. A pinned beat wins a tie.
-fn most_orderly(readings: [Reading], pinned: [Tick]) -> List<Reading> {
+// A loop repeats its figures, so each is shown once, at its best. `pin_ticks` has the beats of all
+// the pins, met or missed, which win a tie.
+fn most_orderly(readings: [Reading], pin_ticks: [Tick]) -> List<Reading> {
   claim result.size <= 12
-  claim every frame in result { readings.has(frame) and frame.order >= 75 }
+  claim every pick in result { readings.has(pick) and pick.order >= 75 }
   claim shows_each_figure_once(result)
-  claim every reading in readings { is_accounted_for(reading, result, pinned) }
+  claim every reading in readings { is_accounted_for(reading, result, pin_ticks) }
 
-  ranked = readings.sorted_by(it => (100 - it.order, not pinned.has(it.tick)))
-  var frames = List<Reading>()
-  for at, reading in ranked {
-    invariant every done in ranked[..at] { is_accounted_for(done, frames, pinned) }
-    invariant every frame in frames {
-      every later in at..ranked.size { is_as_good(frame, ranked[later], pinned) }
+  best_first = readings.sorted_by(it => (100 - it.order, not pin_ticks.has(it.tick)))
+  var chosen = List<Reading>()
+  for at, reading in best_first {
+    invariant every done in best_first[..at] { is_accounted_for(done, chosen, pin_ticks) }
+    invariant every pick in chosen {
+      every later in at..best_first.size { is_as_good(pick, best_first[later], pin_ticks) }
     }
 
-    is_new = frames.all(frame => frame.figure != reading.figure)
-    if is_new and reading.order >= least_order and frames.size < max_frames { frames.push(reading) }
+    is_new = chosen.all(pick => pick.figure != reading.figure)
+    if is_new and reading.order >= least_order and chosen.size < max_frames { chosen.push(reading) }
   }
 
-  frames
+  chosen
 }
 
-spec fn shows_each_figure_once(frames: [Reading]) -> Bool {
-  every i, frame in frames {
-    every j, other in frames { i == j or frame.figure != other.figure }
+spec fn shows_each_figure_once(chosen: [Reading]) -> Bool {
+  every i, pick in chosen {
+    every j, other in chosen { i == j or pick.figure != other.figure }
   }
 }
 
-// The more orderly moment is the better, and a pinned beat wins a tie.
-spec fn is_as_good(frame: Reading, other: Reading, pinned: [Tick]) -> Bool {
-  frame.order > other.order
-    or frame.order == other.order and (pinned.has(frame.tick) or not pinned.has(other.tick))
+// The more orderly moment is the better, and a beat that has a pin wins a tie.
+spec fn is_as_good(pick: Reading, other: Reading, pin_ticks: [Tick]) -> Bool {
+  pick.order > other.order
+    or pick.order == other.order and (pin_ticks.has(pick.tick) or not pin_ticks.has(other.tick))
 }
 
 // A moment is only left out for a better one, or because it's disorderly.
-spec fn is_accounted_for(reading: Reading, frames: [Reading], pinned: [Tick]) -> Bool {
+spec fn is_accounted_for(reading: Reading, chosen: [Reading], pin_ticks: [Tick]) -> Bool {
   reading.order < 75
-    or frames.any(frame => frame.figure == reading.figure and is_as_good(frame, reading, pinned))
-    or frames.size == 12 and frames.all(frame => is_as_good(frame, reading, pinned))
+    or chosen.any(pick => pick.figure == reading.figure and is_as_good(pick, reading, pin_ticks))
+    or chosen.size == 12 and chosen.all(pick => is_as_good(pick, reading, pin_ticks))
 }
 
 fn met_pins(design: Design, motions: [Motion]) -> List<Pin> {
@@ -69,16 +70,14 @@ fn met_pins(design: Design, motions: [Motion]) -> List<Pin> {
   design.pins.all.filter(pin => find_misses(design, motions, pin).is_empty())
 }
 
-// Blur can throw off the count of arms, so a met pin's beat takes its formation's own figure.
-fn with_pinned_figure(reading: Reading, met: [Pin]) -> Reading {
-  pin = met.first_where(it => it.tick() == reading.tick) else return reading
-  Reading { ..reading, figure: figure_of(pin.formation) }
+// Blur can throw off the count of arms, so a marked frame takes its formation's own figure.
+fn frame_for(reading: Reading, met: [Pin]) -> Frame {
+  pin = met.first_where(it => it.tick() == reading.tick) else return Frame { reading, mark: none }
+  Frame { reading: Reading { ..reading, figure: figure_of(pin.formation) }, mark: pin.formation }
 }
 
-spec fn is_named_for(reading: Reading, met: [Pin]) -> Bool {
-  every pin in met {
-    reading.tick != pin.beat * 1000 or reading.figure == figure_of(pin.formation)
-  }
+spec fn is_frame_of(frame: Frame, pin: Pin) -> Bool {
+  frame.reading.tick == pin.beat * 1000 and frame.mark == pin.formation
 }
 
 // A pin changes no moment's order, and no figure but that of its own beat.
@@ -88,75 +87,34 @@ spec fn is_read_from(reading: Reading, motions: [Motion], met: [Pin]) -> Bool {
     and (reading == seen or met.any(pin => reading.tick == pin.beat * 1000))
 }
 
-fn moments_of(motions: [Motion], met: [Pin]) -> List<Reading> {
+// Each moment that competes for the sheet, as the frame that it would be.
+fn candidate_frames(motions: [Motion], met: [Pin]) -> List<Frame> {
   proved require every pin in met {
     every other in met { pin == other or pin.beat != other.beat }
   }
-
-  claim every pin in met { result.any(it => it.tick == pin.beat * 1000) }
-  claim every i in 1..result.size { result[i - 1].tick < result[i].tick }
-  claim every it in result { is_named_for(it, met) and is_read_from(it, motions, met) }
-
-  prove every pin in met { competes(motions, met.map(it => it.beat), pin.tick()) }
-  competing_moments(motions, met.map(pin => pin.beat)).map(it => with_pinned_figure(it, met))
-}
-
-// A missed pin's beat wins a tie too.
-fn best_of(moments: [Reading], design: Design) -> List<Reading> {
-  claim every reading in result { moments.has(reading) }
-  claim if moments.any(it => it.order >= 75) { not result.is_empty() }
-
-  most_orderly(moments, design.pins.all.map(pin => pin.tick()))
-}
-
-// The moments that are among the best or have a met pin, in the order given.
-fn frames_of(moments: [Reading], best: [Reading], met: [Pin]) -> List<Frame> {
-  proved require every i in 1..moments.size { moments[i - 1].tick < moments[i].tick }
-  proved require every reading in best { moments.has(reading) }
-  proved require every pin in met { moments.any(it => it.tick == pin.beat * 1000) }
-  proved require every pin in met {
-    every other in met { pin == other or pin.beat != other.beat }
-  }
-
-  proved require every reading in moments { is_named_for(reading, met) }
 
   claim every i in 1..result.size { result[i - 1].reading.tick < result[i].reading.tick }
-  claim every reading in best { result.any(frame => frame.reading == reading) }
   claim every pin in met { result.any(frame => is_frame_of(frame, pin)) }
-  claim every frame in result { moments.has(frame.reading) and is_earned(frame, best, met) }
-  claim result.is_empty() == (best.is_empty() and met.is_empty())
-
-  var frames = List<Frame>()
-  for at, reading in moments {
-    invariant every frame in frames { at > 0 and frame.reading.tick <= moments[at - 1].tick }
-    invariant every done in moments[..at] {
-      if best.has(done) { frames.any(frame => frame.reading == done) }
-    }
-
-    invariant every done in moments[..at] {
-      every pin in met {
-        if done.tick == pin.beat * 1000 { frames.any(frame => is_frame_of(frame, pin)) }
-      }
-    }
-
-    pinned = met.first_where(pin => pin.tick() == reading.tick)?.formation
-    if pinned is not none or best.has(reading) { frames.push(Frame { reading, pinned }) }
+  claim every frame in result {
+    frame.mark is none or met.any(pin => is_frame_of(frame, pin))
   }
 
-  frames
+  claim every frame in result { is_read_from(frame.reading, motions, met) }
+
+  prove every pin in met { competes(motions, met.map(it => it.beat), pin.tick()) }
+  competing_moments(motions, met.map(pin => pin.beat)).map(reading => frame_for(reading, met))
 }
 
-spec fn is_frame_of(frame: Frame, pin: Pin) -> Bool {
-  frame.reading.tick == pin.beat * 1000 and frame.pinned == pin.formation
+fn best_of(candidates: [Frame], design: Design) -> List<Reading> {
+  claim every reading in result { candidates.any(frame => frame.reading == reading) }
+  claim if candidates.any(frame => frame.reading.order >= 75) { not result.is_empty() }
+
+  most_orderly(candidates.map(frame => frame.reading), design.pins.all.map(pin => pin.tick()))
 }
 
 // A frame is either marked with the name of a met pin on its beat, or is among the best.
 spec fn is_earned(frame: Frame, best: [Reading], met: [Pin]) -> Bool {
-  if frame.pinned is none {
-    best.has(frame.reading)
-  } else {
-    met.any(pin => is_frame_of(frame, pin))
-  }
+  if frame.mark is none { best.has(frame.reading) } else { met.any(pin => is_frame_of(frame, pin)) }
 }
 
 pub type Sheet { pub readonly frames: List<Frame> }
@@ -169,23 +127,22 @@ pub fn Sheet.new(design: Design) -> Sheet {
     result.frames[i - 1].reading.tick < result.frames[i].reading.tick
   }
 
-  spec pinned = met_pins(design, played)
-  claim every frame in result.frames { is_read_from(frame.reading, played, pinned) }
+  spec met = met_pins(design, played)
+  claim every frame in result.frames { is_read_from(frame.reading, played, met) }
 
   // It has each met pin, by name, and the most orderly of the moments that compete, and no more.
-  spec chosen = best_of(moments_of(played, pinned), design)
-  claim every pin in pinned { result.frames.any(frame => is_frame_of(frame, pin)) }
+  spec chosen = best_of(candidate_frames(played, met), design)
+  claim every pin in met { result.frames.any(frame => is_frame_of(frame, pin)) }
   claim every reading in chosen { result.frames.any(frame => frame.reading == reading) }
-  claim every frame in result.frames { is_earned(frame, chosen, pinned) }
+  claim every frame in result.frames { is_earned(frame, chosen, met) }
 
   motions = plan_motions(design)
-  met = met_pins(design, motions)
-  moments = moments_of(motions, met)
-  best = best_of(moments, design)
+  candidates = candidate_frames(motions, met_pins(design, motions))
+  best = best_of(candidates, design)
 
   // So there's always something to show.
   proof the_first_pin_is_met(design)
   proof unpinned_hoops_start_in_line(design)
   prove if design.pins.all.is_empty() { not best.is_empty() } else { met.has(design.pins.all[0]) }
-  Sheet { frames: frames_of(moments, best, met) }
+  Sheet { frames: candidates.filter(frame => frame.mark is not none or best.has(frame.reading)) }
 }

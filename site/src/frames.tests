@@ -9,8 +9,8 @@ fn reading(beat: Int, order: Int, arms: Int) -> Reading {
   Reading { tick: beat * 1000, order, figure: Figure { arms, shape: :straight } }
 }
 
-fn beats(readings: [Reading], pinned: [Int]) -> List<Int> {
-  most_orderly(readings, pinned.map(beat => beat * 1000)).map(frame => frame.tick / 1000).sorted()
+fn beats(readings: [Reading], pin_beats: [Int]) -> List<Int> {
+  most_orderly(readings, pin_beats.map(beat => beat * 1000)).map(it => it.tick / 1000).sorted()
 }
 
 test "each figure is shown at its best, if that's at least 75%" {
@@ -61,12 +61,12 @@ fn slow_sheet(design: Design) -> List<Frame> {
   for rival in rivals {
     if frames.size == 12 or rival.order < 75 { break }
     if frames.any(frame => frame.reading.figure == rival.figure) { continue }
-    frames.push(Frame { reading: rival, pinned: none })
+    frames.push(Frame { reading: rival, mark: none })
   }
 
   for pin in met {
     frames.retain(frame => frame.reading.tick != pin.beat * 1000)
-    frames.push(Frame { reading: tenths[pin.beat * 10], pinned: pin.formation })
+    frames.push(Frame { reading: tenths[pin.beat * 10], mark: pin.formation })
   }
 
   frames.sorted_by(frame => frame.reading.tick)

@@ -42,7 +42,7 @@ fn sheet_cell(design: Design, motions: [Motion], frame: Frame) -> List<Html> {
     <text y='590' font-size='60' fill='white'>{reading.figure.describe()}</text>
     <text y='660' font-size='44' fill='#a0a3b8'>{design.describe_moment(reading.tick)} · {reading.order}% order</text>
     """)
-  if frame.pinned is some(formation) {
+  if frame.mark is some(formation) {
     parts.push("<text y='724' font-size='48' fill='#64e8b0'>Pinned: {formation.label}</text>")
   }
 
