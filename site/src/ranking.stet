@@ -71,47 +71,40 @@ pub fn Ranked.leeway_for(self, id: Int) -> Leeway {
   Leeway(met)
 }
 
+// The pins by rank, once this one is put last.
+spec fn Ranked.order_if_last(self, pin: Pin) -> [Pin] {
+  @design.pins.all.filter(it => it.id != pin.id) + [pin]
+}
+
+// The pins by rank, once this one is put behind the other met pins and ahead of the missed.
+spec fn Ranked.order_if_met(self, pin: Pin) -> [Pin] {
+  others = @design.pins.all.filter(it => it.id != pin.id)
+  others.filter(it => not @missed.has(it)) + [pin] + others.filter(it => @missed.has(it))
+}
+
 // The design with this pin added or changed. It's none if the timeline refuses the pin.
 pub fn Ranked.with_pin(self, pin: Pin) -> Design? {
-  spec others = @design.pins.all.filter(it => it.id != pin.id)
+  spec fits = fits_with_the_met(@design, pin)
   claim (result is not none) == @design.accepts(pin)
   claim if result is some(changed) { changed == Design { ..@design, pins: changed.pins } }
   claim if @design.pins.all.has(pin) { result == @design }
-
-  // A pin that fits goes between the met pins and the missed, and one that doesn't goes last.
   claim if result is some(changed) and not @design.pins.all.has(pin) {
-    changed.pins.all
-      == if fits_with_the_met(@design, pin) {
-        others.filter(it => not @missed.has(it)) + [pin] + others.filter(it => @missed.has(it))
-      } else {
-        others + [pin]
-      }
+    changed.pins.all == if fits { @order_if_met(pin) } else { @order_if_last(pin) }
   }
 
   claim if result is some(changed) and not @design.pins.all.has(pin) {
-    is_met(changed, pin) == fits_with_the_met(@design, pin)
+    is_met(changed, pin) == fits
   }
 
   if @design.pins.all.has(pin) { return @design }
-  var changed = try @design.with_pin(pin)
-  prove changed.pins.all == others + [pin] and not @missed.has(pin)
-  if @leeway_for(pin.id).fits(pin) {
-    changed.pins.put_last(@missed)
-    prove changed.pins.all
-      == others.filter(it => not @missed.has(it)) + [pin] + others.filter(it => @missed.has(it))
-    proof a_pin_that_fits_is_met(
-      @design,
-      changed,
-      pin,
-      others.filter(it => not @missed.has(it)).size,
-    )
-  } else {
-    proof leading_pins_stay_met(@design, changed)
-    prove spoils_none(@design, changed)
-    proof a_met_pin_fitted(@design, changed, pin)
-  }
+  last = try @design.with_pin(pin)
+  prove last.pins.all == @order_if_last(pin)
+  if @leeway_for(pin.id).fits(pin) { return @move_up(pin, last) }
 
-  changed
+  proof leading_pins_stay_met(@design, last)
+  prove spoils_none(@design, last)
+  proof a_met_pin_fitted(@design, last, pin)
+  last
 }
 
 // The design with this missed pin right behind the met ones. It's none unless that would meet it.
@@ -120,20 +113,27 @@ pub fn Ranked.with_pin_met(self, pin: Pin) -> Design? {
   claim (result is not none) == (@missed.has(pin) and fits_with_the_met(@design, pin))
   claim if result is some(changed) { is_met(changed, pin) and spoils_none(@design, changed) }
   claim if result is some(changed) { changed == Design { ..@design, pins: changed.pins } }
-
-  spec others = @design.pins.all.filter(it => it.id != pin.id)
-  claim if result is some(changed) {
-    changed.pins.all
-      == others.filter(it => not @missed.has(it)) + [pin] + others.filter(it => @missed.has(it))
-  }
+  claim if result is some(changed) { changed.pins.all == @order_if_met(pin) }
 
   if not @missed.has(pin) or not @leeway_for(pin.id).fits(pin) { return none }
-  var changed = try @design.without_pin(pin.id).with_pin(pin)
-  prove changed.pins.all == others + [pin]
-  spec before = changed.pins.all
-  behind = @missed.filter(it => it != pin)
-  changed.pins.put_last(behind)
-  proof the_pin_goes_between(others, pin, @missed, behind, before, changed.pins.all)
+  @move_up(pin, try @design.without_pin(pin.id).with_pin(pin))
+}
+
+// Moves a pin that fits up from the last place, past the missed pins.
+fn Ranked.move_up(self, pin: Pin, take last: Design) -> Design {
+  proved require fits_with_the_met(@design, pin)
+  proved require last == Design { ..@design, pins: last.pins }
+  proved require last.pins.all == @order_if_last(pin)
+  claim result == Design { ..@design, pins: result.pins }
+  claim result.pins.all == @order_if_met(pin)
+  claim is_met(result, pin) and spoils_none(@design, result)
+
+  spec others = @design.pins.all.filter(it => it.id != pin.id)
+  spec before = last.pins.all
+  passed = @missed.filter(it => it != pin)
+  var changed = last
+  changed.pins.put_last(passed)
+  proof the_pin_goes_between(self, pin, passed, before, changed.pins.all)
   proof a_pin_that_fits_is_met(@design, changed, pin, others.filter(it => not @missed.has(it)).size)
   proof leading_pins_stay_met(@design, changed)
   changed

@@ -193,18 +193,20 @@ proof fn a_pin_that_fits_is_met(design: Design, changed: Design, pin: Pin, at: S
 
 // A pin that's last, and isn't put last again with the other missed ones, ends up ahead of them.
 proof fn the_pin_goes_between(
-  others: [Pin],
+  ranked: Ranked,
   pin: Pin,
-  missed: [Pin],
-  behind: [Pin],
+  passed: [Pin],
   before: [Pin],
   after: [Pin],
 ) {
-  require not others.has(pin) and behind == missed.filter(it => it != pin)
-  require before == others + [pin]
-  require after == before.filter(it => not behind.has(it)) + before.filter(it => behind.has(it))
-  claim after
-    == others.filter(it => not missed.has(it)) + [pin] + others.filter(it => missed.has(it))
+  require passed == ranked.missed.filter(it => it != pin) and before == ranked.order_if_last(pin)
+  require after == before.filter(it => not passed.has(it)) + before.filter(it => passed.has(it))
+  claim after == ranked.order_if_met(pin)
 
-  prove not behind.has(pin) and every it in others { behind.has(it) == missed.has(it) }
+  others = ranked.design.pins.all.filter(it => it.id != pin.id)
+  prove not passed.has(pin) and every it in others { passed.has(it) == ranked.missed.has(it) }
+  prove before == others + [pin]
+  prove before.filter(it => passed.has(it)) == others.filter(it => ranked.missed.has(it))
+  prove others.filter(it => not passed.has(it)) == others.filter(it => not ranked.missed.has(it))
+  prove before.filter(it => not passed.has(it)) == others.filter(it => not passed.has(it)) + [pin]
 }
