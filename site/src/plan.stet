@@ -115,25 +115,6 @@ pub proof fn the_changed_pin_takes_the_miss(design: Design, pin: Pin, changed: D
   )
 }
 
-// If all the other pins are met, then nothing that's done to this one can spoil them.
-pub proof fn met_pins_stay_met(design: Design, pin: Pin, changed: Design, hoop: Size) {
-  require hoop < design.hoops and design.with_pin(pin) == changed
-  require every other in design.pins.all { other.id == pin.id or is_met_by(design, hoop, other) }
-
-  spec rest = design.without_pin(pin.id)
-  claim every other in rest.pins.all {
-    is_met_by(rest, hoop, other) and is_met_by(changed, hoop, other)
-  }
-
-  prove meets_every_pin(rest, hoop, plan_motions(design)[hoop])
-  prove meets_every_pin(rest, hoop, plan_motions(rest)[hoop])
-  if design.pins.all.has(pin) {
-    prove changed == design
-  } else {
-    the_changed_pin_takes_the_miss(design, pin, changed, hoop)
-  }
-}
-
 pub proof fn locking_changes_no_motion(design: Design, id: Int, is_locked: Bool) {
   claim plan_motions(design.with_lock(id, is_locked)) == plan_motions(design)
 }
