@@ -2,7 +2,7 @@
 import ./limits { Limits }
 import ./motion { Motion, is_preferred }
 import ./priority {
-  comes_closest, favors_earlier, is_closer, later_targets_spoil_nothing, targets_met,
+  comes_closest, favors_higher, is_closer, lower_targets_spoil_nothing, targets_met,
 }
 import ./search { Target, distance, is_centered, is_solution, slowest_solution, solution_at }
 
@@ -28,8 +28,8 @@ pub fn choose_motion(targets: [Target], limits: Limits) -> Motion {
     }
   }
 
-  // Nor does it spoil a later one that could still be met.
-  claim favors_earlier(result, targets, limits)
+  // Nor does it spoil one behind it that could still be met.
+  claim favors_higher(result, targets, limits)
 
   // That settles which targets are met, and this settles the start, and the speed after a miss.
   claim comes_closest(result, targets, limits)
@@ -54,13 +54,13 @@ pub fn keep_in_order(targets: [Target], limits: Limits) -> List<Target> {
 
   claim every motion: Motion {
     if is_solution(motion, result, limits) {
-      favors_earlier(motion, targets, limits)
+      favors_higher(motion, targets, limits)
         and result == targets_met(motion, targets, limits.tolerance)
     }
   }
 
   claim every motion: Motion {
-    if favors_earlier(motion, targets, limits) { is_solution(motion, result, limits) }
+    if favors_higher(motion, targets, limits) { is_solution(motion, result, limits) }
   }
 
   var kept = List<Target>()
@@ -69,7 +69,7 @@ pub fn keep_in_order(targets: [Target], limits: Limits) -> List<Target> {
     invariant kept.size <= at
     invariant every it in kept { targets[..at].has(it) }
     invariant every motion: Motion {
-      if is_solution(motion, kept, limits) { favors_earlier(motion, targets[..at], limits) }
+      if is_solution(motion, kept, limits) { favors_higher(motion, targets[..at], limits) }
     }
 
     invariant every motion: Motion {
@@ -84,12 +84,12 @@ pub fn keep_in_order(targets: [Target], limits: Limits) -> List<Target> {
 
   prove every known: Motion {
     every motion: Motion {
-      if is_solution(known, kept, limits) and favors_earlier(motion, targets, limits) {
+      if is_solution(known, kept, limits) and favors_higher(motion, targets, limits) {
         is_solution(motion, kept, limits)
       }
     }
   } by {
-    later_targets_spoil_nothing(targets, targets, known, motion, limits, targets.size)
+    lower_targets_spoil_nothing(targets, targets, known, motion, limits, targets.size)
   }
 
   kept

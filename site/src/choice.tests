@@ -10,7 +10,7 @@ test "a hoop that can't meet a target comes as close as it can, as slowly as it 
   expect distance(motion, impossible) == 10
 }
 
-test "the target that was pinned later takes the miss" {
+test "the target of lower rank takes the miss" {
   motion = choose_motion([impossible, top], exact)
   expect distance(motion, impossible) == 0 and distance(motion, top) == 10
 }
@@ -20,7 +20,7 @@ test "a target after an impossible one is still met" {
   expect motion == Motion { speed: 10, start: 0 }
 }
 
-test "one earlier target outranks two later ones, even after an impossible one" {
+test "one higher target outweighs two lower ones, even after an impossible one" {
   // Speed 1 meets the first of these, and speed 2 would meet both of the others.
   rivals = [
     Target { beat: 40, angle: 120 },

@@ -6,7 +6,7 @@ import ./motion { Angle, Speed, offset, top_speed, travel, wrap }
 import ./pins { Pin }
 
 // One arm of each pin, as a number in base 6. A pin's digit counts the arms on from the hoop's
-// usual one, and earlier pins have the higher digits. So the smallest combination wins a tie.
+// usual one, and the digits go in timeline order. So the smallest combination wins a tie.
 type Combination = Int
 
 // A pin, and what a 1 in its digit is worth.

@@ -3,7 +3,7 @@ import ./choice { keep_in_order }
 import ./design { Design }
 import ./motion { Motion, Speed, top_speed }
 import ./pins { Pin }
-import ./plan { favors_earlier_pins, is_in_place, targets_for }
+import ./plan { favors_higher_pins, is_in_place, targets_for }
 import ./search { Target, is_solution, solution_at }
 
 // The targets that a hoop is bound to, and the speeds that they leave it.
@@ -11,7 +11,7 @@ data HoopLeeway { kept: List<Target>, speeds: List<Speed> }
 
 spec fn HoopLeeway.is_true_to(self, design: Design, hoop: Size) -> Bool {
   every motion: Motion {
-    is_open = favors_earlier_pins(design, hoop, motion)
+    is_open = favors_higher_pins(design, hoop, motion)
     is_solution(motion, @kept, design.limits) == is_open
       and if is_open { @speeds.has(motion.speed) }
   }
@@ -24,7 +24,7 @@ pub type Leeway { pub readonly design: Design, hoops: List<HoopLeeway> }
 // The hoop could meet this pin too, and give up none that it meets now.
 pub spec fn has_room(design: Design, hoop: Size, pin: Pin) -> Bool {
   any motion: Motion {
-    favors_earlier_pins(design, hoop, motion) and is_in_place(design, hoop, motion, pin)
+    favors_higher_pins(design, hoop, motion) and is_in_place(design, hoop, motion, pin)
   }
 }
 

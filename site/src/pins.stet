@@ -58,13 +58,14 @@ pub fn Pin.place_on(self, arm: Arm, hoop: Size, hoops: HoopCount) -> Angle {
   wrap(@turn + if @is_mirrored { -angle } else { angle })
 }
 
-// Where they conflict, the earlier wins. ranking.stet decides their order.
+// They're listed by rank, not by beat. Where they conflict, the higher wins, which is the one
+// nearer the front. ranking.stet decides the ranks.
 pub type Pins { pub readonly all: List<Pin> }
   claim @all.size <= max_pins
   // allow(slow-guard): the claim above is tested first, and allows only a few pins.
-  claim every later in 0..@all.size {
-    every earlier in 0..later {
-      @all[earlier].id != @all[later].id and @all[earlier].beat != @all[later].beat
+  claim every lower in 0..@all.size {
+    every higher in 0..lower {
+      @all[higher].id != @all[lower].id and @all[higher].beat != @all[lower].beat
     }
   }
 

@@ -4,7 +4,7 @@ import ./design { Design }
 import ./formations { HoopCount }
 import ./motion { Angle, Motion, gap, is_preferred, travel, wrap }
 import ./pins { Pin }
-import ./priority { comes_closest, favors_earlier, gives_up_none, later_targets_spoil_nothing }
+import ./priority { comes_closest, favors_higher, gives_up_none, lower_targets_spoil_nothing }
 import ./search { Target, meets }
 
 pub fn targets_for(pins: [Pin], hoop: Size, hoops: HoopCount) -> List<Target> {
@@ -34,8 +34,8 @@ spec fn is_best(design: Design, hoop: Size, chosen: Motion) -> Bool {
 }
 
 // A pin is missed only if no allowed motion could meet it without giving up one that outranks it.
-pub spec fn favors_earlier_pins(design: Design, hoop: Size, chosen: Motion) -> Bool {
-  favors_earlier(chosen, targets_for(design.pins.all, hoop, design.hoops), design.limits)
+pub spec fn favors_higher_pins(design: Design, hoop: Size, chosen: Motion) -> Bool {
+  favors_higher(chosen, targets_for(design.pins.all, hoop, design.hoops), design.limits)
 }
 
 spec fn is_closest(design: Design, hoop: Size, chosen: Motion) -> Bool {
@@ -44,7 +44,7 @@ spec fn is_closest(design: Design, hoop: Size, chosen: Motion) -> Bool {
 
 fn plan_hoop(design: Design, hoop: Size) -> Motion {
   claim is_best(design, hoop, result)
-  claim favors_earlier_pins(design, hoop, result)
+  claim favors_higher_pins(design, hoop, result)
   claim is_closest(design, hoop, result)
 
   choose_motion(targets_for(design.pins.all, hoop, design.hoops), design.limits)
@@ -54,7 +54,7 @@ pub fn plan_motions(design: Design) -> List<Motion> {
   claim never panics
   claim result.size == design.hoops
   claim every hoop in 0..design.hoops { is_best(design, hoop, result[hoop]) }
-  claim every hoop in 0..design.hoops { favors_earlier_pins(design, hoop, result[hoop]) }
+  claim every hoop in 0..design.hoops { favors_higher_pins(design, hoop, result[hoop]) }
   claim every hoop in 0..design.hoops { is_closest(design, hoop, result[hoop]) }
 
   List.filled_by(design.hoops, hoop => plan_hoop(design, hoop))
@@ -105,7 +105,7 @@ pub proof fn the_changed_pin_takes_the_miss(design: Design, pin: Pin, changed: D
     is_met_by(changed, hoop, other) == is_met_by(rest, hoop, other)
   }
 
-  later_targets_spoil_nothing(
+  lower_targets_spoil_nothing(
     targets_for(rest.pins.all, hoop, design.hoops),
     targets_for(changed.pins.all, hoop, design.hoops),
     plan_motions(rest)[hoop],

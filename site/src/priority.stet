@@ -1,4 +1,5 @@
 // What a hoop does when it can't meet every target. This is the rule, and none of it runs.
+// Targets are listed by rank, with the highest first.
 import ./limits { Limits, Tolerance }
 import ./motion { Motion, is_preferred }
 import ./search { Target, distance, is_centered, is_solution, meets, meets_all }
@@ -18,8 +19,8 @@ pub spec fn gives_up_none(
   }
 }
 
-// A target is missed only if no allowed motion could meet it without giving up an earlier one.
-pub spec fn favors_earlier(chosen: Motion, targets: [Target], limits: Limits) -> Bool {
+// A target is missed only if no allowed motion could meet it without giving up a higher one.
+pub spec fn favors_higher(chosen: Motion, targets: [Target], limits: Limits) -> Bool {
   limits.allows(chosen.speed) and every at in 0..targets.size {
     every other: Motion {
       if limits.allows(other.speed)

@@ -6,22 +6,22 @@ import ./limits { Limits }
 import ./motion { Motion, Speed }
 import ./pins { Pin }
 import ./plan {
-  favors_earlier_pins, find_misses, is_in_place, is_met, is_met_by, plan_motions, targets_for,
+  favors_higher_pins, find_misses, is_in_place, is_met, is_met_by, plan_motions, targets_for,
 }
-import ./priority { gives_up_none, later_targets_spoil_nothing }
+import ./priority { gives_up_none, lower_targets_spoil_nothing }
 import ./search { meets }
 
 part proofs/ranking
 
-// Hoops favor the earlier pins. A missed pin that was ahead of a met one could take its hoops, as
-// soon as a change gave it room.
+// Hoops favor the pins of higher rank. A missed pin that was ahead of a met one could take its
+// hoops, as soon as a change gave it room.
 pub type Ranked { pub readonly design: Design, pub readonly missed: List<Pin> }
   claim every pin: Pin {
     @missed.has(pin) == (@design.pins.all.has(pin) and not is_met(@design, pin))
   }
-  claim every later, pin in @design.pins.all {
-    every earlier in 0..later {
-      if is_met(@design, pin) { is_met(@design, @design.pins.all[earlier]) }
+  claim every lower, pin in @design.pins.all {
+    every higher in 0..lower {
+      if is_met(@design, pin) { is_met(@design, @design.pins.all[higher]) }
     }
   }
 
@@ -43,7 +43,7 @@ pub fn Ranked.new(design: Design) -> Ranked {
 }
 
 // One motion would take the hoop to this pin, and to each of the others that's met.
-spec fn suits(design: Design, hoop: Size, motion: Motion, pin: Pin) -> Bool {
+spec fn meets_with_the_met(design: Design, hoop: Size, motion: Motion, pin: Pin) -> Bool {
   design.limits.allows(motion.speed)
     and is_in_place(design, hoop, motion, pin)
     and every other in design.pins.all {
@@ -53,7 +53,7 @@ spec fn suits(design: Design, hoop: Size, motion: Motion, pin: Pin) -> Bool {
 
 pub spec fn fits_with_the_met(design: Design, pin: Pin) -> Bool {
   every hoop in 0..design.hoops {
-    any motion: Motion { suits(design, hoop, motion, pin) }
+    any motion: Motion { meets_with_the_met(design, hoop, motion, pin) }
   }
 }
 
@@ -153,7 +153,7 @@ pub proof fn putting_a_pin_spoils_none(ranked: Ranked, pin: Pin) {
     // Only met pins are ahead of one that was met, and was left alone.
     prove every at, kept in changed.pins.all {
       if ranked.design.pins.all.has(kept) and is_met(ranked.design, kept) {
-        every earlier in 0..=at { is_met(ranked.design, changed.pins.all[earlier]) }
+        every higher in 0..=at { is_met(ranked.design, changed.pins.all[higher]) }
       }
     }
 

@@ -1,8 +1,8 @@
-// What follows from favoring the earlier targets.
+// What follows from favoring the targets of higher rank.
 part of priority
 
 // The first few targets settle which of them are met, whatever comes after them.
-pub proof fn later_targets_spoil_nothing(
+pub proof fn lower_targets_spoil_nothing(
   shorter: [Target],
   longer: [Target],
   before: Motion,
@@ -12,11 +12,11 @@ pub proof fn later_targets_spoil_nothing(
 ) {
   require count <= shorter.size <= longer.size
   require every at in 0..count { shorter[at] == longer[at] }
-  require favors_earlier(before, shorter, limits) and favors_earlier(after, longer, limits)
+  require favors_higher(before, shorter, limits) and favors_higher(after, longer, limits)
   claim gives_up_none(after, before, shorter, count, limits.tolerance)
   claim gives_up_none(before, after, longer, count, limits.tolerance)
 
   if count > 0 {
-    later_targets_spoil_nothing(shorter, longer, before, after, limits, count - 1)
+    lower_targets_spoil_nothing(shorter, longer, before, after, limits, count - 1)
   }
 }

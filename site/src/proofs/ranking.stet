@@ -5,12 +5,12 @@ proof fn a_leading_pin_stays_met(design: Design, changed: Design, at: Size, hoop
   require hoop < design.hoops and changed.hoops == design.hoops
   require is_as_loose(changed.limits, design.limits)
   require at < changed.pins.all.size
-  require every earlier in 0..=at { is_met_by(design, hoop, changed.pins.all[earlier]) }
+  require every higher in 0..=at { is_met_by(design, hoop, changed.pins.all[higher]) }
   claim is_met_by(changed, hoop, changed.pins.all[at])
 
   targets = targets_for(changed.pins.all, hoop, changed.hoops)
   (before, after) = (plan_motions(design)[hoop], plan_motions(changed)[hoop])
-  prove every earlier in 0..=at { meets(before, targets[earlier], changed.limits.tolerance) }
+  prove every higher in 0..=at { meets(before, targets[higher], changed.limits.tolerance) }
   prove gives_up_none(before, after, targets, at, changed.limits.tolerance)
   prove meets(after, targets[at], changed.limits.tolerance)
 }
@@ -20,12 +20,12 @@ proof fn leading_pins_stay_met(design: Design, changed: Design) {
 
   spec pins = changed.pins.all
   claim every at in 0..pins.size {
-    if every earlier in 0..=at { is_met(design, pins[earlier]) } { is_met(changed, pins[at]) }
+    if every higher in 0..=at { is_met(design, pins[higher]) } { is_met(changed, pins[at]) }
   }
 
   prove every at in 0..pins.size {
     every hoop in 0..design.hoops {
-      if every earlier in 0..=at { is_met(design, pins[earlier]) } {
+      if every higher in 0..=at { is_met(design, pins[higher]) } {
         is_met_by(changed, hoop, pins[at])
       }
     }
@@ -37,8 +37,8 @@ proof fn leading_pins_stay_met(design: Design, changed: Design) {
 // The pin at this place is behind all those that it was behind before.
 spec fn overtook_none(before: [Pin], after: [Pin], at: Int) -> Bool {
   any was in 0..before.size {
-    before[was] == after[at] and every earlier in 0..was {
-      any now in 0..at { after[now] == before[earlier] }
+    before[was] == after[at] and every higher in 0..was {
+      any now in 0..at { after[now] == before[higher] }
     }
   }
 }
@@ -53,8 +53,8 @@ proof fn the_last_overtake_none(before: [Pin], last: [Pin], after: [Pin]) {
 proof fn a_miss_is_still_forced(design: Design, pins: [Pin], hoop: Size, at: Size, other: Motion) {
   require hoop < design.hoops and at < pins.size and overtook_none(design.pins.all, pins, at)
   require design.limits.allows(other.speed) and is_in_place(design, hoop, other, pins[at])
-  require every earlier in 0..at {
-    if is_met_by(design, hoop, pins[earlier]) { is_in_place(design, hoop, other, pins[earlier]) }
+  require every higher in 0..at {
+    if is_met_by(design, hoop, pins[higher]) { is_in_place(design, hoop, other, pins[higher]) }
   }
 
   claim is_met_by(design, hoop, pins[at])
@@ -91,7 +91,7 @@ proof fn a_hoop_meets_the_same_pins(design: Design, ranked: Design, hoop: Size) 
     a_miss_is_still_forced(design, ranked.pins.all, hoop, at, other)
   }
 
-  later_targets_spoil_nothing(targets, targets, before, after, design.limits, targets.size)
+  lower_targets_spoil_nothing(targets, targets, before, after, design.limits, targets.size)
 }
 
 proof fn the_same_pins_are_met(design: Design, ranked: Design) {
@@ -109,18 +109,18 @@ proof fn the_same_pins_are_met(design: Design, ranked: Design) {
   }
 }
 
-// If some motion meets all these pins, then a motion favors the earlier ones just if it meets them
+// If some motion meets all these pins, then a motion favors the higher ones just if it meets them
 // all.
 proof fn favoring_means_meeting(design: Design, hoop: Size, known: Motion, motion: Motion) {
   require design.limits.allows(known.speed)
   require every pin in design.pins.all { is_in_place(design, hoop, known, pin) }
-  claim favors_earlier_pins(design, hoop, motion)
+  claim favors_higher_pins(design, hoop, motion)
     == (design.limits.allows(motion.speed)
       and every pin in design.pins.all { is_in_place(design, hoop, motion, pin) })
 
   targets = targets_for(design.pins.all, hoop, design.hoops)
-  if favors_earlier_pins(design, hoop, motion) {
-    later_targets_spoil_nothing(targets, targets, known, motion, design.limits, targets.size)
+  if favors_higher_pins(design, hoop, motion) {
+    lower_targets_spoil_nothing(targets, targets, known, motion, design.limits, targets.size)
   }
 }
 
@@ -130,13 +130,14 @@ spec fn holds_the_other_met_pins(met: Design, design: Design, id: Int) -> Bool {
   }
 }
 
-proof fn a_hoop_has_room_if_a_motion_suits(design: Design, met: Design, pin: Pin, hoop: Size) {
+proof fn a_hoop_has_room_if_a_motion_meets(design: Design, met: Design, pin: Pin, hoop: Size) {
   require hoop < design.hoops and holds_the_other_met_pins(met, design, pin.id)
-  claim has_room(met, hoop, pin) == any motion: Motion { suits(design, hoop, motion, pin) }
+  claim has_room(met, hoop, pin)
+    == any motion: Motion { meets_with_the_met(design, hoop, motion, pin) }
 
   prove every motion: Motion {
-    suits(design, hoop, motion, pin)
-      == (favors_earlier_pins(met, hoop, motion) and is_in_place(met, hoop, motion, pin))
+    meets_with_the_met(design, hoop, motion, pin)
+      == (favors_higher_pins(met, hoop, motion) and is_in_place(met, hoop, motion, pin))
   } by {
     favoring_means_meeting(met, hoop, plan_motions(design)[hoop], motion)
   }
@@ -151,11 +152,12 @@ proof fn only_the_met_take_up_room(design: Design, met: Design, id: Int) {
   prove every pin: Pin {
     every hoop in 0..design.hoops {
       if pin.id == id {
-        has_room(met, hoop, pin) == any motion: Motion { suits(design, hoop, motion, pin) }
+        has_room(met, hoop, pin)
+          == any motion: Motion { meets_with_the_met(design, hoop, motion, pin) }
       }
     }
   } by {
-    a_hoop_has_room_if_a_motion_suits(design, met, pin, hoop)
+    a_hoop_has_room_if_a_motion_meets(design, met, pin, hoop)
   }
 }
 
@@ -173,8 +175,8 @@ proof fn a_met_pin_fitted(design: Design, changed: Design, pin: Pin) {
 proof fn a_pin_that_fits_is_met(design: Design, changed: Design, pin: Pin, at: Size) {
   require changed == Design { ..design, pins: changed.pins }
   require at < changed.pins.all.size and changed.pins.all[at] == pin
-  require every earlier in 0..at {
-    other = changed.pins.all[earlier]
+  require every higher in 0..at {
+    other = changed.pins.all[higher]
     design.pins.all.has(other) and other.id != pin.id and is_met(design, other)
   }
 
@@ -182,11 +184,11 @@ proof fn a_pin_that_fits_is_met(design: Design, changed: Design, pin: Pin, at: S
 
   prove every hoop in 0..design.hoops {
     every motion: Motion {
-      if suits(design, hoop, motion, pin) { is_met_by(changed, hoop, pin) }
+      if meets_with_the_met(design, hoop, motion, pin) { is_met_by(changed, hoop, pin) }
     }
   } by {
     targets = targets_for(changed.pins.all, hoop, design.hoops)
-    prove every earlier in 0..=at { meets(motion, targets[earlier], design.limits.tolerance) }
+    prove every higher in 0..=at { meets(motion, targets[higher], design.limits.tolerance) }
     prove gives_up_none(motion, plan_motions(changed)[hoop], targets, at, design.limits.tolerance)
   }
 }
