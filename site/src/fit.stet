@@ -5,7 +5,7 @@ import ./motion { Beat, beats_per_loop, top_speed }
 import ./pins { Pin }
 import ./placing { beats_apart }
 import ./plan { meets_all_pins }
-import ./remedies { is_solvable }
+import ./solvable { is_solvable }
 
 pub const longest_move = 3
 pub const loosest_tolerance = 10

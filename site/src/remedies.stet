@@ -1,14 +1,11 @@
 // What the designer could change to mend a miss. The page only offers these.
 import ./design { Design }
 import ./limits { Limits, Pace, Tolerance, max_tolerance }
-import ./motion { Beat, Motion, gap, offset, top_speed, wrap }
+import ./motion { Beat, gap, offset, top_speed, wrap }
 import ./pins { Pin, turn_step }
 import ./placing { beats_apart, fitting_moves, would_be_met }
-import ./plan { is_met_by, meets_all_pins, plan_motions, targets_for }
 import ./ranking { Ranked, putting_a_pin_spoils_none, spoils_none }
-import ./search { is_solution, slowest_solution }
-
-part proofs/remedies
+import ./solvable { has_solutions, is_solvable, the_plan_finds_them, would_mend }
 
 // The nearest beat on which every hoop would meet this pin. There's none for a locked pin.
 pub fn nearest_fit(ranked: Ranked, pin: Pin) -> Beat? {
@@ -150,37 +147,9 @@ pub fn speeds_needed(design: Design) -> Limits? {
   none
 }
 
-// Under these limits, the motions that the page would play meet every pin.
-spec fn would_mend(design: Design, limits: Limits) -> Bool {
-  meets_all_pins(Design { ..design, limits })
-}
-
 spec fn only_adds_speeds(limits: Limits, wider: Limits) -> Bool {
   wider.tolerance == limits.tolerance
     and wider.slowest <= limits.slowest
     and wider.fastest >= limits.fastest
     and (wider.direction == limits.direction or wider.direction == :either)
-}
-
-pub fn is_solvable(design: Design, limits: Limits) -> Bool {
-  claim result == has_solutions(design, limits)
-  claim result == would_mend(design, limits)
-
-  proof the_plan_finds_them(design, limits)
-  for hoop in 0..design.hoops {
-    targets = targets_for(design.pins.all, hoop, design.hoops)
-    if slowest_solution(targets, limits) is none { return false }
-  }
-
-  true
-}
-
-spec fn has_solution(design: Design, hoop: Size, limits: Limits) -> Bool {
-  any motion: Motion {
-    is_solution(motion, targets_for(design.pins.all, hoop, design.hoops), limits)
-  }
-}
-
-spec fn has_solutions(design: Design, limits: Limits) -> Bool {
-  every hoop in 0..design.hoops { has_solution(design, hoop, limits) }
 }

@@ -5,7 +5,7 @@ import ./fit { Fit, keeps_clear, longest_move, loosest_tolerance }
 import ./limits { Limits }
 import ./motion { beats_per_loop, top_speed }
 import ./pins { Pin, Pins }
-import ./remedies { is_solvable }
+import ./solvable { is_solvable }
 
 pub fn find_fit(design: Design) -> Fit? {
   claim if result is some(found) { found.before == design }

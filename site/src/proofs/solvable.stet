@@ -1,7 +1,7 @@
-// Why a remedy can be judged without being applied.
-part of remedies
+// Why limits can be judged without planning the motions.
+part of solvable
 
-proof fn the_plan_finds_them(design: Design, limits: Limits) {
+pub proof fn the_plan_finds_them(design: Design, limits: Limits) {
   claim would_mend(design, limits) == has_solutions(design, limits)
 
   changed = Design { ..design, limits }
