@@ -140,8 +140,10 @@ pub fn Sheet.new(design: Design) -> Sheet {
   candidates = candidate_frames(motions, met_pins(design, motions))
   best = best_of(candidates, design)
 
-  // So there's always something to show.
+  // There's always something to show, since the highest ranked pin is met.
   proof the_first_pin_is_met(design)
+
+  // And with no pins, the hoops start in perfect order.
   proof unpinned_hoops_start_in_line(design)
   prove if design.pins.all.is_empty() { not best.is_empty() } else { met.has(design.pins.all[0]) }
   Sheet { frames: candidates.filter(frame => frame.mark is not none or best.has(frame.reading)) }

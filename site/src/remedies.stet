@@ -20,6 +20,8 @@ pub fn nearest_fit(ranked: Ranked, pin: Pin) -> Beat? {
   }
 
   if pin.is_locked { return none }
+
+  // No move spoils a met pin, so any beat that fits will do.
   prove every beat: Beat {
     if ranked.with_pin(Pin { ..pin, beat }) is some(changed) { spoils_none(design, changed) }
   } by {
