@@ -41,13 +41,11 @@ Misses are common, because steady motion is strict. Two formations can nearly al
 
 ## The rules
 
-The brief, in SPEC.md, gives three rules.
+SPEC.md gives these three rules, and the rest were decided where it's silent.
 
 1. Every hoop returns exactly to its starting phase after one loop.
 2. Among the allowed speeds that meet all the pins, each hoop takes the slowest.
 3. If none does, the page shows the miss and leaves the pin unchanged.
-
-The rest of this section is what was decided where the brief is silent.
 
 ### Motion
 
@@ -74,7 +72,7 @@ The rest of this section is what was decided where the brief is silent.
 
 - A pin that's added or changed is met exactly when it fits with the other pins that were met just before. It then ranks behind those and ahead of the missed ones, which more hoops may now miss. If it doesn't fit, it goes last. After each change, the met pins move ahead of the missed.
 - So nothing that's done to one pin makes another missed, and nor does a looser tolerance or a wider range of speeds. Tighter limits or another number of hoops can, and going back by the slider may then leave a different pin missed. A whole slide is one change, and Undo puts the ranks back too.
-- A missed pin is amber, and never moves up by itself. Press it to be offered whichever of these remedies would work:
+- A missed pin is amber, and never moves up by itself. Press it to see where each hoop should have been, and to be offered whichever of these remedies would work:
   - "Meet it here" comes first, if the pin fits just as it is. It ranks the pin right behind the met ones.
   - Another beat mends the pin, and spoils none that's met.
   - Turning it by steps of 30°, mirroring it, or both, gets it met on its own beat. The one such change that's offered leaves the mirror as it is if it can, then turns as little as it can, and then turns right.
@@ -139,20 +137,19 @@ The inputs here start from Empty timeline, unless they name another loop.
 
 The compiler proves these for every input, with dealt and locked pins too.
 
-- **The loop closes** (motion.stet). A hoop ends the loop on its starting phase, and moves by the same amount at every instant, including where the loop starts over. On each beat it's where the search took it to be.
-- **Each hoop takes the slowest speed** (plan.stet). Its speed is in the allowed range. If any allowed speed, from any start, meets every pin, then the hoop meets every pin, no slower allowed speed does, and clockwise wins a tie. Its start is the centered one.
+- **The loop closes** (motion.stet). Each hoop ends on its starting phase, and moves steadily, even where the loop starts over. On each beat it's where the search took it to be.
+- **Each hoop takes the slowest speed** (plan.stet). Its speed is always allowed, and its start centered. If any allowed speed, from any start, meets every pin, it takes the slowest that does, and clockwise wins a tie.
 - **Misses go by rank** (plan.stet). A hoop misses a pin only if it couldn't meet it without giving up one that outranks it, and it then takes the closest speed. The lowest ranked pin makes no difference to which of the others a hoop meets.
 - **The misses are exact** (plan.stet). A pin's list has just the hoops that are out of place, each once, with where it is, where it should be and how far apart those are.
-- **A pin that fits is met** (ranking.stet). One that's added or changed is met exactly when it fits. It then goes between the met pins and the missed, and otherwise last, and the others keep their order. "Meet it here" is offered just for a missed pin that fits. It gets that pin met in the same way, and spoils none.
+- **A pin that fits is met** (ranking.stet). One that's added or changed is met exactly when it fits, and is ranked as the rules say, with the others in their old order. "Meet it here" is offered just for a missed pin that fits, gets it met at that rank, and spoils none.
 - **A met pin stays met** (ranking.stet), when another is added, changed or removed, or the limits are loosened. Ranking the pins alters none of them, and the same ones are met afterward.
 - **Pins stay as they were set** (pins.stet). Adding, changing or removing a pin alters no other, and only ranking reorders them. A pin is refused just when its beat is taken, the timeline is full, or it was dealt for another number of hoops. The search only reads the pins. Locking changes no rank and no motion (plan.stet), and a pin with no deal asks for its formation's usual places.
 - **Another formation keeps the rest of the pin** (pins.stet, ranking.stet, design.stet). The change is never refused, and alters no other pin or setting. The deal is kept or lost as Deals says, and is lost only if no deal could have left each hoop on its arm.
 - **Green means that it fits** (placing.stet). A beat is green just if the timeline would take the pin there and every hoop would then meet it. A formation has a dot just if a new pin of it, mirrored or not but unturned, would be met on some beat, and picking it then gives such a pin.
-- **Remedies mend** (remedies.stet). An offered beat, turning or mirroring gets its pin met and spoils no met pin. An offered tolerance or range of speeds gets every pin met. Each is offered whenever one of its kind would work, except that a locked pin is never offered a beat. It's the nearest such beat, the preferred turning or mirroring, the least such tolerance, or the least rise in the top speed. No remedy changes a formation.
+- **Remedies mend** (remedies.stet). Each does what the rules say, spoils no met pin, and changes no formation. It's offered whenever one of its kind would work, except for moving a locked pin. It's the nearest such beat, the preferred turning or mirroring, the least tolerance, or the least rise in the top speed.
 - **No arm is thin** (deals.stet, design.stet), in any pin of a design. For a dealt pin, that's because a deal is checked whenever one is made or read. Another number of hoops takes the deals off, and changes the pins in no other way.
 - **The sheet shows every met pin** (frames.stet), with its formation's name and figure, and marks no other frame. It's never empty, and it's in time order. Each frame's order is read from the motions that are played, at that frame's moment, and so is its figure, unless it's pinned.
-- **The moments that compete for the sheet** (moments.stet) are just the whole beats, and the tenths that the rules admit.
-- **Choosing among those moments** (frames.stet) gives up to 12, each with at least 75% order and a figure of its own. A moment is passed over only if it has under 75% order, or its figure was chosen at a moment as good, or 12 as good were chosen. The more orderly moment is the better, and a beat with a pin wins a tie.
+- **The sheet's moments follow the rules** (moments.stet, frames.stet). Just the right beats and tenths compete. From any moments, up to 12 are chosen, each with at least 75% order and a figure of its own. Another with that much order is passed over only for one as good with its figure, or for 12 as good, where a beat with a pin wins a tie.
 - **The list of earlier loops only grows** (earlier_loops.stet). Keeping a loop puts it on the list, unless it's an untouched example, and takes no other off.
 - **The animated download keeps time** (svg_files.stet). If a player moves evenly through the 72 steps of each turn, every hoop is at the same angle as on the stage, all through the loop.
 
@@ -165,10 +162,10 @@ The proofs are about the functions that work out these answers, and say nothing 
 
 ## What's only tested
 
-- **The page itself is only tested.** That covers passing the proved functions the right design, ranking the pins before every change, and all that it draws and does: playback, dragging, typed beats, the frames' pictures, undo, saving, links, the downloads, and fitting a screen from 360 px up, with a finger or a mouse. It also covers that the earlier loops are saved, or else nothing is opened.
+- **All that the page draws and does is only tested,** from playback, dragging and typing to undo, saving, links and downloads, on screens from 360 px up, with a finger or a mouse. So is that it gives the proved functions the right design, ranks the pins before every change, and saves a loop before replacing it.
 - **The proofs take the shapes as given.** Tests check the formations' places and arms, turning and mirroring, that a dealt pin asks each hoop for the arm that it was dealt, the measure of order, the estimated figures, and the list of each formation's own figure.
-- **The search for a fit is only tested.** Tests check that it finds a fit when the rules give one, that it's the preferred one, and that the deal follows its rule. They also check that an offer's lines say what it does, that Accept applies just that, and that any other change drops it.
-- **It isn't proved that the finished sheet has the most orderly moments.** Finding the moments and choosing among them are proved one at a time, but the code that joins them is only tested. So is the rule that the earlier moment wins a remaining tie.
+- **The search for a fit is only tested:** that it finds the preferred fit whenever the rules give one, and deals by its rule. So is that an offer's lines say what it does, that Accept applies just that, and that any other change drops it.
+- **It isn't proved that the finished sheet has the most orderly moments,** since the code that joins finding them to choosing among them is only tested. So is the earlier moment's winning a remaining tie.
 - **Some rules about pins are only tested:** that ranking them changes no hoop's motion, which of the fitting beats a new pin lands on, and that one that fits nowhere lands where the fewest hoops miss it.
 - **The animated SVG's coordinates, seconds and text are only tested.** Its steps are straight, so it's a close copy of the motion and not an exact one. A model of a browser plays the file through a whole loop, at every speed and in every drawing, and it stays within 0.44 of the stage, in a picture 1,000 wide. A real browser rounds the time of a turn, so the file restarts every hoop after each loop, and the error can't build up.
 
@@ -178,12 +175,12 @@ Five slow models check the code and its claims from outside. choice.tests tries 
 
 The code is in site/src.
 
-- The rules are in motion, limits, search, priority, choice, formations, deals, pins, design, plan, solvable, leeway, ranking, placing, remedies, dealing, timings, fit, order, moments, frames and earlier_loops. Their lemmas are in site/src/proofs.
+- The rules are in the files that have no vars or views, such as plan, ranking, timings and frames. Their lemmas are in site/src/proofs.
 - The state is in studio, playback, pinning, dragging, fitting, opening and keeping. Only raw_storage looks behind a storage slot.
 - The views start at app.stet, and the shortcuts are in keys.stet.
 - A file of tests is named for its subject, which is usually the file beside it. undo.tests and saving.tests cover studio, and walkthrough.tests follows "Your first loop". Shared steps are in helpers.tests, and shared designs in samples.tests.
 
-The page uses Stet's look, icons, tabs, menus, select, toasts, tooltips, shortcuts, range slider, data table and undo. It leaves out some other parts, for these reasons.
+The page uses Stet's look, icons, tabs, menus, select, toasts, tooltips, shortcuts, range slider, data table and undo, but leaves out these parts.
 
 - A pin's own keys aren't in widgets/shortcuts, since they act on whichever pin has the focus.
 - Pins aren't dragged by extra/sortable, which puts rows in order and can't leave one on a beat.
